@@ -1,0 +1,144 @@
+// The rules by which a model runs. Stepping by hand and the search both go through `step`.
+import ./model { Instruction, Model, Operation, Permits, Position, Value, max_value }
+
+// All that changes as a model runs. Each list matches one of the model's.
+pub data State {
+  positions: List<Position>,
+  holders: List<Holder?>,
+  permits: List<Permits>,
+  counters: List<Value>,
+}
+
+// The thread that holds a lock. It's narrow because a search keeps millions of states.
+pub type Holder = u32
+
+// A faulty thread isn't waiting for anything, but its next step is an error, and is never taken.
+pub type Status = ready | blocked | finished | faulty(Fault)
+
+pub type Fault =
+  | not_holder(lock: Size)
+  | too_many_permits(semaphore: Size)
+  | out_of_range(counter: Size, value: Int)
+
+pub fn start(model: Model) -> State {
+  State {
+    positions: List.filled(model.threads.size, Position(0)),
+    holders: List<Holder?>.filled(model.locks.size, none),
+    permits: model.semaphores.map(semaphore => semaphore.initial),
+    counters: model.counters.map(counter => counter.initial),
+  }
+}
+
+// Returns none if the thread has finished.
+pub fn next_instruction(model: Model, state: State, thread: Size) -> read Instruction? {
+  model.threads[thread].instructions.get(state.positions[thread])
+}
+
+pub fn status(model: Model, state: State, thread: Size) -> Status {
+  instruction = next_instruction(model, state, thread) else return :finished
+  match instruction.operation {
+    :lock(lock) => if state.holders[lock] is none { :ready } else { :blocked }
+    :wait(semaphore) => if state.permits[semaphore] > 0 { :ready } else { :blocked }
+    :wait_until(condition) => if condition.holds(state.counters) { :ready } else { :blocked }
+    :unlock(lock) => {
+      is_holder = state.holders[lock] is some(holder) and holder == thread
+      if is_holder { :ready } else { :faulty(:not_holder(lock)) }
+    }
+    :signal(semaphore) => {
+      has_room = state.permits[semaphore] < max_value
+      if has_room { :ready } else { :faulty(:too_many_permits(semaphore)) }
+    }
+    :assign(counter, sum) => {
+      value = sum.value(state.counters)
+      if Value.of(value) is none { :faulty(:out_of_range(counter, value)) } else { :ready }
+    }
+    :try_lock(_) | :branch(_) | :pass => :ready
+  }
+}
+
+// Returns the state after the thread's next instruction, or none if the thread isn't ready.
+pub fn step(model: Model, state: State, thread: Size) -> State? {
+  claim (result is not none) == (status(model, state, thread) is :ready)
+
+  // No thread takes or frees a lock that another holds, or gives a lock to another.
+  claim if result is some(after) {
+    after.holders.size == state.holders.size and every lock, holder in state.holders {
+      after.holders[lock] == holder
+        or (holder is none and after.holders[lock] is some(taker) and taker == thread)
+        or (after.holders[lock] is none and holder is some(giver) and giver == thread)
+    }
+  }
+
+  // A thread gets past `lock` only by taking a free lock, and past `wait` only by taking a permit.
+  claim if result is some(after) and next_instruction(model, state, thread) is some(taken) {
+    match taken.operation {
+      :lock(lock) => state.holders[lock] is none and after.holders[lock] is not none
+      :wait(semaphore) => 0 <= after.permits[semaphore] == state.permits[semaphore] - 1
+      else => true
+    }
+  }
+
+  if status(model, state, thread) is not :ready { return none }
+  instruction = try next_instruction(model, state, thread)
+  var after = copy state
+  match instruction.operation {
+    :lock(lock) => after.holders[lock] = Holder(thread)
+    :try_lock(lock) => if state.holders[lock] is none { after.holders[lock] = Holder(thread) }
+    :unlock(lock) => after.holders[lock] = none
+    :wait(semaphore) => after.permits[semaphore] -= 1
+    :signal(semaphore) => after.permits[semaphore] += 1
+    :assign(counter, sum) => after.counters[counter] = Value(sum.value(state.counters))
+    :wait_until(_) | :branch(_) | :pass => {}
+  }
+
+  is_false = test_result(instruction.operation, state) == false
+  after.positions[thread] = if is_false { instruction.otherwise } else { instruction.next }
+  after
+}
+
+// Returns which way an operation that branches would go, or none for any other.
+pub fn test_result(operation: Operation, state: State) -> Bool? {
+  match operation {
+    :try_lock(lock) => state.holders[lock] is none
+    :branch(condition) => condition.holds(state.counters)
+    else => none
+  }
+}
+
+pub fn is_deadlocked(model: Model, state: State) -> Bool {
+  claim result == is_deadlock(model, state)
+
+  var is_anyone_blocked = false
+  for thread in 0..model.threads.size {
+    match status(model, state, thread) {
+      :ready | :faulty(_) => return false
+      :blocked => is_anyone_blocked = true
+      :finished => {}
+    }
+  }
+
+  is_anyone_blocked
+}
+
+// A deadlock, in SPEC.md's words: some thread is unfinished, and none is able to move.
+pub spec fn is_deadlock(model: Model, state: State) -> Bool {
+  (any thread in 0..model.threads.size { not has_finished(model, state, thread) })
+    and every thread in 0..model.threads.size {
+      has_finished(model, state, thread) or has_to_wait(model, state, thread)
+    }
+}
+
+spec fn has_finished(model: Model, state: State, thread: Size) -> Bool {
+  next_instruction(model, state, thread) is none
+}
+
+// This says when a thread can't move without asking `status`, which it's a check on.
+spec fn has_to_wait(model: Model, state: State, thread: Size) -> Bool {
+  instruction = next_instruction(model, state, thread) else return false
+  match instruction.operation {
+    :lock(lock) => state.holders.get(lock) is some(holder) and holder is not none
+    :wait(semaphore) => state.permits.get(semaphore) is some(permits) and permits == 0
+    :wait_until(condition) => not condition.holds(state.counters)
+    else => false
+  }
+}

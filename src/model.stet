@@ -1,0 +1,94 @@
+// A model, in the form that's run: what's shared, and each thread's instructions.
+//
+// Everything is named by its position in one of the model's lists. Control flow has already been
+// turned into each instruction's `next`, so a jump is never a step of its own.
+
+// Counters and semaphores are small, so that a model has few enough states to cover them all.
+pub const max_value = 999
+
+pub type Value = i16 where -max_value <= it <= max_value
+pub type Permits = i16 where 0 <= it <= max_value
+
+pub data Model {
+  locks: List<Text> = [],
+  semaphores: List<Semaphore> = [],
+  counters: List<Counter> = [],
+  threads: List<Thread> = [],
+}
+
+pub data Semaphore { name: Text, initial: Permits }
+pub data Counter { name: Text, initial: Value }
+
+// `listing` is the thread's code as the screen shows it.
+pub data Thread { name: Text, instructions: List<Instruction> = [], listing: List<Line> = [] }
+
+pub data Line { depth: Size, text: Text }
+
+// An index in a thread's instructions. The one past the last means that the thread has finished.
+pub type Position = u32
+
+// One step of a thread. It goes on to `next`, or to `otherwise` if it tests something that's false.
+pub data Instruction {
+  operation: Operation,
+  next: Position,
+  otherwise: Position = 0,
+  listing_line: Size = 0,
+  source_line: Size = 0,
+}
+
+pub type Operation =
+  | lock(Size)
+  | unlock(Size)
+  | try_lock(Size)
+  | wait(Size)
+  | signal(Size)
+  | assign(Size, Sum)
+  | wait_until(Condition)
+  | branch(Condition)
+  | pass
+
+// This holds if all of the comparisons in any one alternative do.
+pub data Condition { alternatives: List<List<Comparison>> }
+
+pub data Comparison { left: Sum, relation: Relation, right: Sum }
+
+pub table Relation | symbol: Str {
+  equal            | "=="
+  unequal          | "!="
+  less             | "<"
+  at_most          | "<="
+  greater          | ">"
+  at_least         | ">="
+}
+
+pub data Sum { terms: List<Term> }
+pub data Term { operand: Operand, is_negated: Bool = false }
+pub type Operand = number(Value) | counter(Size)
+
+pub fn Sum.value(self, counters: [Value]) -> Int {
+  @terms.sum(term => {
+    value: Int = match term.operand {
+      :number(number) => number
+      :counter(counter) => counters[counter]
+    }
+
+    if term.is_negated { -value } else { value }
+  })
+}
+
+pub fn Comparison.holds(self, counters: [Value]) -> Bool {
+  left = @left.value(counters)
+  right = @right.value(counters)
+  match @relation {
+    :equal => left == right
+    :unequal => left != right
+    :less => left < right
+    :at_most => left <= right
+    :greater => left > right
+    :at_least => left >= right
+  }
+}
+
+pub fn Condition.holds(self, counters: [Value]) -> Bool {
+  @alternatives.any(comparisons => comparisons.all(comparison => comparison.holds(counters)))
+}
