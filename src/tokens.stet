@@ -1,7 +1,7 @@
 // Splits a model's source into tokens, and words a mistake in it.
 
 // `start` and `end` are offsets in the source.
-pub data Token { kind: Kind, text: Str, start: Size, end: Size, line: Size }
+pub data Token { kind: Kind, text: Text, start: Size, end: Size, line: Size }
 
 pub type Kind = word | number | symbol | end_of_line | end_of_file
 

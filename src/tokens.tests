@@ -1,4 +1,4 @@
-fn texts(source: Str) -> List<Text> { tokenize(source).map(token => "{token.text}") }
+fn texts(source: Str) -> List<Text> { tokenize(source).map(token => token.text) }
 
 fn report_of(source: Str) -> Text {
   _ = tokenize(source) catch mistake { return mistake.report("m", source) }

@@ -1,0 +1,184 @@
+// Reads a model from its source. README.md describes the language.
+part expressions
+
+import ./builder { Builder }
+import ./model {
+  Comparison, Condition, Counter, Model, Operand, Operation, Permits, Relation, Semaphore, Sum,
+  Term, Value, max_value,
+}
+import ./tokens { Token }
+
+const keywords: [Str; _] = [
+  "mutex", "semaphore", "counter", "thread", "lock", "unlock", "trylock", "wait", "signal",
+  "await", "work", "if", "else", "while", "loop", "break", "and", "or",
+]
+
+type NameKind = mutex | semaphore | counter | thread
+
+// `index` is a position in the model's list of that kind.
+data Declaration { kind: NameKind, index: Size, line: Size }
+
+type Parser {
+  source: Str,
+  tokens: List<Token>,
+  at: Size = 0,
+  model: Model = Model {},
+  names: Map<Text, Declaration> = Map(),
+}
+
+// Fails with the first mistake in the source.
+pub fn parse(source: Str) -> Model {
+  var parser = Parser { source, tokens: tokens.tokenize(source) }
+  parser.skip_separators()
+  while parser.peek().kind is not :end_of_file {
+    parser.declaration()
+    parser.end_statement()
+  }
+
+  if parser.model.threads.is_empty() {
+    fail parser.peek().mistake("a model needs a thread, such as `thread main \{ work }`")
+  }
+
+  parser.model
+}
+
+fn Parser.declaration(edit self) {
+  if @eat("thread") { return @thread() }
+  keyword = @peek()
+  kind = NameKind.from_name(keyword.text)
+    else fail keyword.unexpected("`mutex`, `semaphore`, `counter` or `thread`")
+  @at += 1
+  loop {
+    match kind {
+      :mutex => @model.locks.push(@declare(kind, @model.locks.size))
+      :semaphore => @semaphore()
+      else => @counter()
+    }
+
+    if not @eat(",") { return }
+  }
+}
+
+fn Parser.semaphore(edit self) {
+  name = @declare(:semaphore, @model.semaphores.size)
+  if not @eat("=") { fail @peek().unexpected("`=` and the number of permits") }
+  first = @peek()
+  initial = Permits.of(@number()) else fail first.mistake("permits can't be negative")
+  @model.semaphores.push(Semaphore { name, initial })
+}
+
+fn Parser.counter(edit self) {
+  name = @declare(:counter, @model.counters.size)
+  initial: Value = if @eat("=") { @number() } else { 0 }
+  @model.counters.push(Counter { name, initial })
+}
+
+fn Parser.thread(edit self) {
+  var code = Builder(@declare(:thread, @model.threads.size))
+  @block(edit code)
+  @model.threads.push(code.finish())
+}
+
+fn Parser.block(edit self, edit code: Builder) {
+  opening = @peek()
+  if not @eat("\{") { fail opening.unexpected("`\{`") }
+  @skip_separators()
+  while not @eat("}") {
+    if @peek().kind is :end_of_file { fail opening.mistake("this `\{` is never closed") }
+    @statement(edit code)
+    @end_statement()
+  }
+}
+
+fn Parser.statement(edit self, edit code: Builder) {
+  first = @peek()
+  operation = @operation()
+  code.add(operation, @text_since(first), first.line)
+}
+
+fn Parser.operation(edit self) -> Operation {
+  if @eat("lock") { return :lock(@declared(:mutex)) }
+  if @eat("unlock") { return :unlock(@declared(:mutex)) }
+  if @eat("wait") { return :wait(@declared(:semaphore)) }
+  if @eat("signal") { return :signal(@declared(:semaphore)) }
+  if @eat("await") { return :wait_until(@condition()) }
+  if @eat("work") {
+    if is_name(@peek()) { @at += 1 }  // The label is only for the reader.
+    return :pass
+  }
+
+  first = @peek()
+  if is_name(first) and @tokens[@at + 1].text is "=" | "+=" | "-=" { return @assignment() }
+  if NameKind.from_name(first.text) is not none {
+    fail first.mistake("declare a {first.text} outside any thread. Is a `}` missing above?")
+  }
+
+  fail first.unexpected("lock, unlock, wait, signal, await, work or an assignment")
+}
+
+// Reads a new name, and returns it.
+fn Parser.declare(edit self, kind: NameKind, index: Size) -> Text {
+  name = @name(kind)
+  if @names.get(name.text) is some(earlier) {
+    fail name.mistake("`{name.text}` is already a {earlier.kind.name}, on line {earlier.line}")
+  }
+
+  @names[name.text] = Declaration { kind, index, line: name.line }
+  name.text
+}
+
+// Reads a name that was declared earlier, and returns its index.
+fn Parser.declared(edit self, kind: NameKind) -> Size {
+  name = @name(kind)
+  declaration = @names.get(name.text) else {
+    example = "{kind.name} {name.text}{if kind is :semaphore { " = 1" } else { "" }}"
+    fail name.mistake("`{name.text}` isn't declared. Write `{example}` above this thread")
+  }
+
+  if declaration.kind != kind {
+    fail name.mistake("`{name.text}` is a {declaration.kind.name}, but this needs a {kind.name}")
+  }
+
+  declaration.index
+}
+
+fn Parser.name(edit self, kind: NameKind) -> Token {
+  token = @peek()
+  if keywords.has(token.text) {
+    fail token.mistake("`{token.text}` is a keyword, so it can't name a {kind.name}")
+  }
+
+  if not is_name(token) { fail token.unexpected("the name of a {kind.name}") }
+  @at += 1
+  token
+}
+
+fn is_name(token: Token) -> Bool { token.kind is :word and not keywords.has(token.text) }
+
+fn Parser.end_statement(edit self) {
+  token = @peek()
+  if not (is_separator(token) or token.kind is :end_of_file or token.text == "}") {
+    fail token.unexpected("the end of the line")
+  }
+
+  @skip_separators()
+}
+
+fn Parser.skip_separators(edit self) {
+  while is_separator(@peek()) { @at += 1 }
+}
+
+fn is_separator(token: Token) -> Bool { token.kind is :end_of_line or token.text == ";" }
+
+fn Parser.peek(self) -> Token { @tokens[@at] }
+
+fn Parser.eat(edit self, text: Str) -> Bool {
+  if @peek().text != text { return false }
+  @at += 1
+  true
+}
+
+// Returns the source from `first` to the last token that was read, with its spacing evened out.
+fn Parser.text_since(self, first: Token) -> Text {
+  @source[first.start..@tokens[@at - 1].end].words().list().join(" ")
+}

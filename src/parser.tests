@@ -1,0 +1,84 @@
+import ./machine
+
+const declarations = "mutex a, b; semaphore s = 2; counter n = 5, m\n"
+
+fn thread_of(code: Str) -> Model { parse("{declarations}thread t \{ {code} }") }
+
+// Returns the first line of the report.
+fn mistake_in(source: Str) -> Text {
+  _ = parse(source) catch mistake { return mistake.report("m", source).cut('\n').0 }
+  "no mistake"
+}
+
+// Runs a thread by itself for as long as it's ready, up to 100 steps. Returns `n` and its status.
+fn outcome(code: Str) -> (Int, machine.Status) {
+  model = thread_of(code)
+  var state = machine.start(model)
+  for _ in 0..100 { state = machine.step(model, state, 0) else break }
+  (state.counters[0], machine.status(model, state, 0))
+}
+
+test "declarations may share a line, and a counter starts at 0 unless it says otherwise" {
+  model = parse("mutex a, b\nsemaphore s = 2, t = 0; counter n = -999, m\nthread x \{}")
+  expect model.locks == ["a", "b"]
+  expect model.semaphores.map(each => each.initial) == [2, 0]
+  expect model.counters == [Counter { name: "n", initial: -999 }, Counter { name: "m", initial: 0 }]
+}
+
+test "each statement is an instruction that leads to the next" {
+  [thread] = thread_of("lock  b\nwait s; signal s\n\nwork eat # yum\nunlock a").threads else {
+    panic("there's one thread")
+  }
+
+  instructions = thread.instructions
+  expect instructions.map(each => each.operation)
+    == [:lock(1), :wait(0), :signal(0), :pass, :unlock(0)]
+  expect instructions.map(each => each.next) == [1, 2, 3, 4, 5]
+  expect instructions.map(each => each.source_line) == [2, 3, 3, 5, 6]
+  expect thread.listing.map(line => line.text)
+    == ["lock b", "wait s", "signal s", "work eat", "unlock a"]
+}
+
+test "sums add and subtract from left to right" {
+  expect outcome("n = -n + 10 - 2") == (3, :finished)
+  expect outcome("m = 1; n += n - m") == (9, :finished)
+  expect outcome("m = 1; n -= n - m") == (1, :finished)
+  expect outcome("n = 999 + 999 - 999") == (999, :finished)
+  expect outcome("n = -999 - 1") == (5, :faulty(:out_of_range(0, -1000)))
+}
+
+test "`and` binds more tightly than `or`" {
+  expect outcome("await n == 5 or n == 0 and m == 1").1 == :finished
+  expect outcome("await n == 5 and m == 1 or n == 0").1 == :blocked
+}
+
+test "mistakes in declarations" {
+  (source, report) = each(
+    ("# empty\n", "m:2:1: a model needs a thread, such as `thread main \{ work }`"),
+    ("lock a", "m:1:1: expected `mutex`, `semaphore`, `counter` or `thread`, but found `lock`"),
+    ("mutex a b", "m:1:9: expected the end of the line, but found `b`"),
+    ("mutex a,", "m:1:9: expected the name of a mutex, but found the end of the file"),
+    ("mutex wait", "m:1:7: `wait` is a keyword, so it can't name a mutex"),
+    ("mutex a\nthread a \{}", "m:2:8: `a` is already a mutex, on line 1"),
+    ("semaphore s;", "m:1:12: expected `=` and the number of permits, but found `;`"),
+    ("semaphore s = -1", "m:1:15: permits can't be negative"),
+    ("counter n = 1000", "m:1:13: numbers go from -999 to 999"),
+    ("counter n = 99999999999999999999", "m:1:13: numbers go from -999 to 999"),
+    ("thread t\n", "m:1:9: expected `\{`, but found the end of the line"),
+    ("thread t \{\n  work\n", "m:1:10: this `\{` is never closed"),
+  )
+  expect mistake_in(source) == report
+}
+
+test "mistakes in statements" {
+  (code, report) = each(
+    ("lock c", "m:3:6: `c` isn't declared. Write `mutex c` above this thread"),
+    ("wait c", "m:3:6: `c` isn't declared. Write `semaphore c = 1` above this thread"),
+    ("wait a", "m:3:6: `a` is a mutex, but this needs a semaphore"),
+    ("s = 1", "m:3:1: `s` is a semaphore, but this needs a counter"),
+    ("n = ", "m:3:5: expected a number or a counter, but found the end of the line"),
+    ("await n = 1", "m:3:9: expected one of == != < <= > >=, but found `=`"),
+    ("thread u", "m:3:1: declare a thread outside any thread. Is a `}` missing above?"),
+  )
+  expect mistake_in("{declarations}thread t \{\n{code}\n}") == report
+}
