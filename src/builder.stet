@@ -4,8 +4,12 @@ import ./model { Instruction, Line, Operation, Position, Thread }
 // A way out of an instruction.
 pub type Exit = next(Size) | otherwise(Size)
 
-// The open exits lead to whichever instruction is added next.
-pub type Builder { thread: Thread, open_exits: List<Exit> = [], depth: Size = 0 }
+pub type Builder {
+  thread: Thread,
+  open_exits: List<Exit> = [],        // These lead to whichever instruction is added next.
+  loop_exits: List<List<Exit>> = [],  // The breaks in each loop that's open, innermost last.
+  depth: Size = 0,
+}
 
 pub fn Builder.new(name: Str) -> Builder { Builder { thread: Thread { name } } }
 
@@ -24,8 +28,34 @@ pub fn Builder.add(edit self, take operation: Operation, text: Str, source_line:
 // Adds a line to the listing alone.
 pub fn Builder.add_line(edit self, text: Str) { @thread.listing.push(Line { depth: @depth, text }) }
 
+pub fn Builder.indent(edit self) { @depth += 1 }
+pub fn Builder.outdent(edit self) { @depth -= 1 }
+
+// Goes on from where the test at this position is false. Returns the exits that were open, for
+// `rejoin`.
+pub fn Builder.begin_else(edit self, test_position: Size) -> List<Exit> {
+  replace(edit @open_exits, [:otherwise(test_position)])
+}
+
+pub fn Builder.rejoin(edit self, take exits: List<Exit>) { @open_exits.append(exits) }
+
+// `exits` are the loop's ways out, apart from its breaks.
+pub fn Builder.begin_loop(edit self, take exits: List<Exit>) { @loop_exits.push(exits) }
+
+pub fn Builder.end_loop(edit self, top: Size) {
+  @jump_to(top)
+  @open_exits = @loop_exits.pop() else panic("a loop is begun before it's ended")
+}
+
+// Leads the open exits out of the innermost loop. Returns false if there isn't one.
+pub fn Builder.leave_loop(edit self) -> Bool {
+  edit exits = @loop_exits.last() else return false
+  exits.append(replace(edit @open_exits, []))
+  true
+}
+
 // Closes the open exits, by leading them to `target`.
-pub fn Builder.jump_to(edit self, target: Size) {
+fn Builder.jump_to(edit self, target: Size) {
   for exit in replace(edit @open_exits, []) {
     match exit {
       :next(from) => @thread.instructions[from].next = Position(target)

@@ -1,5 +1,5 @@
 // Reads a model from its source. README.md describes the language.
-part expressions
+part expressions, control_flow
 
 import ./builder { Builder }
 import ./model {
@@ -12,6 +12,9 @@ const keywords: [Str; _] = [
   "mutex", "semaphore", "counter", "thread", "lock", "unlock", "trylock", "wait", "signal",
   "await", "work", "if", "else", "while", "loop", "break", "and", "or",
 ]
+
+// This keeps the parser's recursion within its stack.
+const max_nesting = 1000
 
 type NameKind = mutex | semaphore | counter | thread
 
@@ -75,11 +78,13 @@ fn Parser.counter(edit self) {
 
 fn Parser.thread(edit self) {
   var code = Builder(@declare(:thread, @model.threads.size))
-  @block(edit code)
+  @block(edit code) catch TooDeep(_) { fail @peek().mistake("blocks are nested too deeply") }
   @model.threads.push(code.finish())
 }
 
 fn Parser.block(edit self, edit code: Builder) {
+  max_depth max_nesting
+
   opening = @peek()
   if not @eat("\{") { fail opening.unexpected("`\{`") }
   @skip_separators()
@@ -92,8 +97,18 @@ fn Parser.block(edit self, edit code: Builder) {
 
 fn Parser.statement(edit self, edit code: Builder) {
   first = @peek()
-  operation = @operation()
-  code.add(operation, @text_since(first), first.line)
+  match first.text {
+    "if" => @if_statement(edit code)
+    "while" => @while_statement(edit code)
+    "loop" => @loop_statement(edit code)
+    "break" => @break_statement(edit code)
+    "else" => fail first.mistake("`else` goes after the `}` of an `if`, on the same line")
+    "trylock" => fail first.mistake("`trylock` is a test, as in `if trylock a \{ … }`")
+    else => {
+      operation = @operation()
+      code.add(operation, @text_since(first), first.line)
+    }
+  }
 }
 
 fn Parser.operation(edit self) -> Operation {
@@ -113,7 +128,7 @@ fn Parser.operation(edit self) -> Operation {
     fail first.mistake("declare a {first.text} outside any thread. Is a `}` missing above?")
   }
 
-  fail first.unexpected("lock, unlock, wait, signal, await, work or an assignment")
+  fail first.unexpected("lock, unlock, wait, signal, await, work, if, while, loop or an assignment")
 }
 
 // Reads a new name, and returns it.

@@ -82,3 +82,80 @@ test "mistakes in statements" {
   )
   expect mistake_in("{declarations}thread t \{\n{code}\n}") == report
 }
+
+test "an if takes exactly one of its branches, and then goes on" {
+  (initial, expected) = each((1, 110), (2, 120), (3, 130))
+  branches = "if m == 1 \{ n = 10 } else if m <= 2 \{ n = 20 } else \{ n = 30 }"
+  expect outcome("m = {initial}; {branches}; n += 100") == (expected, :finished)
+}
+
+test "a branch may be empty or missing" {
+  expect outcome(`if n == 5 {} else { n = 0 }; n += 1`) == (6, :finished)
+  expect outcome(`if n == 4 { n = 0 }; n += 1`) == (6, :finished)
+  expect outcome(`if n == 4 { n = 0 } else {}`) == (5, :finished)
+}
+
+test "trylock fails on a lock that's held, even by the same thread" {
+  expect outcome(`if trylock a { n = 1 }; if trylock a { n = 2 }; unlock a`) == (1, :finished)
+}
+
+test "a while loop tests before each pass" {
+  expect outcome(`while m < 3 { m += 1; n += 10 }; n += 100`) == (135, :finished)
+  expect outcome(`while m > 0 { n = 0 }`) == (5, :finished)
+  expect outcome(`while m == 0 {}`) == (5, :ready)
+}
+
+test "break leaves only the innermost loop" {
+  expect outcome(`while m < 3 { loop { n += 1; break; n = 0 }; m += 1 }`) == (8, :finished)
+  expect outcome(`loop { n += 1; if n == 9 { break } }; n += 1`) == (10, :finished)
+  expect outcome(`loop { loop { break } }`) == (5, :ready)
+}
+
+test "going round a loop isn't a step" { expect outcome(`loop { n += 1 }`) == (105, :ready) }
+
+test "the listing shows blocks by their depth" {
+  thread = thread_of(`loop { if n > 0 { break } else if trylock a {} else { work } }`).threads[0]
+  expect thread.listing.map(line => " ".repeat(line.depth) + line.text)
+    == ["loop", " if n > 0", "  break", " else if trylock a", " else", "  work"]
+  expect thread.instructions.map(each => each.listing_line) == [1, 2, 3, 5]
+}
+
+test "mistakes in branches and loops" {
+  (code, report) = each(
+    (`loop {}`, "m:3:1: a loop needs a statement, such as `work`"),
+    (`loop { work }; break`, "m:3:16: `break` has to be inside a loop"),
+    ("if n > 0 \{}\nelse \{}", "m:4:1: `else` goes after the `}` of an `if`, on the same line"),
+    (`trylock a`, "m:3:1: `trylock` is a test, as in `if trylock a \{ … }`"),
+    (`while n {}`, "m:3:9: expected one of == != < <= > >=, but found `\{`"),
+  )
+  expect mistake_in("{declarations}thread t \{\n{code}\n}") == report
+}
+
+test "nesting that's too deep for the stack is a mistake" {
+  expect mistake_in("thread t \{" + "loop \{".repeat(5000)).ends_with("nested too deeply")
+}
+
+test "any run of tokens is refused, or gives a model that runs" (choices: List<u8>) {
+  pieces = [
+    "lock a;",
+    "unlock a;",
+    "wait s;",
+    "n += 1;",
+    "break;",
+    "loop \{",
+    "while n < 7 \{",
+    "};",
+    "};",
+    "if trylock b \{",
+    "} else \{",
+    "} else if m == 0 \{",
+    "if",
+    "-",
+    "n",
+    "=",
+    "thread",
+    "\n",
+  ]
+  code = choices.map(choice => pieces[choice % pieces.size]).join(" ")
+  _ = outcome(code + "}".repeat(max(code.count("\{") - code.count("}"), 0))) catch _ { return }
+}
