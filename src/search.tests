@@ -1,0 +1,51 @@
+import ./examples
+import ./parser { parse }
+
+fn finish(edit search: Search, slice: Size = 1000) -> Verdict {
+  loop {
+    if search.advance(slice) is some(verdict) { return verdict }
+  }
+}
+
+fn verdict_of(source: Str, max_states: Size = 100_000) -> Verdict {
+  var search = Search(parse(source), max_states)
+  finish(edit search)
+}
+
+test "the examples that deadlock do so in the fewest steps" {
+  (name, steps) =
+    each(("philosophers", 5), ("transfers", 2), ("buffer", 10), ("early-exit", 13), ("flags", 2))
+  example = examples.named(name) else panic("it's built in")
+  expect verdict_of(example.source) is :deadlock(schedule) and schedule.size == steps
+}
+
+test "the other examples are free of deadlock" {
+  name = each("philosophers-fixed", "transfers-fixed", "back-off")
+  example = examples.named(name) else panic("it's built in")
+  expect verdict_of(example.source) == :deadlock_free
+}
+
+test "a model may be deadlocked before any step" {
+  expect verdict_of(`semaphore s = 0; thread t { wait s }`, max_states: 1) == :deadlock([])
+}
+
+test "it isn't a deadlock while one thread can still move" {
+  expect verdict_of(`mutex a; thread t { lock a; lock a }; thread u { loop { work } }`)
+    == :deadlock_free
+}
+
+test "a limit one short of the model's states is inconclusive" {
+  source = `thread t { work; work }; thread u { work; work }`
+  expect verdict_of(source, max_states: 9) == :deadlock_free
+  expect verdict_of(source, max_states: 8) == :limit_reached
+}
+
+test "a model with an error isn't called free of deadlock" {
+  expect verdict_of(`mutex a; thread t { work; unlock a }`) == :fault([0])
+}
+
+test "an error doesn't hide a deadlock in another ordering" {
+  expect verdict_of(
+    `mutex a; counter n; thread t { if n == 0 { unlock a }; await n == 0 }; thread u { n = 1 }`
+  ) == :deadlock([1, 0])
+}
