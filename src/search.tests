@@ -1,5 +1,6 @@
 import ./examples
 import ./parser { parse }
+import ./plain
 
 fn finish(edit search: Search, slice: Size = 1000) -> Verdict {
   loop {
@@ -48,4 +49,36 @@ test "an error doesn't hide a deadlock in another ordering" {
   expect verdict_of(
     `mutex a; counter n; thread t { if n == 0 { unlock a }; await n == 0 }; thread u { n = 1 }`
   ) == :deadlock([1, 0])
+}
+
+fn agrees_with_plain(seed: u64, slice: Size) -> plain.Answer {
+  var world = plain.random_world(seed), search = Search(parse(world.source()), 1_000_000)
+  answer = world.answer()
+  match finish(edit search, slice) {
+    :deadlock(schedule) => {
+      expect answer == :deadlock(schedule.size)
+      for thread in schedule {
+        :moved(next) = world.move(thread) else panic("the schedule can't be run")
+        world = next
+      }
+
+      expect world.is_stuck()
+    }
+    :fault(_) => expect answer == :error
+    :deadlock_free => expect answer == :safe
+    :limit_reached | :canceled => panic("these models are small")
+  }
+
+  answer
+}
+
+test "the search agrees with the plain version, in slices of any size" (seed: u64, slice: u8) {
+  _ = agrees_with_plain(seed, Int(slice) + 1)
+}
+
+test "the random models have every kind of answer" {
+  answers = List.filled_by(200, seed => agrees_with_plain(u64(seed), 7))
+  expect answers.count(answer => answer is :deadlock(steps) and steps > 5) >= 20
+  expect answers.count(answer => answer is :safe) >= 20
+  expect answers.count(answer => answer is :error) >= 5
 }
