@@ -108,6 +108,11 @@ pub fn test_result(operation: Operation, state: State) -> Bool? {
 pub fn is_deadlocked(model: Model, state: State) -> Bool {
   claim result == is_deadlock(model, state)
 
+  // Nobody is told of a deadlock that they could step out of.
+  claim if result {
+    every thread in 0..model.threads.size { step(model, state, thread) is none }
+  }
+
   var is_anyone_blocked = false
   for thread in 0..model.threads.size {
     match status(model, state, thread) {
@@ -122,6 +127,8 @@ pub fn is_deadlocked(model: Model, state: State) -> Bool {
 
 // A deadlock, in SPEC.md's words: some thread is unfinished, and none is able to move.
 pub spec fn is_deadlock(model: Model, state: State) -> Bool {
+  opaque
+
   (any thread in 0..model.threads.size { not has_finished(model, state, thread) })
     and every thread in 0..model.threads.size {
       has_finished(model, state, thread) or has_to_wait(model, state, thread)
@@ -129,16 +136,28 @@ pub spec fn is_deadlock(model: Model, state: State) -> Bool {
 }
 
 spec fn has_finished(model: Model, state: State, thread: Size) -> Bool {
-  next_instruction(model, state, thread) is none
+  model.threads.get(thread) is some(code)
+    and state.positions.get(thread) is some(position)
+    and position >= code.instructions.size
 }
 
 // This says when a thread can't move without asking `status`, which it's a check on.
 spec fn has_to_wait(model: Model, state: State, thread: Size) -> Bool {
-  instruction = next_instruction(model, state, thread) else return false
+  code = model.threads.get(thread) else return false
+  position = state.positions.get(thread) else return false
+  instruction = code.instructions.get(position) else return false
   match instruction.operation {
     :lock(lock) => state.holders.get(lock) is some(holder) and holder is not none
     :wait(semaphore) => state.permits.get(semaphore) is some(permits) and permits == 0
-    :wait_until(condition) => not condition.holds(state.counters)
+    :wait_until(condition) =>
+      condition.holds(state.counters) returns _ and not condition.holds(state.counters)
     else => false
   }
+}
+
+// Returns the state that a schedule leads to from the start, or none if a step can't be taken.
+pub spec fn run(model: Model, schedule: [Size]) -> State? {
+  thread = schedule.last() else return start(model)
+  before = try run(model, schedule[..schedule.size - 1])
+  if thread < model.threads.size { step(model, before, thread) } else { none }
 }

@@ -1,6 +1,8 @@
 // Searches every ordering of a model's threads, breadth first, for the shortest route to deadlock.
 // It works a slice at a time, so that the screen can show its progress and take keys.
-import ./machine { State, is_deadlock, is_deadlocked, start, status, step }
+part proofs/search
+
+import ./machine { State, is_deadlock, is_deadlocked, run, start, status, step }
 import ./model { Model }
 
 // A schedule is the threads that take each step from the start, in order.
@@ -10,6 +12,23 @@ pub type Verdict =
   | fault(schedule: List<Size>)  // There's no deadlock, but after this, some step is an error.
   | limit_reached
   | canceled
+
+// What each verdict promises about the model.
+pub spec fn is_true_of(model: Model, verdict: Verdict) -> Bool {
+  match verdict {
+    :deadlock(schedule) => ends_in_deadlock(model, schedule) and every other: List<Size> {
+      if other.size < schedule.size { not ends_in_deadlock(model, other) }
+    }
+    :deadlock_free | :fault(_) => every schedule: List<Size> {
+      not ends_in_deadlock(model, schedule)
+    }
+    :limit_reached | :canceled => true
+  }
+}
+
+pub spec fn ends_in_deadlock(model: Model, schedule: [Size]) -> Bool {
+  run(model, schedule) is some(state) and is_deadlock(model, state)
+}
 
 // How a state was first reached: by a step of `thread`, from the state at position `parent`.
 data Visit { parent: Size, thread: Size, depth: Size }
@@ -23,8 +42,16 @@ pub type Search {
   explored: Size = 0,
   first_faulty: Size? = none,
 }
+  claim @explored <= @visits.size
+  claim is_tree(@model, @visits)
+  claim is_breadth_first(@visits, @explored)
+  claim every at in 0..@explored { not is_deadlock(@model, @visits.key_at(at)) }
+  claim every at in 0..@explored { is_explored(@model, @visits, at) }
+  claim if @first_faulty is some(at) { at < @visits.size }
 
 pub fn Search.new(take model: Model, max_states: Size) -> Search {
+  claim result.model == old model
+
   var visits = Map<State, Visit>()
   visits.put(start(model), Visit { parent: 0, thread: 0, depth: 0 })
   Search { model, max_states, visits }
@@ -37,7 +64,21 @@ pub fn Search.depth(self) -> Size { @visits.value_at(min(@explored, @visits.size
 
 // Explores up to `count` more states. Returns none if there's more to do.
 pub fn Search.advance(edit self, count: Size) -> Verdict? {
+  claim @model == old @model
+  claim if result is some(verdict) { is_true_of(@model, verdict) }
+
+  // It calls a model free of deadlock only when it has found every state that can be reached.
+  claim if result is some(:deadlock_free) {
+    every schedule: List<Size> {
+      if run(@model, schedule) is some(state) { @visits.has(state) }
+    }
+  }
+
+  // It gives up only when it has more states than it's allowed.
+  claim if result is some(:limit_reached) { @state_count() > old @max_states }
+
   for _ in 0..count {
+    prove every schedule: List<Size> { is_covered(self, schedule) } by { covers(self, schedule) }
     if @explored == @visits.size {
       faulty = @first_faulty else return :deadlock_free
       return :fault(@schedule_to(faulty))
@@ -55,10 +96,25 @@ pub fn Search.advance(edit self, count: Size) -> Verdict? {
 }
 
 fn Search.explore_next(edit self) {
+  proved require @explored < @visits.size and not is_deadlock(@model, @visits.key_at(@explored))
+  claim @model == old @model and @max_states == old @max_states
+
   parent = @explored
   state = copy @visits.key_at(parent)
   depth = @visits.value_at(parent).depth + 1
   for thread in 0..@model.threads.size {
+    invariant @visits.size >= old @visits.size
+    invariant every at in 0..old @visits.size {
+      identical(@visits.key_at(at), (old @visits).key_at(at))
+        and @visits.value_at(at) == (old @visits).value_at(at)
+    }
+
+    invariant every at in old @visits.size..@visits.size { @visits.value_at(at).depth == depth }
+    invariant is_tree(@model, @visits)
+    invariant every at in 0..parent { is_explored(@model, @visits, at) }
+    invariant every tried in 0..thread { has_successor(@model, @visits, parent, tried) }
+    invariant if @first_faulty is some(at) { at < @visits.size }
+
     if step(@model, state, thread) is some(next) {
       if not @visits.has(next) { @visits.put(next, Visit { parent, thread, depth }) }
     } else if @first_faulty is none and status(@model, state, thread) is :faulty(_) {
@@ -66,12 +122,25 @@ fn Search.explore_next(edit self) {
     }
   }
 
+  prove every at in 0..parent + 1 { not is_deadlock(@model, (old @visits).key_at(at)) }
+  prove every at in 0..parent + 1 { not is_deadlock(@model, @visits.key_at(at)) } by {
+    same_state(@model, @visits.key_at(at), (old @visits).key_at(at))
+  }
+
   @explored += 1
 }
 
 fn Search.schedule_to(self, target: Size) -> List<Size> {
+  proved require target < @visits.size
+  claim run(@model, result) == @visits.key_at(target)
+  claim result.size == @visits.value_at(target).depth
+
+  proof path_leads_there(@model, @visits, target)
   var schedule = List<Size>(), at = target
   while at > 0 {
+    invariant at < @visits.size
+    invariant path(@visits, target) == path(@visits, at) + schedule.reversed()
+
     visit = @visits.value_at(at)
     schedule.push(visit.thread)
     at = visit.parent
