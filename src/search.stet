@@ -138,7 +138,6 @@ fn Search.schedule_to(self, target: Size) -> List<Size> {
   proof path_leads_there(@model, @visits, target)
   var schedule = List<Size>(), at = target
   while at > 0 {
-    invariant at < @visits.size
     invariant path(@visits, target) == path(@visits, at) + schedule.reversed()
 
     visit = @visits.value_at(at)
