@@ -1,0 +1,82 @@
+// The steps that have been taken, and a place among them that can move backward and forward.
+import ./machine { State, run }
+import ./model { Model }
+
+// `at` steps of the schedule have been taken, and the rest can be replayed. Every state is kept, so
+// going back undoes nothing, and can't undo it wrongly.
+pub type History {
+  pub readonly model: Model,
+  pub readonly schedule: List<Size> = [],
+  pub readonly states: List<State>,
+  pub readonly at: Size = 0,
+}
+  claim @at <= @schedule.size and @states.size == @schedule.size + 1
+
+  // Each state is exactly the one that the steps before it lead to from the start.
+  claim every steps in 0..@states.size { run(@model, @schedule[..steps]) == @states[steps] }
+
+pub fn History.new(take model: Model) -> History {
+  claim result.model == old model and result.schedule.is_empty()
+
+  states: List<State> = [machine.start(model)]
+  History { model, states }
+}
+
+pub fn History.state(self) -> read State { @states[@at] }
+
+// Returns false, and changes nothing, if the thread isn't ready. The steps that lay ahead are kept
+// if this is the first of them, and are otherwise dropped.
+pub fn History.step(edit self, thread: Size) -> Bool {
+  require thread < @model.threads.size
+  claim @model == old @model
+  claim result == (machine.step(@model, (old self).state(), thread) is not none)
+  claim if not result { self == old self }
+  claim if result {
+    @at == old @at + 1
+      and @schedule[..@at] == (old @schedule)[..old @at] + [thread]
+      and @states[..@at] == (old @states)[..@at]
+  }
+
+  next = machine.step(@model, @state(), thread) else return false
+  if @schedule.get(@at) != thread {
+    @schedule.truncate(@at)
+    @states.truncate(@at + 1)
+    @schedule.push(thread)
+    @states.push(next)
+  }
+
+  @at += 1
+  true
+}
+
+// Moves by a number of steps, which is negative to go back, and stops at either end.
+pub fn History.move_by(edit self, steps: Int) {
+  claim @model == old @model and @schedule == old @schedule and @states == old @states
+  claim @at == max(0, min(old @at + steps, @schedule.size))
+
+  @at = (@at + steps).clamp(0, @schedule.size)
+}
+
+// Replaces the steps with a schedule that a search found, and goes to its end.
+pub fn History.load(edit self, schedule: [Size]) {
+  claim @model == old @model and @schedule[..@at] == schedule
+
+  @schedule.clear()
+  @states.truncate(1)
+  @at = 0
+  for taken, thread in schedule {
+    invariant @model == old @model and @schedule[..@at] == schedule[..taken]
+
+    if not @step(thread) { panic("a search only finds schedules that can be run") }
+  }
+}
+
+// Whatever has happened before, a step and then a step back leave the state as it was.
+pub fn back_undoes_step(take history: History, thread: Size) -> Bool {
+  require thread < history.model.threads.size
+  claim result
+
+  (before, at) = (copy history.state(), history.at)
+  if history.step(thread) { history.move_by(-1) }
+  history.state() == before and history.at == at
+}

@@ -1,0 +1,51 @@
+import ./examples
+
+fn transfers() -> History {
+  example = examples.named("transfers") else panic("it's built in")
+  History(example.model())
+}
+
+fn after_steps(schedule: [Size]) -> History {
+  var history = transfers()
+  history.load(schedule)
+  history
+}
+
+test "going back restores locks, counters and positions" {
+  var history = after_steps([0, 0, 0, 0, 0, 0])
+  expect history.state().counters == [70, 80] and history.state().holders == [0, none]
+  history.move_by(-2)
+  expect history.state()
+    == State { positions: [4, 0], holders: [0, 0], permits: [], counters: [70, 50] }
+  history.move_by(-99)
+  expect history.at == 0 and history.state() == transfers().state()
+  history.move_by(99)
+  expect history == after_steps([0, 0, 0, 0, 0, 0])
+}
+
+test "a thread that's blocked leaves the history alone" {
+  var history = after_steps([0, 1])
+  expect not history.step(each(0, 1)) and history == after_steps([0, 1])
+}
+
+test "repeating the next step keeps the rest, and taking another drops it" {
+  var history = after_steps([0, 0, 0])
+  history.move_by(-3)
+  expect history.step(0) and history.schedule == [0, 0, 0]
+  expect history.step(1) and history == after_steps([0, 1])
+}
+
+test "loading a schedule replaces all of the steps" {
+  var history = after_steps([0, 0, 0])
+  history.load([0])
+  expect history == after_steps([0])
+}
+
+test "after any moves, the state is what the steps so far lead to" (moves: List<(Bool, u8)>) {
+  var history = transfers()
+  for (is_step, number) in moves {
+    if is_step { _ = history.step(number % 2) } else { history.move_by(Int(number % 5) - 2) }
+    expect history.state() == after_steps(history.schedule[..history.at]).state()
+    expect back_undoes_step(history, number % 2)
+  }
+}
