@@ -1,6 +1,6 @@
 // The steps that have been taken, and a place among them that can move backward and forward.
 import ./machine { State, run }
-import ./model { Model }
+import ./model { Instruction, Model }
 
 // `at` steps of the schedule have been taken, and the rest can be replayed. Every state is kept, so
 // going back undoes nothing, and can't undo it wrongly.
@@ -23,6 +23,12 @@ pub fn History.new(take model: Model) -> History {
 }
 
 pub fn History.state(self) -> read State { @states[@at] }
+
+// Returns what a step of the schedule ran. The first step is 0.
+pub fn History.instruction(self, step: Size) -> read Instruction {
+  thread = @schedule[step]
+  @model.threads[thread].instructions[@states[step].positions[thread]]
+}
 
 // Returns false, and changes nothing, if the thread isn't ready. The steps that lay ahead are kept
 // if this is the first of them, and are otherwise dropped.

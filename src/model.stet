@@ -22,6 +22,14 @@ pub data Counter { name: Text, initial: Value }
 // `listing` is the thread's code as the screen shows it.
 pub data Thread { name: Text, instructions: List<Instruction> = [], listing: List<Line> = [] }
 
+pub fn Thread.text_of(self, instruction: Instruction) -> Str {
+  @listing[instruction.listing_line].text
+}
+
+pub fn Thread.has(self, operation: Operation) -> Bool {
+  @instructions.any(instruction => instruction.operation == operation)
+}
+
 pub data Line { depth: Size, text: Text }
 
 // An index in a thread's instructions. The one past the last means that the thread has finished.
@@ -64,6 +72,18 @@ pub table Relation | symbol: Str {
 pub data Sum { terms: List<Term> }
 pub data Term { operand: Operand, is_negated: Bool = false }
 pub type Operand = number(Value) | counter(Size)
+
+// Returns the counters that the condition reads, each once.
+pub fn Condition.counters(self) -> List<Size> {
+  var counters = Set<Size>()
+  for comparison in @alternatives.flat_map(comparisons => comparisons) {
+    for term in comparison.left.terms + comparison.right.terms {
+      if term.operand is :counter(counter) { counters.add(counter) }
+    }
+  }
+
+  counters.into_list()
+}
 
 pub fn Sum.value(self, counters: [Value]) -> Int {
   @terms.sum(term => {

@@ -1,0 +1,164 @@
+// Puts one moment of a run into words: what each thread holds, and who is stuck on what.
+import ./history { History }
+import ./machine { Fault, Holder, State, Status }
+import ./model { Instruction, Model, max_value }
+
+// `borrowed` has the permits that a thread has taken and not given back, by thread and semaphore.
+pub type Scene {
+  pub readonly model: read Model,
+  pub readonly state: read State,
+  borrowed: Map<(Size, Size), Int>,
+}
+
+pub fn Scene.new(history: History) -> Scene {
+  model = history.model
+  is_lent = List.filled_by(model.semaphores.size, semaphore => lends_permits(model, semaphore))
+  var borrowed = Map<(Size, Size), Int>()
+  for step, thread in history.schedule[..history.at] {
+    match history.instruction(step).operation {
+      :wait(semaphore) if is_lent[semaphore] => borrowed.get_or_insert((thread, semaphore), 0) += 1
+      :signal(semaphore) if is_lent[semaphore] =>
+        borrowed.get_or_insert((thread, semaphore), 0) -= 1
+      else => {}
+    }
+  }
+
+  Scene { model: history.model, state: history.state(), borrowed }
+}
+
+// A permit has no owner, but it reads as held if the threads that signal are those that wait. One
+// that a producer sends to a consumer doesn't.
+fn lends_permits(model: Model, semaphore: Size) -> Bool {
+  model.threads.all(thread => thread.has(:wait(semaphore)) or not thread.has(:signal(semaphore)))
+}
+
+pub fn Scene.status(self, thread: Size) -> Status { machine.status(@model, @state, thread) }
+
+pub fn Scene.name(self, thread: Size) -> Str { @model.threads[thread].name }
+
+pub fn Scene.holdings(self, thread: Size) -> List<Text> {
+  var held = List<Text>()
+  for lock, holder in @state.holders {
+    if holder == Holder(thread) { held.push(@model.locks[lock]) }
+  }
+
+  for index, semaphore in @model.semaphores {
+    count = @permits_held(thread, index)
+    if count > 0 {
+      held.push(if count == 1 { semaphore.name } else { "{semaphore.name}×{count}" })
+    }
+  }
+
+  held
+}
+
+fn Scene.permits_held(self, thread: Size, semaphore: Size) -> Int {
+  @borrowed.get((thread, semaphore)) else 0
+}
+
+// Says in a few words whether the thread can move, or what it's waiting for.
+pub fn Scene.summary(self, thread: Size) -> Text {
+  match @status(thread) {
+    :ready => "ready"
+    :finished => "finished"
+    :faulty(_) => "error"
+    :blocked => match @next(thread).operation {
+      :lock(lock) => "waits for {@model.locks[lock]}"
+      :wait(semaphore) => "waits for {@model.semaphores[semaphore].name}"
+      else => "waits until {@model.threads[thread].text_of(@next(thread)).trim_prefix("await ")}"
+    }
+  }
+}
+
+// Says why the thread can't take its next step, in words that follow its name. Returns none if it
+// can, or has finished.
+pub fn Scene.trouble(self, thread: Size) -> Text? {
+  reason = match @status(thread) {
+    :ready | :finished => return none
+    :blocked => @summary(thread) + @obstacle(thread)
+    :faulty(fault) => fault_text(@model, fault)
+  }
+
+  "{reason} (line {@next(thread).source_line})."
+}
+
+fn Scene.next(self, thread: Size) -> read Instruction {
+  @model.threads[thread].instructions[@state.positions[thread]]
+}
+
+fn Scene.obstacle(self, thread: Size) -> Text {
+  match @next(thread).operation {
+    :lock(lock) => {
+      holder = @state.holders[lock] else panic("a free lock blocks nobody")
+      if holder == thread { return ", which it already holds" }
+      if @status(holder) is :finished {
+        return ", but {@name(holder)} finished without unlocking it"
+      }
+
+      ", held by {@name(holder)}"
+    }
+    :wait(semaphore) => {
+      holders = @names_where(other => @permits_held(other, semaphore) > 0)
+      if not holders.is_empty() { return ", held by {holders}" }
+      senders = @names_where(other => @model.threads[other].has(:signal(semaphore)))
+      if senders.is_empty() {
+        ", which no thread signals"
+      } else {
+        ", which only {senders} can signal"
+      }
+    }
+    :wait_until(condition) => {
+      values = condition.counters().map(at => "{@model.counters[at].name} is {@state.counters[at]}")
+      if values.is_empty() { ", which is never true" } else { ", but {in_words(values)}" }
+    }
+    else => panic("nothing else blocks")
+  }
+}
+
+fn fault_text(model: Model, fault: Fault) -> Text {
+  match fault {
+    :not_holder(lock) => "would unlock {model.locks[lock]}, which it doesn't hold"
+    :too_many_permits(semaphore) =>
+      "would give {model.semaphores[semaphore].name} more than {max_value} permits"
+    :out_of_range(counter, value) =>
+      "would set {model.counters[counter].name} to {value}, outside -{max_value} to {max_value}"
+  }
+}
+
+// Returns each ring of two or more threads in which every one waits for a lock that the next holds.
+pub fn Scene.cycles(self) -> List<List<Size>> {
+  var cycles = List<List<Size>>(), visited = Set<Size>()
+  for first in 0..@model.threads.size {
+    var chain = List<Size>(), next: Size? = first
+    while next is some(thread) and visited.add(thread) {
+      chain.push(thread)
+      next = @lock_holder_awaited_by(thread)
+    }
+
+    if next is some(repeated) and chain.find(repeated) is some(start) and chain.size - start > 1 {
+      cycles.push(chain[start..])
+    }
+  }
+
+  cycles
+}
+
+fn Scene.lock_holder_awaited_by(self, thread: Size) -> Size? {
+  :lock(lock) = (try machine.next_instruction(@model, @state, thread)).operation else return none
+  Size(try @state.holders[lock])
+}
+
+pub fn Scene.names_where(self, is_wanted: fn(Size) -> Bool) -> Text {
+  var names = List<Text>()
+  for index, thread in @model.threads {
+    if is_wanted(index) { names.push(thread.name) }
+  }
+
+  in_words(names)
+}
+
+// Joins the items as in "a, b and c".
+fn in_words(items: [Text]) -> Text {
+  if items.size < 2 { return items.join("") }
+  "{items[..items.size - 1].join(", ")} and {items[items.size - 1]}"
+}
