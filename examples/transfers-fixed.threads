@@ -1,25 +1,25 @@
 # The same transfers, both locking in one agreed order.
-mutex alice, bob
-counter alice_cash = 100, bob_cash = 50
+mutex checking, savings
+counter in_checking = 100, in_savings = 50
 
-thread alice_pays_bob {
-  lock alice
-  lock bob
-  if alice_cash >= 30 {
-    alice_cash -= 30
-    bob_cash += 30
+thread to_savings {
+  lock checking
+  lock savings
+  if in_checking >= 30 {
+    in_checking -= 30
+    in_savings += 30
   }
-  unlock bob
-  unlock alice
+  unlock savings
+  unlock checking
 }
 
-thread bob_pays_alice {
-  lock alice
-  lock bob
-  if bob_cash >= 60 {
-    bob_cash -= 60
-    alice_cash += 60
+thread to_checking {
+  lock checking
+  lock savings
+  if in_savings >= 60 {
+    in_savings -= 60
+    in_checking += 60
   }
-  unlock bob
-  unlock alice
+  unlock savings
+  unlock checking
 }

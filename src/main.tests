@@ -71,5 +71,5 @@ test "an example is opened by name, and a wrong name lists them" {
 
   Env.arguments = ["--example", "transfers"]
   Stdin.after(1s, "q")
-  expect main() == 0 and Stdout.out.contains("alice_pays_bob")
+  expect main() == 0 and Stdout.out.contains("to_savings")
 }

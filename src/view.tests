@@ -28,10 +28,10 @@ fn many_threads(count: Size) -> Text {
 test "each column shows the next instruction, what's held and what's awaited" {
   var driver = with_example("transfers", (60, 24))
   screen = driver.press("112")
-  expect screen.contains("▶ if alice_cash >= 30") and screen.contains("│■ lock bob")
-  expect screen.contains("holds alice, bob") and screen.contains("│holds nothing")
-  expect screen.contains("│waits for bob")
-  expect screen.contains("alice_cash=100   bob_cash=50")
+  expect screen.contains("▶ if in_checking >= 30") and screen.contains("│■ lock savings")
+  expect screen.contains("holds checking, savings") and screen.contains("│holds nothing")
+  expect screen.contains("│waits for savings")
+  expect screen.contains("in_checking=100   in_savings=50")
 }
 
 test "a step that can't be taken says why, until the next key" {
