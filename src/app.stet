@@ -32,3 +32,9 @@ pub fn App.step(edit self, thread: Size) {
     @notice = "{scene.name(thread)} {scene.trouble(thread) else "has finished."}"
   }
 }
+
+// Moves through the history, and selects the thread that took the last step, so that it's in view.
+pub fn App.move_by(edit self, steps: Int) {
+  @history.move_by(steps)
+  @selected = @history.schedule[..@history.at].last() else 0
+}

@@ -3,6 +3,7 @@ import extra/term_ui as ui
 import extra/tui { Run, Style }
 import ./app { App }
 import ./columns { faint }
+import ./panels
 import ./scene { Scene }
 
 // This runs again after every key or timer, so the state changes only inside a handler.
@@ -13,6 +14,7 @@ pub fn show(edit app: App) {
   })
 
   stepping_keys(edit app)
+  history_keys(edit app)
   if ui.is_pressed(:char('q')) { ui.quit() }
   ui.with_size((width, _) => screen(app, width))
 }
@@ -27,11 +29,28 @@ fn stepping_keys(edit app: App) {
   if ui.is_pressed(:enter) or ui.is_pressed(:char(' ')) { app.step(app.selected) }
 }
 
+fn history_keys(edit app: App) {
+  if ui.is_pressed(:up) or ui.is_pressed(:char('b')) or ui.is_pressed(:backspace) {
+    app.move_by(-1)
+  }
+
+  if ui.is_pressed(:down) or ui.is_pressed(:char('f')) { app.move_by(1) }
+  if ui.is_pressed(:home) { app.move_by(-app.history.at) }
+  if ui.is_pressed(:end) { app.move_by(app.history.schedule.size) }
+}
+
 fn screen(app: App, width: Size) {
   scene = Scene(app.history)
   title_bar(app, width)
   ui.canvas((edit frame) => columns.draw(edit frame, scene, app.selected))
   shared_values(scene)
+  ui.row(height: :percent(38), gap: 1, () => {
+    panels.history_panel(app.history)
+
+    // Each step has its own component, so its explanation starts at the top.
+    ui.component("step {app.history.at}", () => panels.explanation_panel(scene))
+  })
+
   bottom_line(app)
 }
 
@@ -63,7 +82,7 @@ fn shared_values(scene: Scene) {
   })
 }
 
-const key_hints = [("1-9", "step"), ("q", "quit")]
+const key_hints = [("1-9", "step"), ("↑", "back"), ("↓", "forward"), ("q", "quit")]
 
 fn bottom_line(app: App) {
   if not app.notice.is_empty() { return ui.text(app.notice, style: Style { color: :yellow }) }

@@ -2,6 +2,11 @@
 import ./examples
 import ./parser { parse }
 
+const up = "\x1b[A"
+const down = "\x1b[B"
+const home = "\x1b[H"
+const end = "\x1b[F"
+const page_down = "\x1b[6~"
 const left = "\x1b[D"
 const right = "\x1b[C"
 
@@ -61,4 +66,68 @@ test "long code scrolls, and a long instruction wraps" {
 test "it draws at any size" (width: u8, height: u8) {
   var driver = with_example("philosophers-fixed", (width, height % 40))
   _ = driver.press("1122")
+}
+
+test "the history lists the steps, with the way that each test went" {
+  var driver = with_source(`counter n; thread t { while n == 0 { n = 1 } }`)
+  screen = driver.press("111" + up)
+  for entry in ["  0 start", "  1 t ✓ while n == 0", "▶ 2 t n = 1", "  3 t ✗ while n == 0"] {
+    expect screen.contains(entry)
+  }
+
+  expect driver.press(home + up).contains("step 0 of 3")
+  expect driver.press(down + "f").contains("step 2 of 3")
+  expect driver.press(end + down).contains("step 3 of 3")
+}
+
+test "a long history scrolls" {
+  var driver = with_source(`thread t { loop { work } }`)
+  expect driver.press("1".repeat(120) + "b".repeat(50)).contains("▶  70 t work")
+}
+
+test "a deadlock that's reached by hand is explained" {
+  var driver = with_example("transfers", (100, 24))
+  expect not driver.press("1").contains("Deadlock")
+  screen = driver.press("2")
+  expect screen.contains("Deadlock: no thread can move")
+  expect screen.contains("Cycle: to_savings → to_checking → to_savings")
+  expect screen.contains("to_savings waits for savings, held by to_checking (line 7).")
+  expect screen.contains("to_checking waits for checking, held by to_savings (line 18).")
+}
+
+test "threads that have all finished aren't deadlocked" {
+  var driver = with_source(many_threads(2))
+  expect driver.press("1").contains("No thread is waiting.")
+  screen = driver.press("2")
+  expect screen.contains("Every thread has finished.") and not screen.contains("Deadlock")
+}
+
+test "a long explanation scrolls" {
+  var driver = with_source(many_threads(12).replace("work", "await 0 == 1"))
+  expect not driver.press("").contains("t12 waits")
+  expect driver.press(page_down.repeat(3)).contains("t12 waits")
+}
+
+test "the explanation goes back to its top after a step" {
+  var driver =
+    with_source(`thread u { work }` + "\n" + many_threads(12).replace("work", "await 0 == 1"))
+  _ = driver.press("")
+  expect not driver.press(page_down).contains("t1 waits")
+  expect driver.press("1").contains("t1 waits")
+}
+
+// The title and the history say that there are steps ahead, and so are left out.
+fn columns_of(screen: Str) -> Text { screen.cut_text("─ History").0.lines()[1..].join("\n") }
+
+test "stepping back restores every column and shared value" (example: u8, threads: List<u8>) {
+  var driver = with_example(examples.all[example % examples.all.size].name)
+  var earlier: List<Text> = [columns_of(driver.press(""))]
+  for thread in threads {
+    screen = driver.press("{1 + thread % driver.app.thread_count()}")
+    if driver.app.notice.is_empty() { earlier.push(columns_of(screen)) }
+  }
+
+  expect earlier[0].contains("holds nothing")
+  _ = earlier.pop()
+  for expected in reverse earlier { expect columns_of(driver.press(up)) == expected }
 }
