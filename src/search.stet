@@ -57,6 +57,19 @@ pub fn Search.new(take model: Model, max_states: Size) -> Search {
   Search { model, max_states, visits }
 }
 
+// This keeps a search under a gigabyte or so, by allowing fewer states when they're large.
+pub fn default_max_states(model: Model) -> Size { min(2_000_000, 80_000_000 / state_cost(model)) }
+
+// Returns how many states can be explored in about a hundredth of a second.
+pub fn Search.slice_size(self) -> Size {
+  max(2_000_000 / (state_cost(@model) * @model.threads.size), 1)
+}
+
+// It's roughly in proportion to a state's memory, and to the time that it takes to copy.
+fn state_cost(model: Model) -> Int {
+  20 + model.threads.size + model.locks.size + model.semaphores.size + model.counters.size
+}
+
 pub fn Search.state_count(self) -> Size { @visits.size }
 
 // Returns a number of steps such that no shorter schedule reaches a deadlock.
@@ -74,8 +87,8 @@ pub fn Search.advance(edit self, count: Size) -> Verdict? {
     }
   }
 
-  // It gives up only when it has more states than it's allowed.
-  claim if result is some(:limit_reached) { @state_count() > old @max_states }
+  // It gives up only when it has as many states as it's allowed.
+  claim if result is some(:limit_reached) { @state_count() >= old @max_states }
 
   for _ in 0..count {
     prove every schedule: List<Size> { is_covered(self, schedule) } by { covers(self, schedule) }
@@ -88,16 +101,17 @@ pub fn Search.advance(edit self, count: Size) -> Verdict? {
       return :deadlock(@schedule_to(@explored))
     }
 
-    if @visits.size > @max_states { return :limit_reached }
-    @explore_next()
+    if not @explore_next() { return :limit_reached }
   }
 
   none
 }
 
-fn Search.explore_next(edit self) {
+// Returns false, and leaves the state in the queue, if there's no room for one that it leads to.
+fn Search.explore_next(edit self) -> Bool {
   proved require @explored < @visits.size and not is_deadlock(@model, @visits.key_at(@explored))
   claim @model == old @model and @max_states == old @max_states
+  claim result or @visits.size >= @max_states
 
   parent = @explored
   state = copy @visits.key_at(parent)
@@ -116,18 +130,16 @@ fn Search.explore_next(edit self) {
     invariant if @first_faulty is some(at) { at < @visits.size }
 
     if step(@model, state, thread) is some(next) {
-      if not @visits.has(next) { @visits.put(next, Visit { parent, thread, depth }) }
+      if @visits.has(next) { continue }
+      if @visits.size >= @max_states { return false }
+      @visits.put(next, Visit { parent, thread, depth })
     } else if @first_faulty is none and status(@model, state, thread) is :faulty(_) {
       @first_faulty = parent
     }
   }
 
-  prove every at in 0..parent + 1 { not is_deadlock(@model, (old @visits).key_at(at)) }
-  prove every at in 0..parent + 1 { not is_deadlock(@model, @visits.key_at(at)) } by {
-    same_state(@model, @visits.key_at(at), (old @visits).key_at(at))
-  }
-
   @explored += 1
+  true
 }
 
 fn Search.schedule_to(self, target: Size) -> List<Size> {

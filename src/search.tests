@@ -82,3 +82,20 @@ test "the random models have every kind of answer" {
   expect answers.count(answer => answer is :safe) >= 20
   expect answers.count(answer => answer is :error) >= 5
 }
+
+test "it never keeps more states than its limit, however many threads can move" {
+  threads = List.filled_by(50, at => "thread t{at} \{ work }").join("\n")
+  var search = Search(parse(threads), 10)
+  expect finish(edit search) == :limit_reached and search.state_count() == 10
+}
+
+test "a model with large states gets a lower limit" {
+  locks = List.filled_by(979, at => "mutex m{at}\n").join("")
+  expect default_max_states(parse(`thread t {}`)) == 2_000_000
+  expect default_max_states(parse(locks + `thread t {}`)) == 80_000
+}
+
+test "a search that hits its limit never gives a different answer" (seed: u64, limit: u8) {
+  source = plain.random_world(seed).source()
+  expect [:limit_reached, verdict_of(source)].has(verdict_of(source, Int(limit) + 1))
+}

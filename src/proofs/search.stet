@@ -77,8 +77,3 @@ proof fn covers(search: Search, schedule: [Size]) {
 
   if schedule.size > 0 { covers(search, schedule[..schedule.size - 1]) }
 }
-
-proof fn same_state(model: Model, a: State, b: State) {
-  require identical(a, b)
-  claim is_deadlock(model, a) == is_deadlock(model, b)
-}
