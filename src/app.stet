@@ -2,16 +2,29 @@
 import ./history { History }
 import ./model { Model }
 import ./scene { Scene }
+import ./search { Search, Verdict, is_true_of }
+
+pub type Progress = not_started | running(Search) | ended(Outcome)
+
+// No schedule of fewer than `depth` steps reaches a deadlock.
+pub data Outcome { verdict: Verdict, state_count: Size, depth: Size }
 
 // `notice` answers the last key, if that needs an answer.
 pub type App {
   pub readonly name: Text,
   pub readonly history: History,
   pub readonly selected: Size = 0,
+  pub readonly progress: Progress = :not_started,
+  pub readonly max_states: Size? = none,
   pub notice: Text = "",
 }
+  // A verdict is always true of the model that's on the screen.
+  claim if @progress is :ended(outcome) { is_true_of(@history.model, outcome.verdict) }
+  claim if @progress is :running(current) { current.model == @history.model }
 
-pub fn App.new(name: Str, take model: Model) -> App { App { name, history: History(model) } }
+pub fn App.new(name: Str, take model: Model, max_states: Size? = none) -> App {
+  App { name, history: History(model), max_states }
+}
 
 pub fn App.thread_count(self) -> Size { @history.model.threads.size }
 
@@ -37,4 +50,43 @@ pub fn App.step(edit self, thread: Size) {
 pub fn App.move_by(edit self, steps: Int) {
   @history.move_by(steps)
   @selected = @history.schedule[..@history.at].last() else 0
+}
+
+pub fn App.start_search(edit self) {
+  if @progress is :running(_) { return }
+  model = @history.model
+  @progress = :running(Search(model, @max_states else search.default_max_states(model)))
+}
+
+// Does one slice of the search's work, and loads what it finds.
+pub fn App.continue_search(edit self) {
+  // When a search finds a deadlock, that's the schedule on the screen.
+  claim if old @progress is :running(_)
+      and @progress is :ended(Outcome { verdict: :deadlock(found), .. }) {
+    @history.schedule[..@history.at] == found
+  }
+
+  :running(current) = edit @progress else return
+  verdict = current.advance(current.slice_size()) else return
+  @progress = :ended(outcome_of(current, verdict))
+  _ = @load_finding()
+}
+
+pub fn App.cancel_search(edit self) {
+  claim if old @progress is :running(_) { @progress is :ended(Outcome { verdict: :canceled, .. }) }
+
+  if @progress is :running(current) { @progress = :ended(outcome_of(current, :canceled)) }
+}
+
+fn outcome_of(ended: Search, take verdict: Verdict) -> Outcome {
+  Outcome { verdict, state_count: ended.state_count(), depth: ended.depth() }
+}
+
+// Loads the schedule that the last search found. Returns false if it didn't find one.
+pub fn App.load_finding(edit self) -> Bool {
+  :ended(outcome) = @progress else return false
+  (:deadlock(schedule) | :fault(schedule)) = outcome.verdict else return false
+  @history.load(schedule)
+  @move_by(0)
+  true
 }

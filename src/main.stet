@@ -12,10 +12,14 @@ import ./model { Model }
 import ./parser
 import ./view
 
+// A Map has room for no more than this.
+type StateLimit = Int where 1 <= it <= 4_000_000_000
+
 // Steps a model of threads by hand, or searches it for the shortest route to deadlock.
 data Options {
   file: cli.File?,
-  example: Text?,  // open a built-in model, such as philosophers or transfers
+  example: Text?,      // open a built-in model, such as philosophers or transfers
+  limit: StateLimit?,  // stop a search at N states. By default it's up to 2,000,000
 } where file is none or example is none, "give a file or --example, but not both"
 
 Options is cli.Cli { file as "FILE", example as "-e --example NAME" }
@@ -34,14 +38,17 @@ fn read_model(path: Path) -> Model {
 }
 
 fn open(options: Options) -> App {
-  if options.file is some(file) { return App(file.path().display(), read_model(file.path())) }
+  if options.file is some(file) {
+    return App(file.path().display(), read_model(file.path()), options.limit)
+  }
+
   name = options.example else examples.all[0].name
   example = examples.named(name) else {
     names = examples.all.map(each => each.name).join(", ")
     fail Unusable { message: "there's no example called {name}. The examples are: {names}" }
   }
 
-  App(example.name, example.model())
+  App(example.name, example.model(), options.limit)
 }
 
 // Takes over the terminal, runs the view until it ends, and then puts the terminal back.

@@ -73,3 +73,17 @@ test "an example is opened by name, and a wrong name lists them" {
   Stdin.after(1s, "q")
   expect main() == 0 and Stdout.out.contains("to_savings")
 }
+
+test "--limit sets how many states a search may keep" {
+  run_as_written()
+  Env.arguments = ["--limit", "10"]
+  Stdin.after(1s, "s")
+  Stdin.after(2s, "q")
+  expect main() == 0 and Stdout.out.contains("limit of 10 states")
+}
+
+test "a wrong command line is refused" {
+  run_as_written()
+  Env.arguments = each("--limit 0", "m.threads --example flags").words().map(word => "{word}")
+  expect main() == 2
+}

@@ -2,6 +2,7 @@
 import extra/term_ui as ui
 import extra/tui { Run, Style }
 import ./app { App }
+import ./banner
 import ./columns { faint }
 import ./panels
 import ./scene { Scene }
@@ -15,6 +16,7 @@ pub fn show(edit app: App) {
 
   stepping_keys(edit app)
   history_keys(edit app)
+  search_keys(edit app)
   if ui.is_pressed(:char('q')) { ui.quit() }
   ui.with_size((width, _) => screen(app, width))
 }
@@ -39,6 +41,17 @@ fn history_keys(edit app: App) {
   if ui.is_pressed(:end) { app.move_by(app.history.schedule.size) }
 }
 
+fn search_keys(edit app: App) {
+  if ui.is_pressed(:char('s')) { app.start_search() }
+  if ui.is_pressed(:escape) { app.cancel_search() }
+  if ui.is_pressed(:char('l')) and not app.load_finding() {
+    app.notice = "No search has found a schedule to load."
+  }
+
+  // Keys are handled between the slices.
+  if app.progress is :running(_) and ui.every("search", 1ms) { app.continue_search() }
+}
+
 fn screen(app: App, width: Size) {
   scene = Scene(app.history)
   title_bar(app, width)
@@ -51,6 +64,7 @@ fn screen(app: App, width: Size) {
     ui.component("step {app.history.at}", () => panels.explanation_panel(scene))
   })
 
+  banner.show(app.progress)
   bottom_line(app)
 }
 
@@ -82,7 +96,7 @@ fn shared_values(scene: Scene) {
   })
 }
 
-const key_hints = [("1-9", "step"), ("↑", "back"), ("↓", "forward"), ("q", "quit")]
+const key_hints = [("1-9", "step"), ("↑", "back"), ("↓", "forward"), ("s", "search"), ("q", "quit")]
 
 fn bottom_line(app: App) {
   if not app.notice.is_empty() { return ui.text(app.notice, style: Style { color: :yellow }) }

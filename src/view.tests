@@ -7,6 +7,7 @@ const down = "\x1b[B"
 const home = "\x1b[H"
 const end = "\x1b[F"
 const page_down = "\x1b[6~"
+const escape = "\x1b"
 const left = "\x1b[D"
 const right = "\x1b[C"
 
@@ -130,4 +131,72 @@ test "stepping back restores every column and shared value" (example: u8, thread
   expect earlier[0].contains("holds nothing")
   _ = earlier.pop()
   for expected in reverse earlier { expect columns_of(driver.press(up)) == expected }
+}
+
+// Lets time pass, and returns the screen.
+fn Driver.wait(edit self, time: Duration) -> Text {
+  @session.advance(time)
+  @press("")
+}
+
+fn Driver.search(edit self) -> Text {
+  var screen = @press("s")
+  while @app.progress is :running(_) { screen = @wait(1ms) }
+  screen
+}
+
+test "a search loads the deadlock that it finds, and explains it" {
+  var driver = with_example("philosophers")
+  _ = driver.press("1111")
+  screen = driver.search()
+  expect driver.app.history.schedule == [0, 1, 2, 3, 4] and screen.contains("step 5 of 5")
+  expect screen.contains("Deadlock in 5 steps, and no shorter schedule has one.")
+  expect screen.contains("Cycle: plato → hypatia → kant → hume → arendt")
+  expect screen.contains("arendt waits for fork1, held by plato (line 47).")
+}
+
+test "l brings back the search's schedule after other steps" {
+  var driver = with_example("transfers")
+  expect driver.press("l").contains("No search has found a schedule to load.")
+  found = driver.search()
+  expect driver.press(home + "222") != found
+  expect driver.press("l") == found
+}
+
+test "a model is called free of deadlock, and the user's steps are kept" {
+  var driver = with_source(many_threads(3))
+  _ = driver.press("2")
+  expect driver.search().contains("Free of deadlock: every reachable state was covered, 8 in all.")
+  expect driver.app.history.schedule == [1]
+}
+
+test "a search shows its progress, and is inconclusive if it's canceled" {
+  var driver = with_source(many_threads(30))
+  _ = driver.press("s")
+  expect driver.wait(1ms).contains("Searching")
+  _ = driver.press(escape)
+  screen = driver.wait(1s)
+  expect screen.contains("Inconclusive: canceled after") and not screen.contains("Free of")
+}
+
+test "Esc doesn't disturb a search that has ended" {
+  var driver = with_example("back-off")
+  ended = driver.search()
+  _ = driver.press(escape)
+  expect driver.wait(1s) == ended
+}
+
+test "a search that hits its limit is inconclusive" {
+  var driver = with_source(many_threads(3))
+  driver.app = App("model", driver.app.history.model, max_states: 7)
+  screen = driver.search()
+  expect screen.contains("Inconclusive: stopped at the limit of 7 states.")
+  expect not screen.contains("Free of")
+}
+
+test "a search that meets an error loads it, and is inconclusive" {
+  var driver = with_source(`mutex a; thread t { work; unlock a }`)
+  screen = driver.search()
+  expect screen.contains("Inconclusive: the model has an error") and screen.contains("step 1 of 1")
+  expect screen.contains("t would unlock a, which it doesn't hold")
 }
