@@ -16,6 +16,7 @@ pub type App {
   pub readonly selected: Size = 0,
   pub readonly progress: Progress = :not_started,
   pub readonly max_states: Size? = none,
+  pub is_playing: Bool = false,
   pub notice: Text = "",
 }
   // A verdict is always true of the model that's on the screen.
@@ -50,6 +51,18 @@ pub fn App.step(edit self, thread: Size) {
 pub fn App.move_by(edit self, steps: Int) {
   @history.move_by(steps)
   @selected = @history.schedule[..@history.at].last() else 0
+}
+
+// Plays the steps that lie ahead, or all of them again if there are none.
+pub fn App.play(edit self) {
+  if @history.is_at_end() { @move_by(-@history.at) }
+  @is_playing = not @history.is_at_end()
+  if not @is_playing { @notice = "There are no steps to play yet." }
+}
+
+pub fn App.play_next(edit self) {
+  @move_by(1)
+  if @history.is_at_end() { @is_playing = false }
 }
 
 pub fn App.start_search(edit self) {
@@ -88,5 +101,6 @@ pub fn App.load_finding(edit self) -> Bool {
   (:deadlock(schedule) | :fault(schedule)) = outcome.verdict else return false
   @history.load(schedule)
   @move_by(0)
+  @is_playing = false
   true
 }

@@ -24,6 +24,8 @@ pub fn History.new(take model: Model) -> History {
 
 pub fn History.state(self) -> read State { @states[@at] }
 
+pub fn History.is_at_end(self) -> Bool { @at == @schedule.size }
+
 // Returns what a step of the schedule ran. The first step is 0.
 pub fn History.instruction(self, step: Size) -> read Instruction {
   thread = @schedule[step]

@@ -7,11 +7,14 @@ import ./columns { faint }
 import ./panels
 import ./scene { Scene }
 
+const replay_beat = 600ms
+
 // This runs again after every key or timer, so the state changes only inside a handler.
 pub fn show(edit app: App) {
-  ui.intercept_keys(_ => {
+  // Any key clears a notice and pauses a replay. It then does its usual job, unless that's to play.
+  ui.intercept_keys(event => {
     app.notice.clear()
-    false
+    replace(edit app.is_playing, false) and event is :key(:char('p'), :plain)
   })
 
   stepping_keys(edit app)
@@ -39,6 +42,8 @@ fn history_keys(edit app: App) {
   if ui.is_pressed(:down) or ui.is_pressed(:char('f')) { app.move_by(1) }
   if ui.is_pressed(:home) { app.move_by(-app.history.at) }
   if ui.is_pressed(:end) { app.move_by(app.history.schedule.size) }
+  if ui.is_pressed(:char('p')) { app.play() }
+  if app.is_playing and ui.every("play", replay_beat) { app.play_next() }
 }
 
 fn search_keys(edit app: App) {
@@ -96,7 +101,14 @@ fn shared_values(scene: Scene) {
   })
 }
 
-const key_hints = [("1-9", "step"), ("↑", "back"), ("↓", "forward"), ("s", "search"), ("q", "quit")]
+const key_hints = [
+  ("1-9", "step"),
+  ("↑", "back"),
+  ("↓", "forward"),
+  ("p", "play"),
+  ("s", "search"),
+  ("q", "quit"),
+]
 
 fn bottom_line(app: App) {
   if not app.notice.is_empty() { return ui.text(app.notice, style: Style { color: :yellow }) }

@@ -200,3 +200,22 @@ test "a search that meets an error loads it, and is inconclusive" {
   expect screen.contains("Inconclusive: the model has an error") and screen.contains("step 1 of 1")
   expect screen.contains("t would unlock a, which it doesn't hold")
 }
+
+test "p replays a schedule from the start, and stops at its end" {
+  var driver = with_example("transfers")
+  expect driver.press("p").contains("There are no steps to play yet.")
+  found = driver.search()
+  expect driver.press("p").contains("step 0 of 2")
+  expect driver.wait(replay_beat).contains("step 1 of 2")
+  expect driver.wait(replay_beat) == found and not driver.app.is_playing
+}
+
+test "any key pauses a replay, and p carries on from there" {
+  var driver = with_example("transfers")
+  _ = driver.press("111p")
+  _ = driver.wait(replay_beat)
+  _ = driver.press(each("p", right))
+  expect driver.wait(1m).contains("step 1 of 3")
+  _ = driver.press("p")
+  expect driver.wait(replay_beat).contains("step 2 of 3")
+}
