@@ -9,6 +9,8 @@ pub type Progress = not_started | running(Search) | ended(Outcome)
 // No schedule of fewer than `depth` steps reaches a deadlock.
 pub data Outcome { verdict: Verdict, state_count: Size, depth: Size }
 
+pub type Dialog = closed | help | examples(selected: Size)
+
 // `notice` answers the last key, if that needs an answer.
 pub type App {
   pub readonly name: Text,
@@ -17,6 +19,7 @@ pub type App {
   pub readonly progress: Progress = :not_started,
   pub readonly max_states: Size? = none,
   pub is_playing: Bool = false,
+  pub dialog: Dialog = :closed,
   pub notice: Text = "",
 }
   // A verdict is always true of the model that's on the screen.
@@ -26,6 +29,9 @@ pub type App {
 pub fn App.new(name: Str, take model: Model, max_states: Size? = none) -> App {
   App { name, history: History(model), max_states }
 }
+
+// Starts afresh with another model, so no steps, search or verdict carry over.
+pub fn App.open(edit self, name: Str, take model: Model) { self = App(name, model, @max_states) }
 
 pub fn App.thread_count(self) -> Size { @history.model.threads.size }
 

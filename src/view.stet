@@ -4,6 +4,7 @@ import extra/tui { Run, Style }
 import ./app { App }
 import ./banner
 import ./columns { faint }
+import ./dialogs
 import ./panels
 import ./scene { Scene }
 
@@ -20,8 +21,11 @@ pub fn show(edit app: App) {
   stepping_keys(edit app)
   history_keys(edit app)
   search_keys(edit app)
+  if ui.is_pressed(:char('e')) { app.dialog = :examples(0) }
+  if ui.is_pressed(:char('?')) { app.dialog = :help }
   if ui.is_pressed(:char('q')) { ui.quit() }
   ui.with_size((width, _) => screen(app, width))
+  dialogs.show(edit app)
 }
 
 fn stepping_keys(edit app: App) {
@@ -107,6 +111,8 @@ const key_hints = [
   ("↓", "forward"),
   ("p", "play"),
   ("s", "search"),
+  ("e", "examples"),
+  ("?", "help"),
   ("q", "quit"),
 ]
 

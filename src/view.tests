@@ -219,3 +219,38 @@ test "any key pauses a replay, and p carries on from there" {
   _ = driver.press("p")
   expect driver.wait(replay_beat).contains("step 2 of 3")
 }
+
+test "opening an example drops the last model's steps and verdict" {
+  var driver = with_example("back-off")
+  _ = driver.press("1")
+  _ = driver.search()
+  expect driver.press("e").contains("Two bank transfers")
+  screen = driver.press(down + down + "\r")
+  expect screen.contains("1 to_savings") and screen.contains("step 0 of 0")
+  expect screen.contains("Not searched yet") and not screen.contains("Examples")
+}
+
+test "a dialog takes the keys until it's closed" {
+  var driver = with_example("transfers")
+  before = driver.press("")
+  _ = driver.press(each("?", "e") + "1s" + each(escape, "q"))
+  expect driver.wait(1s) == before and not driver.session.has_quit()
+}
+
+test "the help scrolls to the language" {
+  var driver = with_example("transfers")
+  screen = driver.press("?")
+  expect screen.contains("step that thread") and screen.contains("Esc close")
+  expect driver.press(end).contains("loop \{ break }")
+}
+
+test "any keys can be pressed, in any order" (width: u8, height: u8, choices: List<u8>) {
+  var driver = with_example("flags", (width, height % 40))
+  _ = driver.press("")
+  for choice in choices {
+    events = driver.session.active_events()
+    driver.session.send_event(events[choice % events.size])
+    _ = driver.wait(300ms)
+    expect driver.app.selected < driver.app.thread_count()
+  }
+}
