@@ -9,7 +9,7 @@ pub type Progress = not_started | running(Search) | ended(Outcome)
 // No schedule of fewer than `depth` steps reaches a deadlock.
 pub data Outcome { verdict: Verdict, state_count: Size, depth: Size }
 
-pub type Dialog = closed | help | examples(selected: Size)
+pub type Dialog = closed | help | examples(selected: Size) | problem(report: Text)
 
 // `notice` answers the last key, if that needs an answer.
 pub type App {

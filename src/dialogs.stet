@@ -1,4 +1,5 @@
-// The help, and the menu of examples. A dialog takes every key while it's open.
+// The help, the menu of examples, and a problem with the file. A dialog takes every key while it's
+// open.
 import extra/term_ui as ui
 import extra/tui { Run, Style }
 import ./app { App }
@@ -12,6 +13,7 @@ pub fn show(edit app: App) {
   match copy app.dialog {
     :closed => {}
     :help => text_dialog(edit app, "Help", help)
+    :problem(report) => text_dialog(edit app, "Not reloaded", report)
     :examples(selected) => examples_dialog(edit app, selected)
   }
 }

@@ -7,6 +7,7 @@ KEYS
   l            load the search's schedule again
   PgUp PgDn    scroll the explanation
   e            open an example
+  r            read the file again, after you have edited it
   q            quit
 
 MARKS

@@ -51,12 +51,31 @@ fn open(options: Options) -> App {
   App(example.name, example.model(), options.limit)
 }
 
+// The model on the screen stays as it is if the file can't be used.
+fn reload(edit app: App, file: cli.File?) {
+  path = file?.path() else {
+    app.notice = "There's no file to reload. Name one on the command line."
+    return
+  }
+
+  reloaded = read_model(path) catch problem {
+    app.dialog = :problem(problem.message)
+    return
+  }
+
+  app.open(path.display(), reloaded)
+  app.notice = "Reloaded."
+}
+
 // Takes over the terminal, runs the view until it ends, and then puts the terminal back.
-fn run_on_screen(edit app: App) -> ui.Ending {
+fn run_on_screen(edit app: App, file: cli.File?) -> ui.Ending {
   (ending, received) = terminal.full_screen(time_to_stop, screen => with ScreenIo = screen.io() {
     // `ui.run` would copy the state at every key, and that can be millions of a model's states.
     ui.run_without_undo(ui.Options { uses_mouse: false, uses_alt: false }, (edit provider) => {
-      with ui.View = edit provider { view.show(edit app) }
+      with ui.View = edit provider {
+        if ui.is_pressed(:char('r')) { reload(edit app, file) }
+        view.show(edit app)
+      }
     })
   })
 
@@ -72,7 +91,7 @@ fn main() -> u8 {
     return 1
   }
 
-  ending = run_on_screen(edit app) catch e {
+  ending = run_on_screen(edit app, options.file) catch e {
     return io.report(1, "deadlock: can't use the terminal: {e}")
   }
 

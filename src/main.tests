@@ -87,3 +87,28 @@ test "a wrong command line is refused" {
   Env.arguments = each("--limit 0", "m.threads --example flags").words().map(word => "{word}")
   expect main() == 2
 }
+
+test "a reload drops the verdict on the old model, and a failed one changes nothing" {
+  run_as_written()
+  var app = App("m.threads", parser.parse(`thread old_one { work }`), max_states: 50)
+  app.start_search()
+  app.continue_search()
+  give_file(`thread new_one { lock a }`)
+  file = cli.read<Options>("deadlock").file
+
+  reload(edit app, file)
+  expect app.dialog is :problem(report) and report.starts_with("m.threads:1:23:")
+  expect app.history.model.threads[0].name == "old_one" and app.progress is :ended(_)
+
+  give_file(`mutex a; thread new_one { lock a }`)
+  reload(edit app, file)
+  expect app.history.model.threads[0].name == "new_one" and app.progress is :not_started
+  expect app.max_states == 50
+}
+
+test "r says so if there's no file" {
+  run_as_written()
+  Stdin.after(1s, "r")
+  Stdin.after(2s, "q")
+  expect main() == 0 and Stdout.out.contains("no file to reload")
+}
