@@ -49,43 +49,56 @@ fn step_text(history: History, step: Size) -> Text {
   }
 }
 
+// A paragraph is only worded when it's in view, since one can name every thread.
+type Topic = cycle(List<Size>) | trouble(thread: Size) | nobody_waiting | all_finished
+
 pub fn explanation_panel(scene: Scene) {
-  is_deadlock = machine.is_deadlocked(scene.model, scene.state)
-  paragraphs = explanation(scene)
+  topics = topics_of(scene)
   ui.column(width: :fill, () => {
-    if is_deadlock {
+    if machine.is_deadlocked(scene.model, scene.state) {
       heading("Deadlock: no thread can move", alarm)
     } else {
       heading("Who is waiting", Style { bold: true })
     }
 
-    ui.scroll_list("explanation", paragraphs.size, takes_focus: false, at => {
-      ui.styled_text(paragraphs[at])
+    ui.scroll_list("explanation", topics.size, takes_focus: false, at => {
+      ui.styled_text(paragraph(scene, topics[at]))
     })
   })
 }
 
-fn explanation(scene: Scene) -> List<List<Run>> {
-  var paragraphs = List<List<Run>>()
-  for cycle in scene.cycles() {
-    var runs: List<Run> = [Run { text: "Cycle: ", style: alarm }]
-    for thread in cycle { runs.extend([name_run(scene, thread), Run { text: " → " }]) }
-    runs.push(name_run(scene, cycle[0]))
-    paragraphs.push(runs)
-  }
-
+// Errors come first, then cycles, and then each thread that's waiting.
+fn topics_of(scene: Scene) -> List<Topic> {
+  var errors = List<Topic>(), waits = List<Topic>(), is_anyone_ready = false
   for thread in 0..scene.model.threads.size {
-    trouble = scene.trouble(thread) else continue
-    paragraphs.push([name_run(scene, thread), Run { text: " " + trouble }])
+    match scene.status(thread) {
+      :faulty(_) => errors.push(:trouble(thread))
+      :blocked => waits.push(:trouble(thread))
+      :ready => is_anyone_ready = true
+      :finished => {}
+    }
   }
 
-  if paragraphs.is_empty() {
-    is_over = scene.names_where(thread => scene.status(thread) is :ready).is_empty()
-    text = if is_over { "Every thread has finished." } else { "No thread is waiting." }
-    paragraphs.push([Run { text, style: faint }])
-  }
+  topics = errors + scene.cycles().map(cycle => Topic.cycle(cycle)) + waits
+  if not topics.is_empty() { return topics }
+  [if is_anyone_ready { :nobody_waiting } else { :all_finished }]
+}
 
-  paragraphs
+fn paragraph(scene: Scene, topic: Topic) -> List<Run> {
+  match topic {
+    :cycle(threads) => {
+      var runs: List<Run> = [Run { text: "Cycle: ", style: alarm }]
+      for thread in threads { runs.extend([name_run(scene, thread), Run { text: " → " }]) }
+      runs.push(name_run(scene, threads[0]))
+      runs
+    }
+    :trouble(thread) => {
+      trouble = scene.trouble(thread) else panic("the thread is blocked or faulty")
+      [name_run(scene, thread), Run { text: " " + trouble }]
+    }
+    :nobody_waiting => [Run { text: "No thread is waiting.", style: faint }]
+    :all_finished => [Run { text: "Every thread has finished.", style: faint }]
+  }
 }
 
 fn name_run(scene: Scene, thread: Size) -> Run {

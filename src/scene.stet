@@ -148,7 +148,7 @@ fn Scene.lock_holder_awaited_by(self, thread: Size) -> Size? {
   Size(try @state.holders[lock])
 }
 
-pub fn Scene.names_where(self, is_wanted: fn(Size) -> Bool) -> Text {
+fn Scene.names_where(self, is_wanted: fn(Size) -> Bool) -> Text {
   var names = List<Text>()
   for index, thread in @model.threads {
     if is_wanted(index) { names.push(thread.name) }

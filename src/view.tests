@@ -254,3 +254,9 @@ test "any keys can be pressed, in any order" (width: u8, height: u8, choices: Li
     expect driver.app.selected < driver.app.thread_count()
   }
 }
+
+test "an error isn't hidden below the threads that are waiting" {
+  waiting = many_threads(12).replace("work", "await 0 == 1")
+  var driver = with_source(waiting + `mutex a; thread u { unlock a }`)
+  expect driver.search().contains("u would unlock a")
+}
