@@ -1,4 +1,4 @@
-# Opposite lock orders, made safe by letting go and retrying.
+# Opposite lock orders, made safe by backing off.
 mutex a, b
 
 thread first {

@@ -1,4 +1,4 @@
-# A producer waits for room while it holds the buffer's lock.
+# A producer waits for room while it holds the lock.
 mutex buffer
 semaphore room = 2, items = 0
 

@@ -1,4 +1,4 @@
-# A worker leaves its loop early and forgets to unlock.
+# A worker leaves its loop and forgets to unlock.
 mutex queue
 counter jobs = 2
 

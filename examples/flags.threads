@@ -1,4 +1,4 @@
-# Two polite threads each raise a flag and wait for the other.
+# Two threads each raise a flag and wait for the other.
 counter left_wants, right_wants
 
 thread left {

@@ -1,4 +1,4 @@
-# Five diners each pick up the left fork, then the right.
+# Five diners each take the left fork, then the right.
 mutex fork1, fork2, fork3, fork4, fork5
 
 thread plato {

@@ -1,4 +1,4 @@
-# The same transfers, both locking in one agreed order.
+# The same transfers, locking in one agreed order.
 mutex checking, savings
 counter in_checking = 100, in_savings = 50
 

@@ -1,4 +1,4 @@
-# Two bank transfers lock their accounts in opposite order.
+# Two bank transfers lock accounts in opposite order.
 mutex checking, savings
 counter in_checking = 100, in_savings = 50
 

@@ -24,6 +24,7 @@ fn outcome_wording(outcome: Outcome) -> (Text, Color) {
   covered = states(outcome.state_count)
   ruled_out = if outcome.depth > 0 { " No deadlock in under {steps(outcome.depth)}." } else { "" }
   match outcome.verdict {
+    :deadlock([]) => ("Deadlock at the start, before any step.", :red)
     :deadlock(schedule) =>
       ("Deadlock in {steps(schedule.size)}, and no shorter schedule has one.", :red)
     :deadlock_free => {

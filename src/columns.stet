@@ -77,11 +77,12 @@ fn code_rows(scene: Scene, thread: Size, width: Size, height: Size) -> List<List
   next = machine.next_instruction(scene.model, scene.state, thread)
   current = next?.listing_line else listing.size
   (mark, color) = marker(scene.status(thread))
+  indent = if width < 24 { 1 } else { 2 }
 
   var rows = List<List<Run>>(), focus = (0, 0)
   for at in max(current - height, 0)..=min(current + height, listing.size) {
     line = listing.get(at) else model.Line { depth: 0, text: "end" }
-    margin = " ".repeat(1 + min(line.depth, width / 4))
+    margin = " ".repeat(1 + min(line.depth * indent, width / 3))
     room = max(width - 1 - margin.size, 1)
     if at == current {
       top = rows.size

@@ -36,6 +36,6 @@ pub fn Example.model(self) -> Model {
 test "every example parses, and has a summary that fits the menu" {
   for example in all {
     expect example.model().threads.size >= 2
-    expect example.source.starts_with("# ") and example.summary().size <= 60
+    expect example.source.starts_with("# ") and example.summary().size <= 53
   }
 }

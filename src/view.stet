@@ -24,7 +24,7 @@ pub fn show(edit app: App) {
   if ui.is_pressed(:char('e')) { app.dialog = :examples(0) }
   if ui.is_pressed(:char('?')) { app.dialog = :help }
   if ui.is_pressed(:char('q')) { ui.quit() }
-  ui.with_size((width, _) => screen(app, width))
+  ui.with_size((width, height) => screen(app, width, height))
   dialogs.show(edit app)
 }
 
@@ -61,11 +61,11 @@ fn search_keys(edit app: App) {
   if app.progress is :running(_) and ui.every("search", 1ms) { app.continue_search() }
 }
 
-fn screen(app: App, width: Size) {
+fn screen(app: App, width: Size, height: Size) {
   scene = Scene(app.history)
   title_bar(app, width)
   ui.canvas((edit frame) => columns.draw(edit frame, scene, app.selected))
-  shared_values(scene)
+  shared_values(scene, max(height / 5, 1))
   ui.row(height: :percent(38), gap: 1, () => {
     panels.history_panel(app.history)
 
@@ -89,7 +89,7 @@ fn title_bar(app: App, width: Size) {
 }
 
 // Locks aren't here, since each is in its holder's column.
-fn shared_values(scene: Scene) {
+fn shared_values(scene: Scene, max_rows: Size) {
   var values = List<Text>()
   for at, semaphore in scene.model.semaphores {
     values.push("{semaphore.name}: {Int(scene.state.permits[at]).with_noun("permit", "permits")}")
@@ -100,7 +100,7 @@ fn shared_values(scene: Scene) {
   }
 
   if values.is_empty() { return }
-  ui.column(height: :at_most(4), () => {
+  ui.column(height: :at_most(max_rows), () => {
     ui.styled_text([Run { text: "Shared  ", style: faint }, Run { text: values.join("   ") }])
   })
 }

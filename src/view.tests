@@ -260,3 +260,14 @@ test "an error isn't hidden below the threads that are waiting" {
   var driver = with_source(waiting + `mutex a; thread u { unlock a }`)
   expect driver.search().contains("u would unlock a")
 }
+
+test "a deadlock may need no steps at all" {
+  var driver = with_source(`semaphore s = 0; thread t { wait s }`)
+  expect driver.search().contains("Deadlock at the start")
+}
+
+test "no example's summary is cut off at 80 columns" {
+  var driver = with_example("transfers")
+  screen = driver.press("e")
+  for example in examples.all { expect screen.contains(example.summary()) }
+}
