@@ -5,8 +5,10 @@ import ./app { Outcome, Progress }
 
 pub fn show(progress: Progress) {
   (message, color) = wording(progress)
+
+  // The text takes its style from the column. Reversing it again would undo that.
   style = Style { color, reverse: true }
-  ui.column(padding: (1, 0), style: style, () => ui.text(message, style: style))
+  ui.column(padding: (1, 0), style: style, () => ui.text(message))
 }
 
 fn wording(progress: Progress) -> (Text, Color) {

@@ -81,10 +81,9 @@ fn title_bar(app: App, width: Size) {
   count = app.thread_count()
   (first, shown) = columns.visible_threads(count, app.selected, width)
   threads = if shown < count { "threads {first + 1}-{first + shown} of {count} · " } else { "" }
-  style = Style { reverse: true }
-  ui.row(gap: 2, padding: (1, 0), style: style, () => {
-    ui.label(app.name, style: Style { ..style, bold: true }, width: :fill)
-    ui.label("{threads}step {app.history.at} of {app.history.schedule.size}", style: style)
+  ui.row(gap: 2, padding: (1, 0), style: Style { reverse: true }, () => {
+    ui.label(app.name, style: Style { bold: true }, width: :fill)
+    ui.label("{threads}step {app.history.at} of {app.history.schedule.size}")
   })
 }
 

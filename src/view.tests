@@ -24,7 +24,11 @@ fn with_example(name: Str, size: (Int, Int) = (80, 24)) -> Driver {
 // Returns the text on the screen after these keys are typed.
 fn Driver.press(edit self, keys: Str) -> Text {
   @session.send_keys(keys, uses_alt: false)
-  @session.render((edit provider) => with ui.View = edit provider { show(edit @app) }).text()
+  @frame().text()
+}
+
+fn Driver.frame(edit self) -> tui.Frame {
+  @session.render((edit provider) => with ui.View = edit provider { show(edit @app) })
 }
 
 fn many_threads(count: Size) -> Text {
@@ -270,4 +274,15 @@ test "no example's summary is cut off at 80 columns" {
   var driver = with_example("transfers")
   screen = driver.press("e")
   for example in examples.all { expect screen.contains(example.summary()) }
+}
+
+test "the title, the selected thread and the verdict are highlighted" {
+  var driver = with_example("transfers")
+  _ = driver.search()
+  highlighted = ui.highlighted_text(driver.frame())
+  for text in ["model", "step 2 of 2", "2 to_checking", "Deadlock in 2 steps"] {
+    expect highlighted.contains(text)
+  }
+
+  expect not highlighted.contains("1 to_savings")
 }
