@@ -2,7 +2,7 @@
 import ./history { History }
 import ./model { Model }
 import ./scene { Scene }
-import ./search { Search, Verdict, is_true_of }
+import ./search { Search, Verdict, has_no_deadlock_under, is_true_of }
 
 pub type Progress = not_started | running(Search) | ended(Outcome)
 
@@ -23,7 +23,10 @@ pub type App {
   pub notice: Text = "",
 }
   // A verdict is always true of the model that's on the screen.
-  claim if @progress is :ended(outcome) { is_true_of(@history.model, outcome.verdict) }
+  claim if @progress is :ended(outcome) {
+    is_true_of(@history.model, outcome.verdict)
+      and has_no_deadlock_under(@history.model, outcome.depth)
+  }
   claim if @progress is :running(current) { current.model == @history.model }
 
 pub fn App.new(name: Str, take model: Model, max_states: Size? = none) -> App {

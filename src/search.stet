@@ -16,13 +16,18 @@ pub type Verdict =
 // What each verdict promises about the model.
 pub spec fn is_true_of(model: Model, verdict: Verdict) -> Bool {
   match verdict {
-    :deadlock(schedule) => ends_in_deadlock(model, schedule) and every other: List<Size> {
-      if other.size < schedule.size { not ends_in_deadlock(model, other) }
-    }
+    :deadlock(schedule) =>
+      ends_in_deadlock(model, schedule) and has_no_deadlock_under(model, schedule.size)
     :deadlock_free | :fault(_) => every schedule: List<Size> {
       not ends_in_deadlock(model, schedule)
     }
     :limit_reached | :canceled => true
+  }
+}
+
+pub spec fn has_no_deadlock_under(model: Model, steps: Int) -> Bool {
+  every schedule: List<Size> {
+    if schedule.size < steps { not ends_in_deadlock(model, schedule) }
   }
 }
 
@@ -72,8 +77,13 @@ fn state_cost(model: Model) -> Int {
 
 pub fn Search.state_count(self) -> Size { @visits.size }
 
-// Returns a number of steps such that no shorter schedule reaches a deadlock.
-pub fn Search.depth(self) -> Size { @visits.value_at(min(@explored, @visits.size - 1)).depth }
+// Returns how many steps deep the search has got.
+pub fn Search.depth(self) -> Size {
+  claim has_no_deadlock_under(@model, result)
+
+  prove every schedule: List<Size> { is_covered(self, schedule) } by { covers(self, schedule) }
+  @visits.value_at(min(@explored, @visits.size - 1)).depth
+}
 
 // Explores up to `count` more states. Returns none if there's more to do.
 pub fn Search.advance(edit self, count: Size) -> Verdict? {
