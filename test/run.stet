@@ -1,7 +1,8 @@
 // Types into the built program, PROGRAM, on a terminal of its own, and checks what it draws.
-//
-// Keep this to starting, a key or two and quitting. Test whole screens with a ui.Session.
+// The model has a billion states, so this shows that a real search can be canceled, and that one
+// stops at the default limit.
 import exec
+import io
 import net
 import settings
 import tasks
@@ -25,13 +26,23 @@ fn main() {
     input_permit: exec.any_input(),
   }
 
-  // To pass arguments, write "{program} ARG" in place of `program`.
-  :started(child) = exec.start(program, options) else panic("it didn't start")
+  io.save("wide.threads", List.filled_by(30, at => "thread t{at} \{ work }\n").join(""))
+  :started(child) = exec.start("{program} wide.threads", options) else panic("it didn't start")
   terminal = Exec.stream(child, :input) else panic("it has no terminal")
   var screen = tui.Pane.new(80, 24, 0)
   wait_for(terminal, edit screen, "step 0 of 0")
-  terminal.add("1".bytes)
-  wait_for(terminal, edit screen, "holds fork1")
+  for (keys, expected) in [
+    ("1", "step 1 of 1"),
+    ("b", "step 0 of 1"),
+    ("s", "Searching"),
+    ("\x1b", "Inconclusive: canceled"),
+    ("s", "Inconclusive: stopped at the limit of 1,600,000 states."),
+    ("e\rs", "Deadlock in 5 steps"),
+  ] {
+    terminal.add(keys.bytes)
+    wait_for(terminal, edit screen, expected)
+  }
+
   terminal.add("q".bytes)
 
   // Read to the end, since it can't end while the terminal's buffer is full.
