@@ -11,3 +11,17 @@
 4. A search that I cancel, or that hits its limit, says it's inconclusive.
 5. Stepping backward puts everything back exactly as it was.
 6. Locks and semaphores work as mine do: no thread takes or frees a lock that another holds, or gets a permit that isn't there.
+
+## Other rules
+- A search always begins at the start, whatever has been stepped by hand. Stepping still works while it runs, and a schedule that it finds replaces those steps.
+- Of several shortest deadlocks, it reports the first in the order of the threads.
+- The default limit is 2,000,000 states, and is lower for a model with more than 20 threads, locks, semaphores and counters in all, to stay under about a gigabyte.
+- After stepping back, repeating the next step keeps the steps ahead, and any other step drops them.
+- Locks aren't reentrant, and a thread that finishes keeps what it holds.
+- A step is an error if it unlocks a lock that its thread doesn't hold, puts a counter outside -999 to 999, or gives a semaphore more than 999 permits.
+- `break` is a step. Going round a `loop` isn't, so a `loop` can't be empty.
+- A semaphore's permits are shown as held only if every thread that signals it also waits on it.
+- The explanation names a cycle only if it's made of locks.
+- Blocks can nest about 1,000 deep.
+- Opening an example or reloading the file drops the steps, the search and its verdict. A reload that fails changes nothing.
+- The program exits with 1 if it can't use the model or the terminal, 2 for a wrong command line, and 130 after Ctrl-C.
