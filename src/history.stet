@@ -72,9 +72,7 @@ pub fn History.load(edit self, schedule: [Size]) {
   @schedule.clear()
   @states.truncate(1)
   @at = 0
-  for taken, thread in schedule {
-    invariant @model == old @model and @schedule[..@at] == schedule[..taken]
-
+  for thread in schedule {
     if not @step(thread) { panic("a search only finds schedules that can be run") }
   }
 }
