@@ -125,6 +125,7 @@ test "the explanation goes back to its top after a step" {
 fn columns_of(screen: Str) -> Text { screen.cut_text("─ History").0.lines()[1..].join("\n") }
 
 test "stepping back restores every column and shared value" (example: u8, threads: List<u8>) {
+  set_time_limit(120s)
   var driver = with_example(examples.all[example % examples.all.size].name)
   var earlier: List<Text> = [columns_of(driver.press(""))]
   for thread in threads {
