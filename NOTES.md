@@ -11,6 +11,8 @@
 4. A search that I cancel, or that hits its limit, says it's inconclusive.
 5. Stepping backward puts everything back exactly as it was.
 6. Locks and semaphores work as mine do: no thread takes or frees a lock that another holds, or gets a permit that isn't there.
+7. Where a semaphore's permits are shown as held, its held and free permits add up to its starting number, plus one for each signal given while none was held.
+8. After stepping backward or forward, each thread is shown holding exactly what it held at that step.
 
 ## Other rules
 - A search always begins at the start, whatever has been stepped by hand. Stepping still works while it runs, and a schedule that it finds replaces those steps.
@@ -20,7 +22,6 @@
 - Locks aren't reentrant, and a thread that finishes keeps what it holds.
 - A step is an error if it unlocks a lock that its thread doesn't hold, puts a counter outside -999 to 999, or gives a semaphore more than 999 permits.
 - `break` is a step. Going round a `loop` isn't, so a `loop` can't be empty.
-- A semaphore's permits are shown as held only if every thread that signals it also waits on it.
 - The explanation names a cycle only if it's made of locks.
 - Blocks can nest about 1,000 deep.
 - Opening an example or reloading the file drops the steps, the search and its verdict. A reload that fails changes nothing.

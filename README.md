@@ -64,6 +64,17 @@ Each statement, and each test, is one indivisible step. To model a race inside `
 
 A deadlock is when some thread is unfinished and **none** can move. A thread that spins in a loop is moving, even if others are stuck for good, so write a busy wait as `await`.
 
+## Who holds a permit
+
+A model can't always say whose permit a signal returns, so the columns and the explanations follow a convention. It has no effect on who can move, or on what a search finds.
+
+- A `wait` gives its thread one permit to hold.
+- A `signal` gives back the signaling thread's own oldest permit of that semaphore.
+- If that thread holds none, it gives back the one that has been held longest, whoever has it.
+- If nobody holds one, it only adds a free permit, and makes no difference to how a later `wait` is shown.
+
+Permits are shown as held only where every thread that signals the semaphore also waits on it, so those that a producer sends to a consumer aren't.
+
 ## What's proved
 
 These hold for every model, given the program's rules for one step. They say nothing about a run that crashes or runs out of memory.
@@ -79,4 +90,5 @@ These hold for every model, given the program's rules for one step. They say not
 
 - Reading a model, its error messages, its arithmetic and comparisons, and the rest of what a step does. Random models are run through the parser and the search, and compared with a separate, plain interpreter.
 - That a search ends, and that it reports a step that's an error.
-- Everything on the screen: the keys, the explanations, the permits shown as held, and that a search that's canceled or hits its limit is worded as inconclusive.
+- Who is shown holding each permit, and that the held and free permits add up. Random models are stepped backward and forward, and compared with a plain list of holders.
+- Everything else on the screen: the keys, the explanations, and that a search that's canceled or hits its limit is worded as inconclusive.

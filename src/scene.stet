@@ -1,29 +1,29 @@
 // Puts one moment of a run into words: what each thread holds, and who is stuck on what.
 import ./history { History }
+import ./loans { Loans }
 import ./machine { Fault, Holder, State, Status }
 import ./model { Instruction, Model, max_value }
 
-// `borrowed` has the permits that a thread has taken and not given back, by thread and semaphore.
+// `loans` has an item for each semaphore, which stays empty if its permits aren't shown as held.
 pub type Scene {
   pub readonly model: read Model,
   pub readonly state: read State,
-  borrowed: Map<(Size, Size), Int>,
+  loans: List<Loans>,
 }
 
 pub fn Scene.new(history: History) -> Scene {
   model = history.model
   is_lent = List.filled_by(model.semaphores.size, semaphore => lends_permits(model, semaphore))
-  var borrowed = Map<(Size, Size), Int>()
+  var loans = List.filled(model.semaphores.size, Loans())
   for step, thread in history.schedule[..history.at] {
     match history.instruction(step).operation {
-      :wait(semaphore) if is_lent[semaphore] => borrowed.get_or_insert((thread, semaphore), 0) += 1
-      :signal(semaphore) if is_lent[semaphore] =>
-        borrowed.get_or_insert((thread, semaphore), 0) -= 1
+      :wait(semaphore) if is_lent[semaphore] => loans[semaphore].wait(thread)
+      :signal(semaphore) if is_lent[semaphore] => loans[semaphore].signal(thread)
       else => {}
     }
   }
 
-  Scene { model: history.model, state: history.state(), borrowed }
+  Scene { model: history.model, state: history.state(), loans }
 }
 
 // A permit has no owner, but it reads as held if the threads that signal are those that wait. One
@@ -43,17 +43,13 @@ pub fn Scene.holdings(self, thread: Size) -> List<Text> {
   }
 
   for index, semaphore in @model.semaphores {
-    count = @permits_held(thread, index)
+    count = @loans[index].held_by(thread)
     if count > 0 {
       held.push(if count == 1 { semaphore.name } else { "{semaphore.name}×{count}" })
     }
   }
 
   held
-}
-
-fn Scene.permits_held(self, thread: Size, semaphore: Size) -> Int {
-  @borrowed.get((thread, semaphore)) else 0
 }
 
 // Says in a few words whether the thread can move, or what it's waiting for.
@@ -98,7 +94,7 @@ fn Scene.obstacle(self, thread: Size) -> Text {
       ", held by {@name(holder)}"
     }
     :wait(semaphore) => {
-      holders = @names_where(other => @permits_held(other, semaphore) > 0)
+      holders = @names_where(other => @loans[semaphore].held_by(other) > 0)
       if not holders.is_empty() { return ", held by {holders}" }
       senders = @names_where(other => @model.threads[other].has(:signal(semaphore)))
       if senders.is_empty() {
