@@ -1,8 +1,7 @@
 # Notes
 
 ## Open questions
-- **Is it a deadlock when two threads are stuck and a third loops forever?** SPEC.md asks for "none able to move", so it isn't, and neither is a loop that spins on a counter.
-- **What if a model has a bug of another kind,** such as unlocking a lock that the thread doesn't hold? SPEC.md is silent. That step is an error: it's never taken, and its thread doesn't count as stuck. The search goes on through the other orderings, and reports the shortest deadlock among them. If there's none, it shows the error and says it's inconclusive.
+None.
 
 ## Rules that must always hold
 1. A deadlock that I'm shown is real: its schedule runs from the start, and ends with some thread unfinished and none able to move.
@@ -21,6 +20,7 @@
 - After stepping back, repeating the next step keeps the steps ahead, and any other step drops them.
 - Locks aren't reentrant, and a thread that finishes keeps what it holds.
 - A step is an error if it unlocks a lock that its thread doesn't hold, puts a counter outside -999 to 999, or gives a semaphore more than 999 permits.
+- A step that's an error is never taken, and its thread doesn't count as stuck. The search goes on through the other orderings, and reports the shortest deadlock among them. If there's none, it shows the error and says it's inconclusive.
 - `break` is a step. Going round a `loop` isn't, so a `loop` can't be empty.
 - The explanation names a cycle only if it's made of locks.
 - Blocks can nest about 1,000 deep.
