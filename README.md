@@ -85,10 +85,11 @@ These hold for every model, given the program's rules for one step. They say not
 - The verdict that the program keeps is always about the model that's open, and a deadlock's schedule is loaded as soon as it's found.
 - At every point in the history, the locks, permits, counters and threads' positions are exactly what the steps up to there lead to. A step and then a step back leave them as they were.
 - No step takes or frees a lock that another thread holds. A thread gets past `lock` only by taking a free lock, and past `wait` only by taking a permit.
+- Where a semaphore's permits are shown as held, the number counted as held and the number that are free add up to its starting number, plus one for each signal given while none was held. That's so at every point in the history.
 
 ## What's only tested
 
 - Reading a model, its error messages, its arithmetic and comparisons, and the rest of what a step does. Random models are run through the parser and the search, and compared with a separate, plain interpreter.
 - That a search ends, and that it reports a step that's an error.
-- Who is shown holding each permit, and that the held and free permits add up. Random models are stepped backward and forward, and compared with a plain list of holders.
+- Which semaphores' permits are shown as held, who holds each one, and that the screen shows all that were counted. Random models are stepped backward and forward, and compared with a plain list of holders.
 - Everything else on the screen: the keys, the explanations, and that a search that's canceled or hits its limit is worded as inconclusive.

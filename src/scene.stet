@@ -12,10 +12,26 @@ pub type Scene {
 }
 
 pub fn Scene.new(history: History) -> Scene {
+  // No permit is held twice or lost.
+  claim every semaphore in 0..history.model.semaphores.size {
+    if lends_permits(history.model, semaphore) {
+      result.loans[semaphore].total() + result.state.permits[semaphore]
+        == permit_count(history, semaphore, history.at)
+    }
+  }
+
   model = history.model
   is_lent = List.filled_by(model.semaphores.size, semaphore => lends_permits(model, semaphore))
   var loans = List.filled(model.semaphores.size, Loans())
   for step, thread in history.schedule[..history.at] {
+    invariant loans.size == model.semaphores.size and every semaphore in 0..loans.size {
+      if is_lent[semaphore] {
+        loans[semaphore].total() + history.states[step].permits[semaphore]
+          == permit_count(history, semaphore, step)
+      }
+    }
+
+    prove machine.step(model, history.states[step], thread) == history.states[step + 1]
     match history.instruction(step).operation {
       :wait(semaphore) if is_lent[semaphore] => loans[semaphore].wait(thread)
       :signal(semaphore) if is_lent[semaphore] => loans[semaphore].signal(thread)
@@ -24,6 +40,17 @@ pub fn Scene.new(history: History) -> Scene {
   }
 
   Scene { model: history.model, state: history.state(), loans }
+}
+
+// The semaphore's starting number, plus one for each signal given while all its permits were free.
+spec fn permit_count(history: History, semaphore: Size, steps: Size) -> Int {
+  require semaphore < history.model.semaphores.size and steps <= history.schedule.size
+
+  if steps == 0 { return history.model.semaphores[semaphore].initial }
+  before = permit_count(history, semaphore, steps - 1)
+  is_signal = history.instruction(steps - 1).operation == :signal(semaphore)
+  was_none_held = history.states[steps - 1].permits.get(semaphore) is some(free) and free == before
+  if is_signal and was_none_held { before + 1 } else { before }
 }
 
 // A permit has no owner, but it reads as held if the threads that signal are those that wait. One
