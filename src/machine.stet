@@ -1,5 +1,7 @@
 // The rules by which a model runs. Stepping by hand and the search both go through `step`.
-import ./model { Instruction, Model, Operation, Permits, Position, Value, max_value }
+import ./model {
+  Instruction, Model, Operation, Permits, Position, Value, is_true, max_value, value_of,
+}
 
 // All that changes as a model runs. Each list matches one of the model's.
 pub data State {
@@ -35,6 +37,11 @@ pub fn next_instruction(model: Model, state: State, thread: Size) -> read Instru
 }
 
 pub fn status(model: Model, state: State, thread: Size) -> Status {
+  // So a thread is ready exactly when it's none of these.
+  claim (result is :finished) == has_finished(model, state, thread)
+  claim (result is :blocked) == has_to_wait(model, state, thread)
+  claim (result is :faulty(_)) == would_err(model, state, thread)
+
   instruction = next_instruction(model, state, thread) else return :finished
   match instruction.operation {
     :lock(lock) => if state.holders[lock] is none { :ready } else { :blocked }
@@ -143,16 +150,28 @@ spec fn has_finished(model: Model, state: State, thread: Size) -> Bool {
 
 // This says when a thread can't move without asking `status`, which it's a check on.
 spec fn has_to_wait(model: Model, state: State, thread: Size) -> Bool {
-  code = model.threads.get(thread) else return false
-  position = state.positions.get(thread) else return false
-  instruction = code.instructions.get(position) else return false
+  instruction = upcoming(model, state, thread) else return false
   match instruction.operation {
     :lock(lock) => state.holders.get(lock) is some(holder) and holder is not none
     :wait(semaphore) => state.permits.get(semaphore) is some(permits) and permits == 0
-    :wait_until(condition) =>
-      condition.holds(state.counters) returns _ and not condition.holds(state.counters)
+    :wait_until(condition) => not is_true(condition, state.counters)
     else => false
   }
+}
+
+// A step that's an error, in NOTES.md's words.
+spec fn would_err(model: Model, state: State, thread: Size) -> Bool {
+  instruction = upcoming(model, state, thread) else return false
+  match instruction.operation {
+    :unlock(lock) => not (state.holders.get(lock) is some(some(holder)) and holder == thread)
+    :signal(semaphore) => state.permits.get(semaphore) is some(permits) and permits + 1 > 999
+    :assign(_, sum) => not -999 <= value_of(sum, state.counters) <= 999
+    else => false
+  }
+}
+
+spec fn upcoming(model: Model, state: State, thread: Size) -> Instruction? {
+  (try model.threads.get(thread)).instructions.get(try state.positions.get(thread))
 }
 
 // Returns the state that a schedule leads to from the start, or none if a step can't be taken.

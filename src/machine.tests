@@ -99,3 +99,9 @@ test "a step that's an error is never taken, and isn't a deadlock" {
   expect status(model, state, 0) == :faulty(fault)
   expect step(model, state, 0) is none and not is_deadlocked(model, state)
 }
+
+test "a step may reach a limit" {
+  model = two_threads([:signal(0), :assign(0, counter_plus(1))], [], initial: 998)
+  state = after_steps(model, [0, 0])
+  expect state.permits == [999] and state.counters == [999]
+}

@@ -86,6 +86,8 @@ pub fn Condition.counters(self) -> List<Size> {
 }
 
 pub fn Sum.value(self, counters: [Value]) -> Int {
+  claim result == value_of(self, counters)
+
   @terms.sum(term => {
     value: Int = match term.operand {
       :number(number) => number
@@ -97,6 +99,8 @@ pub fn Sum.value(self, counters: [Value]) -> Int {
 }
 
 pub fn Comparison.holds(self, counters: [Value]) -> Bool {
+  claim result == is_true_comparison(self, counters)
+
   left = @left.value(counters)
   right = @right.value(counters)
   match @relation {
@@ -110,5 +114,35 @@ pub fn Comparison.holds(self, counters: [Value]) -> Bool {
 }
 
 pub fn Condition.holds(self, counters: [Value]) -> Bool {
+  claim result == is_true(self, counters)
+
   @alternatives.any(comparisons => comparisons.all(comparison => comparison.holds(counters)))
+}
+
+// These say what sums and conditions mean without asking the code above, which they're a check on.
+pub spec fn value_of(sum: Sum, counters: [Value]) -> Int {
+  sum.terms.sum(term => (if term.is_negated { -1 } else { 1 }) * amount(term.operand, counters))
+}
+
+spec fn amount(operand: Operand, counters: [Value]) -> Int {
+  match operand {
+    :number(number) => number
+    :counter(counter) => counters.get(counter) else 0
+  }
+}
+
+pub spec fn is_true(condition: Condition, counters: [Value]) -> Bool {
+  any comparisons in condition.alternatives {
+    every comparison in comparisons { is_true_comparison(comparison, counters) }
+  }
+}
+
+spec fn is_true_comparison(comparison: Comparison, counters: [Value]) -> Bool {
+  difference = value_of(comparison.left, counters) - value_of(comparison.right, counters)
+  if difference < 0 { return comparison.relation is :less | :at_most | :unequal }
+  if difference > 0 {
+    return comparison.relation is :greater | :at_least | :unequal
+  }
+
+  comparison.relation is :equal | :at_most | :at_least
 }
