@@ -23,6 +23,14 @@ pub type Fault =
   | out_of_range(counter: Size, value: Int)
 
 pub fn start(model: Model) -> State {
+  claim result.positions.size == model.threads.size and every at in result.positions { at == 0 }
+  claim result.holders.size == model.locks.size
+    and every holder in result.holders { holder is none }
+  claim result.permits.size == model.semaphores.size
+    and every at, semaphore in model.semaphores { result.permits[at] == semaphore.initial }
+  claim result.counters.size == model.counters.size
+    and every at, counter in model.counters { result.counters[at] == counter.initial }
+
   State {
     positions: List.filled(model.threads.size, Position(0)),
     holders: List<Holder?>.filled(model.locks.size, none),
@@ -67,6 +75,15 @@ pub fn status(model: Model, state: State, thread: Size) -> Status {
 pub fn step(model: Model, state: State, thread: Size) -> State? {
   claim (result is not none) == (status(model, state, thread) is :ready)
 
+  // A step does what its statement says, and changes nothing else.
+  claim if result is some(after) {
+    upcoming(model, state, thread) is some(taken)
+      and after.positions == state.positions.with_item_at(thread, destination(taken, state))
+      and changes_locks(taken.operation, thread, state.holders, after.holders)
+      and changes_permits(taken.operation, state.permits, after.permits)
+      and changes_counters(taken.operation, state.counters, after.counters)
+  }
+
   // No thread takes or frees a lock that another holds, or gives a lock to another.
   claim if result is some(after) {
     after.holders.size == state.holders.size and every lock, holder in state.holders {
@@ -82,6 +99,15 @@ pub fn step(model: Model, state: State, thread: Size) -> State? {
       :lock(lock) => state.holders[lock] is none and after.holders[lock] is not none
       :wait(semaphore) => 0 <= after.permits[semaphore] == state.permits[semaphore] - 1
       else => true
+    }
+  }
+
+  // Only a `signal` makes a permit, and only one, and only a `wait` uses one up.
+  claim if result is some(after) and upcoming(model, state, thread) is some(taken) {
+    every semaphore, permits in state.permits {
+      after.permits[semaphore] == permits
+        or (after.permits[semaphore] == permits + 1 and taken.operation == :signal(semaphore))
+        or (after.permits[semaphore] == permits - 1 and taken.operation == :wait(semaphore))
     }
   }
 
@@ -172,6 +198,53 @@ spec fn would_err(model: Model, state: State, thread: Size) -> Bool {
 
 spec fn upcoming(model: Model, state: State, thread: Size) -> Instruction? {
   (try model.threads.get(thread)).instructions.get(try state.positions.get(thread))
+}
+
+spec fn destination(instruction: Instruction, state: State) -> Position {
+  is_refused = match instruction.operation {
+    :try_lock(lock) => state.holders.get(lock) is some(some(_))
+    :branch(condition) => not is_true(condition, state.counters)
+    else => false
+  }
+
+  if is_refused { instruction.otherwise } else { instruction.next }
+}
+
+spec fn changes_locks(
+  operation: Operation,
+  thread: Size,
+  before: [Holder?],
+  after: [Holder?],
+) -> Bool {
+  after.size == before.size and every lock, holder in before {
+    if holder is none and (operation == :lock(lock) or operation == :try_lock(lock)) {
+      after[lock] is some(taker) and taker == thread
+    } else if operation == :unlock(lock) {
+      after[lock] is none
+    } else {
+      after[lock] == holder
+    }
+  }
+}
+
+spec fn changes_permits(operation: Operation, before: [Permits], after: [Permits]) -> Bool {
+  after.size == before.size and every semaphore, permits in before {
+    after[semaphore] - permits == match operation {
+      :wait(named) if named == semaphore => -1
+      :signal(named) if named == semaphore => 1
+      else => 0
+    }
+  }
+}
+
+spec fn changes_counters(operation: Operation, before: [Value], after: [Value]) -> Bool {
+  after.size == before.size and every counter, value in before {
+    if operation is :assign(named, sum) and named == counter {
+      after[counter] == value_of(sum, before)
+    } else {
+      after[counter] == value
+    }
+  }
 }
 
 // Returns the state that a schedule leads to from the start, or none if a step can't be taken.
