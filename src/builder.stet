@@ -1,22 +1,28 @@
 // Puts a thread together as its source is read, and links each instruction to the next.
-import ./model { Instruction, Line, Operation, Position, Thread }
+import ./model { Instruction, Line, Operation, Position, Scope, Thread }
 
 // A way out of an instruction.
 pub type Exit = next(Size) | otherwise(Size)
 
 pub type Builder {
+  pub readonly scope: Scope,
   thread: Thread,
   open_exits: List<Exit> = [],        // These lead to whichever instruction is added next.
   loop_exits: List<List<Exit>> = [],  // The breaks in each loop that's open, innermost last.
   depth: Size = 0,
 }
+  claim @thread.is_in_range(@scope)
 
-pub fn Builder.new(name: Str) -> Builder { Builder { thread: Thread { name } } }
+pub fn Builder.new(name: Str, scope: Scope) -> Builder {
+  Builder { scope, thread: Thread { name } }
+}
 
 // Returns the position that the next instruction will have.
 pub fn Builder.position(self) -> Size { @thread.instructions.size }
 
 pub fn Builder.add(edit self, take operation: Operation, text: Str, source_line: Size) {
+  proved require operation.is_in_range(@scope)
+
   position = @position()
   @jump_to(position)
   listing_line = @thread.listing.size
@@ -43,6 +49,8 @@ pub fn Builder.rejoin(edit self, take exits: List<Exit>) { @open_exits.append(ex
 pub fn Builder.begin_loop(edit self, take exits: List<Exit>) { @loop_exits.push(exits) }
 
 pub fn Builder.end_loop(edit self, top: Size) {
+  proved require top <= @position()
+
   @jump_to(top)
   @open_exits = @loop_exits.pop() else panic("a loop is begun before it's ended")
 }
@@ -56,6 +64,8 @@ pub fn Builder.leave_loop(edit self) -> Bool {
 
 // Closes the open exits, by leading them to `target`.
 fn Builder.jump_to(edit self, target: Size) {
+  proved require target <= @position()
+
   for exit in replace(edit @open_exits, []) {
     match exit {
       :next(from) => @thread.instructions[from].next = Position(target)
@@ -65,6 +75,8 @@ fn Builder.jump_to(edit self, target: Size) {
 }
 
 pub fn Builder.finish(take self) -> Thread {
+  claim result.is_in_range(old @scope)
+
   @jump_to(@position())
   @thread
 }

@@ -2,6 +2,9 @@
 part of parser
 
 fn Parser.if_statement(edit self, edit code: Builder) {
+  proved require code.scope == @model.scope()
+  claim only_adds_code(old self, self, old code, code)
+
   var finished_branches = List<builder.Exit>(), first = @peek()
   loop {
     test_position = @tested_header(edit code, first)
@@ -20,6 +23,9 @@ fn Parser.if_statement(edit self, edit code: Builder) {
 }
 
 fn Parser.while_statement(edit self, edit code: Builder) {
+  proved require code.scope == @model.scope()
+  claim only_adds_code(old self, self, old code, code)
+
   top = @tested_header(edit code, @peek())
   code.begin_loop([:otherwise(top)])
   @nested_block(edit code)
@@ -27,6 +33,9 @@ fn Parser.while_statement(edit self, edit code: Builder) {
 }
 
 fn Parser.loop_statement(edit self, edit code: Builder) {
+  proved require code.scope == @model.scope()
+  claim only_adds_code(old self, self, old code, code)
+
   keyword = @peek()
   @at += 1
   top = code.position()
@@ -52,6 +61,10 @@ fn Parser.break_statement(edit self, edit code: Builder) {
 // Reads `if` or `while` and its test, and returns that instruction's position. The listing shows it
 // from `first`, which may be an `else` before it.
 fn Parser.tested_header(edit self, edit code: Builder, first: Token) -> Size {
+  proved require code.scope == @model.scope()
+  claim only_adds_code(old self, self, old code, code)
+  claim if succeeds { result < code.position() }
+
   @at += 1
   operation: Operation = if @eat("trylock") {
     :try_lock(@declared(:mutex))
@@ -65,6 +78,9 @@ fn Parser.tested_header(edit self, edit code: Builder, first: Token) -> Size {
 }
 
 fn Parser.nested_block(edit self, edit code: Builder) {
+  proved require code.scope == @model.scope()
+  claim only_adds_code(old self, self, old code, code)
+
   code.indent()
   @block(edit code)
   code.outdent()

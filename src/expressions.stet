@@ -16,6 +16,9 @@ fn Parser.assignment(edit self) -> Operation {
 
 // `and` binds more tightly than `or`.
 fn Parser.condition(edit self) -> Condition {
+  claim declares_nothing(old self, self)
+  claim if succeeds { result.is_in_range(@model.counters.size) }
+
   var alternatives = List<List<Comparison>>()
   loop {
     var comparisons: List<Comparison> = [@comparison()]
@@ -26,6 +29,9 @@ fn Parser.condition(edit self) -> Condition {
 }
 
 fn Parser.comparison(edit self) -> Comparison {
+  claim declares_nothing(old self, self)
+  claim if succeeds { result.is_in_range(@model.counters.size) }
+
   left = @sum()
   token = @peek()
   relation = Relation.all.first_where(each => each.symbol == token.text)
@@ -35,6 +41,9 @@ fn Parser.comparison(edit self) -> Comparison {
 }
 
 fn Parser.sum(edit self) -> Sum {
+  claim declares_nothing(old self, self)
+  claim if succeeds { result.is_in_range(@model.counters.size) }
+
   var terms = List<Term>(), is_negated = @eat("-")
   loop {
     terms.push(Term { operand: @operand(), is_negated })

@@ -13,12 +13,12 @@ fn straight_thread(operations: [Operation]) -> Thread {
 
 // It has two locks, a semaphore and a counter, which both start at `initial`.
 fn two_threads(first: [Operation], second: [Operation], initial: Permits = 1) -> Model {
-  Model {
-    locks: ["a", "b"],
-    semaphores: [Semaphore { name: "s", initial }],
-    counters: [Counter { name: "n", initial }],
-    threads: [straight_thread(first), straight_thread(second)],
-  }
+  var model = Model()
+  for name in ["a", "b"] { model.add_lock(name) }
+  model.add_semaphore(Semaphore { name: "s", initial })
+  model.add_counter(Counter { name: "n", initial })
+  for operations in [first, second] { model.add_thread(straight_thread(operations)) }
+  model
 }
 
 fn after_steps(model: Model, schedule: [Size]) -> State {

@@ -9,11 +9,42 @@ pub const max_value = 999
 pub type Value = i16 where -max_value <= it <= max_value
 pub type Permits = i16 where 0 <= it <= max_value
 
-pub data Model {
-  locks: List<Text> = [],
-  semaphores: List<Semaphore> = [],
-  counters: List<Counter> = [],
-  threads: List<Thread> = [],
+// A state names the holder of a lock by a u32.
+const max_threads = 1 << 32
+
+pub type Model {
+  pub readonly locks: List<Text> = [],
+  pub readonly semaphores: List<Semaphore> = [],
+  pub readonly counters: List<Counter> = [],
+  pub readonly threads: List<Thread> = [],
+}
+  // No model names something that it doesn't have, or jumps out of a thread.
+  claim every thread in @threads {
+    thread.is_in_range(Scope {
+      locks: @locks.size,
+      semaphores: @semaphores.size,
+      counters: @counters.size,
+    })
+  }
+  claim @threads.size <= max_threads
+
+pub fn Model.new() -> Model { Model {} }
+
+pub fn Model.add_lock(edit self, name: Str) { @locks.push(name) }
+pub fn Model.add_semaphore(edit self, take semaphore: Semaphore) { @semaphores.push(semaphore) }
+pub fn Model.add_counter(edit self, take counter: Counter) { @counters.push(counter) }
+
+pub fn Model.add_thread(edit self, take thread: Thread) {
+  proved require thread.is_in_range(@scope()) and @threads.size < max_threads
+
+  @threads.push(thread)
+}
+
+// How many of each kind of thing there are for a thread to name.
+pub data Scope { locks: Size, semaphores: Size, counters: Size }
+
+pub fn Model.scope(self) -> Scope {
+  Scope { locks: @locks.size, semaphores: @semaphores.size, counters: @counters.size }
 }
 
 pub data Semaphore { name: Text, initial: Permits }
@@ -145,4 +176,38 @@ spec fn is_true_comparison(comparison: Comparison, counters: [Value]) -> Bool {
   }
 
   comparison.relation is :equal | :at_most | :at_least
+}
+
+pub spec fn Thread.is_in_range(self, scope: Scope) -> Bool {
+  every instruction in @instructions {
+    instruction.operation.is_in_range(scope)
+      and instruction.next <= @instructions.size
+      and instruction.otherwise <= @instructions.size
+  }
+}
+
+pub spec fn Operation.is_in_range(self, scope: Scope) -> Bool {
+  match self {
+    :lock(lock) | :unlock(lock) | :try_lock(lock) => lock < scope.locks
+    :wait(semaphore) | :signal(semaphore) => semaphore < scope.semaphores
+    :assign(counter, sum) => counter < scope.counters and sum.is_in_range(scope.counters)
+    :wait_until(condition) | :branch(condition) => condition.is_in_range(scope.counters)
+    :pass => true
+  }
+}
+
+pub spec fn Condition.is_in_range(self, counters: Size) -> Bool {
+  every comparisons in @alternatives {
+    every comparison in comparisons { comparison.is_in_range(counters) }
+  }
+}
+
+pub spec fn Comparison.is_in_range(self, counters: Size) -> Bool {
+  @left.is_in_range(counters) and @right.is_in_range(counters)
+}
+
+pub spec fn Sum.is_in_range(self, counters: Size) -> Bool {
+  every term in @terms {
+    if term.operand is :counter(counter) { counter < counters }
+  }
 }

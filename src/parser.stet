@@ -25,8 +25,22 @@ type Parser {
   source: Str,
   tokens: List<Token>,
   at: Size = 0,
-  model: Model = Model {},
+  model: Model = Model(),
   names: Map<Text, Declaration> = Map(),
+}
+  // A name stands for something that the model has. A thread is named before it's read.
+  claim every _, declared in @names {
+    declared.kind is :thread or declared.index < count_of(@model, declared.kind)
+  }
+  claim @model.threads.size <= @names.size
+
+spec fn count_of(model: Model, kind: NameKind) -> Size {
+  match kind {
+    :mutex => model.locks.size
+    :semaphore => model.semaphores.size
+    :counter => model.counters.size
+    :thread => model.threads.size
+  }
 }
 
 // Fails with the first mistake in the source.
@@ -53,7 +67,7 @@ fn Parser.declaration(edit self) {
   @at += 1
   loop {
     match kind {
-      :mutex => @model.locks.push(@declare(kind, @model.locks.size))
+      :mutex => @mutex()
       :semaphore => @semaphore()
       else => @counter()
     }
@@ -62,27 +76,48 @@ fn Parser.declaration(edit self) {
   }
 }
 
+fn Parser.mutex(edit self) {
+  name = @new_name(:mutex)
+  @model.add_lock(name.text)
+  @declare(name, :mutex, @model.locks.size - 1)
+}
+
 fn Parser.semaphore(edit self) {
-  name = @declare(:semaphore, @model.semaphores.size)
+  name = @new_name(:semaphore)
   if not @eat("=") { fail @peek().unexpected("`=` and the number of permits") }
   first = @peek()
   initial = Permits.of(@number()) else fail first.mistake("permits can't be negative")
-  @model.semaphores.push(Semaphore { name, initial })
+  @model.add_semaphore(Semaphore { name: name.text, initial })
+  @declare(name, :semaphore, @model.semaphores.size - 1)
 }
 
 fn Parser.counter(edit self) {
-  name = @declare(:counter, @model.counters.size)
+  name = @new_name(:counter)
   initial: Value = if @eat("=") { @number() } else { 0 }
-  @model.counters.push(Counter { name, initial })
+  @model.add_counter(Counter { name: name.text, initial })
+  @declare(name, :counter, @model.counters.size - 1)
 }
 
 fn Parser.thread(edit self) {
-  var code = Builder(@declare(:thread, @model.threads.size))
+  name = @new_name(:thread)
+  @declare(name, :thread, @model.threads.size)
+  var code = Builder(name.text, @model.scope())
   @block(edit code) catch TooDeep(_) { fail @peek().mistake("blocks are nested too deeply") }
-  @model.threads.push(code.finish())
+  @model.add_thread(code.finish())
+}
+
+// Reading a statement declares nothing, and takes no instruction away.
+spec fn only_adds_code(before: Parser, after: Parser, had: Builder, code: Builder) -> Bool {
+  declares_nothing(before, after) and code.scope == had.scope and code.position() >= had.position()
+}
+
+spec fn declares_nothing(before: Parser, after: Parser) -> Bool {
+  after.model == before.model and identical(after.names, before.names)
 }
 
 fn Parser.block(edit self, edit code: Builder) {
+  proved require code.scope == @model.scope()
+  claim only_adds_code(old self, self, old code, code)
   max_depth max_nesting
 
   opening = @peek()
@@ -96,6 +131,9 @@ fn Parser.block(edit self, edit code: Builder) {
 }
 
 fn Parser.statement(edit self, edit code: Builder) {
+  proved require code.scope == @model.scope()
+  claim only_adds_code(old self, self, old code, code)
+
   first = @peek()
   match first.text {
     "if" => @if_statement(edit code)
@@ -112,6 +150,9 @@ fn Parser.statement(edit self, edit code: Builder) {
 }
 
 fn Parser.operation(edit self) -> Operation {
+  claim declares_nothing(old self, self)
+  claim if succeeds { result.is_in_range(@model.scope()) }
+
   if @eat("lock") { return :lock(@declared(:mutex)) }
   if @eat("unlock") { return :unlock(@declared(:mutex)) }
   if @eat("wait") { return :wait(@declared(:semaphore)) }
@@ -131,15 +172,20 @@ fn Parser.operation(edit self) -> Operation {
   fail first.unexpected("lock, unlock, wait, signal, await, work, if, while, loop or an assignment")
 }
 
-// Reads a new name, and returns it.
-fn Parser.declare(edit self, kind: NameKind, index: Size) -> Text {
+// Reads a name that hasn't been declared.
+fn Parser.new_name(edit self, kind: NameKind) -> Token {
   name = @name(kind)
   if @names.get(name.text) is some(earlier) {
     fail name.mistake("`{name.text}` is already a {earlier.kind.name}, on line {earlier.line}")
   }
 
+  name
+}
+
+fn Parser.declare(edit self, name: Token, kind: NameKind, index: Size) {
+  proved require kind is :thread or index < count_of(@model, kind)
+
   @names[name.text] = Declaration { kind, index, line: name.line }
-  name.text
 }
 
 // Reads a name that was declared earlier, and returns its index.
