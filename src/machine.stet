@@ -1,6 +1,9 @@
 // The rules by which a model runs. Stepping by hand and the search both go through `step`.
+part proofs/machine
+
 import ./model {
-  Instruction, Model, Operation, Permits, Position, Value, is_true, max_value, value_of,
+  Condition, Sum, Instruction, Model, Operation, Permits, Position, Value, is_true, max_value,
+  value_of,
 }
 
 // All that changes as a model runs. Each list matches one of the model's.
@@ -9,6 +12,15 @@ pub data State {
   holders: List<Holder?>,
   permits: List<Permits>,
   counters: List<Value>,
+}
+
+// The state has an item for each of the model's, and every thread is in its code or just past it.
+pub spec fn fits(model: Model, state: State) -> Bool {
+  state.positions.size == model.threads.size
+    and state.holders.size == model.locks.size
+    and state.permits.size == model.semaphores.size
+    and state.counters.size == model.counters.size
+    and every thread, code in model.threads { state.positions[thread] <= code.instructions.size }
 }
 
 // The thread that holds a lock. It's narrow because a search keeps millions of states.
@@ -73,6 +85,7 @@ pub fn status(model: Model, state: State, thread: Size) -> Status {
 
 // Returns the state after the thread's next instruction, or none if the thread isn't ready.
 pub fn step(model: Model, state: State, thread: Size) -> State? {
+  claim if fits(model, state) and result is some(after) { fits(model, after) }
   claim (result is not none) == (status(model, state, thread) is :ready)
 
   // A step does what its statement says, and changes nothing else.
@@ -249,7 +262,23 @@ spec fn changes_counters(operation: Operation, before: [Value], after: [Value]) 
 
 // Returns the state that a schedule leads to from the start, or none if a step can't be taken.
 pub spec fn run(model: Model, schedule: [Size]) -> State? {
+  claim if result is some(state) { fits(model, state) }
+
   thread = schedule.last() else return start(model)
   before = try run(model, schedule[..schedule.size - 1])
   if thread < model.threads.size { step(model, before, thread) } else { none }
+}
+
+// To a proof, a step that panics is one that can't be taken. This shows that no schedule is lost
+// that way: it goes on by any thread that's unfinished, needn't wait and wouldn't make an error.
+pub proof fn every_move_is_run(model: Model, schedule: [Size], thread: Size) {
+  require thread < model.threads.size
+  claim if run(model, schedule) is some(state) {
+    (run(model, schedule + [thread]) is none)
+      == (has_finished(model, state, thread)
+        or has_to_wait(model, state, thread)
+        or would_err(model, state, thread))
+  }
+
+  if run(model, schedule) is some(state) { step_returns(model, state, thread) }
 }
