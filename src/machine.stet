@@ -181,6 +181,12 @@ pub spec fn is_deadlock(model: Model, state: State) -> Bool {
     }
 }
 
+pub spec fn has_error(model: Model, state: State) -> Bool {
+  opaque
+
+  any thread in 0..model.threads.size { would_err(model, state, thread) }
+}
+
 spec fn has_finished(model: Model, state: State, thread: Size) -> Bool {
   model.threads.get(thread) is some(code)
     and state.positions.get(thread) is some(position)
@@ -199,7 +205,7 @@ spec fn has_to_wait(model: Model, state: State, thread: Size) -> Bool {
 }
 
 // A step that's an error, in NOTES.md's words.
-spec fn would_err(model: Model, state: State, thread: Size) -> Bool {
+pub spec fn would_err(model: Model, state: State, thread: Size) -> Bool {
   instruction = upcoming(model, state, thread) else return false
   match instruction.operation {
     :unlock(lock) => not (state.holders.get(lock) is some(some(holder)) and holder == thread)

@@ -2,7 +2,9 @@
 // It works a slice at a time, so that the screen can show its progress and take keys.
 part proofs/search
 
-import ./machine { State, is_deadlock, is_deadlocked, run, start, status, step }
+import ./machine {
+  State, has_error, would_err, is_deadlock, is_deadlocked, run, start, status, step,
+}
 import ./model { Model }
 
 // A schedule is the threads that take each step from the start, in order.
@@ -18,11 +20,15 @@ pub spec fn is_true_of(model: Model, verdict: Verdict) -> Bool {
   match verdict {
     :deadlock(schedule) =>
       ends_in_deadlock(model, schedule) and has_no_deadlock_under(model, schedule.size)
-    :deadlock_free | :fault(_) => every schedule: List<Size> {
-      not ends_in_deadlock(model, schedule)
-    }
+    :deadlock_free => has_no_deadlock(model)
+      and every schedule: List<Size> { not ends_at_error(model, schedule) }
+    :fault(schedule) => has_no_deadlock(model) and ends_at_error(model, schedule)
     :limit_reached | :canceled => true
   }
+}
+
+pub spec fn has_no_deadlock(model: Model) -> Bool {
+  every schedule: List<Size> { not ends_in_deadlock(model, schedule) }
 }
 
 pub spec fn has_no_deadlock_under(model: Model, steps: Int) -> Bool {
@@ -33,6 +39,10 @@ pub spec fn has_no_deadlock_under(model: Model, steps: Int) -> Bool {
 
 pub spec fn ends_in_deadlock(model: Model, schedule: [Size]) -> Bool {
   run(model, schedule) is some(state) and is_deadlock(model, state)
+}
+
+pub spec fn ends_at_error(model: Model, schedule: [Size]) -> Bool {
+  run(model, schedule) is some(state) and has_error(model, state)
 }
 
 // How a state was first reached: by a step of `thread`, from the state at position `parent`.
@@ -52,7 +62,7 @@ pub type Search {
   claim is_breadth_first(@visits, @explored)
   claim every at in 0..@explored { not is_deadlock(@model, @visits.key_at(at)) }
   claim every at in 0..@explored { is_explored(@model, @visits, at) }
-  claim if @first_faulty is some(at) { at < @visits.size }
+  claim knows_of_errors(@model, @visits, @explored, @first_faulty)
 
 pub fn Search.new(take model: Model, max_states: Size) -> Search {
   claim result.model == old model
@@ -137,7 +147,10 @@ fn Search.explore_next(edit self) -> Bool {
     invariant is_tree(@model, @visits)
     invariant every at in 0..parent { is_explored(@model, @visits, at) }
     invariant every tried in 0..thread { has_successor(@model, @visits, parent, tried) }
-    invariant if @first_faulty is some(at) { at < @visits.size }
+    invariant knows_of_errors(@model, @visits, parent, @first_faulty)
+    invariant if @first_faulty is none {
+      every tried in 0..thread { not would_err(@model, state, tried) }
+    }
 
     if step(@model, state, thread) is some(next) {
       if @visits.has(next) { continue }

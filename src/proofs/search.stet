@@ -44,6 +44,20 @@ spec fn is_found_within(visits: Map<State, Visit>, state: State, steps: Int) -> 
   visits.get(state) is some(visit) and visit.depth <= steps
 }
 
+// `faulty` is a state that has an error, or else none of those that have been explored has one.
+spec fn knows_of_errors(
+  model: Model,
+  visits: Map<State, Visit>,
+  explored: Size,
+  faulty: Size?,
+) -> Bool {
+  if faulty is some(at) {
+    return at < visits.size and has_error(model, visits.key_at(at))
+  }
+
+  explored <= visits.size and every at in 0..explored { not has_error(model, visits.key_at(at)) }
+}
+
 spec fn path(visits: Map<State, Visit>, at: Size) -> [Size] {
   decreases at
 
