@@ -18,8 +18,9 @@ pub type Verdict =
 // What each verdict promises about the model.
 pub spec fn is_true_of(model: Model, verdict: Verdict) -> Bool {
   match verdict {
-    :deadlock(schedule) =>
-      ends_in_deadlock(model, schedule) and has_no_deadlock_under(model, schedule.size)
+    :deadlock(schedule) => ends_in_deadlock(model, schedule)
+      and has_no_deadlock_under(model, schedule.size)
+      and has_no_deadlock_before(model, schedule)
     :deadlock_free => has_no_deadlock(model)
       and every schedule: List<Size> { not ends_at_error(model, schedule) }
     :fault(schedule) => has_no_deadlock(model) and ends_at_error(model, schedule)
@@ -35,6 +36,21 @@ pub spec fn has_no_deadlock_under(model: Model, steps: Int) -> Bool {
   every schedule: List<Size> {
     if schedule.size < steps { not ends_in_deadlock(model, schedule) }
   }
+}
+
+// No schedule of the same length that comes earlier in the order of the threads has one.
+spec fn has_no_deadlock_before(model: Model, schedule: [Size]) -> Bool {
+  every other: List<Size> {
+    if comes_before(other, schedule) { not ends_in_deadlock(model, other) }
+  }
+}
+
+// They're the same length, and where they first differ, `early` steps the earlier thread.
+spec fn comes_before(early: [Size], late: [Size]) -> Bool {
+  opaque
+
+  early.size == late.size
+    and any at in 0..late.size { early[..at] == late[..at] and early[at] < late[at] }
 }
 
 pub spec fn ends_in_deadlock(model: Model, schedule: [Size]) -> Bool {
@@ -60,6 +76,7 @@ pub type Search {
   claim @explored <= @visits.size
   claim is_tree(@model, @visits)
   claim is_breadth_first(@visits, @explored)
+  claim is_in_thread_order(@model, @visits)
   claim every at in 0..@explored { not is_deadlock(@model, @visits.key_at(at)) }
   claim every at in 0..@explored { is_explored(@model, @visits, at) }
   claim knows_of_errors(@model, @visits, @explored, @first_faulty)
@@ -118,6 +135,10 @@ pub fn Search.advance(edit self, count: Size) -> Verdict? {
     }
 
     if is_deadlocked(@model, @visits.key_at(@explored)) {
+      prove every schedule: List<Size> { is_found_first(self, schedule, @explored) } by {
+        finds_first(self, schedule, @explored)
+      }
+
       return :deadlock(@schedule_to(@explored))
     }
 
@@ -145,6 +166,7 @@ fn Search.explore_next(edit self) -> Bool {
 
     invariant every at in old @visits.size..@visits.size { @visits.value_at(at).depth == depth }
     invariant is_tree(@model, @visits)
+    invariant is_in_thread_order(@model, @visits)
     invariant every at in 0..parent { is_explored(@model, @visits, at) }
     invariant every tried in 0..thread { has_successor(@model, @visits, parent, tried) }
     invariant knows_of_errors(@model, @visits, parent, @first_faulty)
@@ -155,7 +177,9 @@ fn Search.explore_next(edit self) -> Bool {
     if step(@model, state, thread) is some(next) {
       if @visits.has(next) { continue }
       if @visits.size >= @max_states { return false }
+      spec before = @visits
       @visits.put(next, Visit { parent, thread, depth })
+      proof stays_in_thread_order(@model, before, @visits, parent, thread)
     } else if @first_faulty is none and status(@model, state, thread) is :faulty(_) {
       @first_faulty = parent
     }
@@ -167,6 +191,7 @@ fn Search.explore_next(edit self) -> Bool {
 
 fn Search.schedule_to(self, target: Size) -> List<Size> {
   proved require target < @visits.size
+  claim result == path(@visits, target)
   claim run(@model, result) == @visits.key_at(target)
   claim result.size == @visits.value_at(target).depth
 

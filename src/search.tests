@@ -35,6 +35,14 @@ test "it isn't a deadlock while one thread can still move" {
     == :deadlock_free
 }
 
+test "of several shortest deadlocks, the first in the order of the threads is reported" {
+  opposed = `thread t { lock a; lock b; unlock a; unlock b }; `
+    + `thread u { lock b; lock a; unlock b; unlock a }`
+  expect verdict_of("mutex a, b; {opposed}") == :deadlock([0, 1])
+  expect verdict_of("mutex a, b; thread late \{ await 0 == 1 }; {opposed}; thread w \{ work }")
+    == :deadlock([1, 2, 3])
+}
+
 test "a limit one short of the model's states is inconclusive" {
   source = `thread t { work; work }; thread u { work; work }`
   expect verdict_of(source, max_states: 9) == :deadlock_free

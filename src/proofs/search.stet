@@ -25,6 +25,41 @@ spec fn is_breadth_first(visits: Map<State, Visit>, explored: Size) -> Bool {
   }
 }
 
+// Steps are tried state by state and thread by thread. So a step that's ahead of the one that found
+// a state leads to a state that was found sooner.
+spec fn is_in_thread_order(model: Model, visits: Map<State, Visit>) -> Bool {
+  opaque
+
+  every at in 1..visits.size { is_after_earlier_steps(model, visits, at) }
+}
+
+spec fn is_after_earlier_steps(model: Model, visits: Map<State, Visit>, at: Int) -> Bool {
+  opaque
+
+  0 <= at < visits.size and every from in 0..=visits.value_at(at).parent {
+    every thread in 0..model.threads.size {
+      if from < visits.value_at(at).parent or thread < visits.value_at(at).thread {
+        leads_before(model, visits, from, thread, at)
+      }
+    }
+  }
+}
+
+spec fn leads_before(
+  model: Model,
+  visits: Map<State, Visit>,
+  from: Int,
+  thread: Size,
+  at: Int,
+) -> Bool {
+  0 <= from < visits.size
+    and if step(model, visits.key_at(from), thread) is some(next) {
+      visits.position(next) is some(found) and found < at
+    } else {
+      true
+    }
+}
+
 spec fn is_explored(model: Model, visits: Map<State, Visit>, at: Int) -> Bool {
   0 <= at < visits.size
     and every thread in 0..model.threads.size { has_successor(model, visits, at, thread) }
@@ -90,4 +125,64 @@ proof fn covers(search: Search, schedule: [Size]) {
   decreases schedule.size
 
   if schedule.size > 0 { covers(search, schedule[..schedule.size - 1]) }
+}
+
+// A new state keeps the order, since all of the steps ahead of its own have been tried.
+proof fn stays_in_thread_order(
+  model: Model,
+  before: Map<State, Visit>,
+  after: Map<State, Visit>,
+  parent: Size,
+  thread: Size,
+) {
+  require is_in_thread_order(model, before) and parent < before.size
+  require every at in 0..parent { is_explored(model, before, at) }
+  require every tried in 0..thread { has_successor(model, before, parent, tried) }
+  require after.size == before.size + 1
+  require every at in 0..before.size {
+    identical(after.key_at(at), before.key_at(at)) and after.value_at(at) == before.value_at(at)
+  }
+
+  require after.value_at(before.size).parent == parent
+    and after.value_at(before.size).thread == thread
+  claim is_in_thread_order(model, after)
+
+  prove every state: State {
+    if before.position(state) is some(at) { after.position(state) == at }
+  }
+
+  prove every at in 1..before.size { is_after_earlier_steps(model, after, at) } by {
+    prove is_after_earlier_steps(model, before, at)
+  }
+
+  prove is_after_earlier_steps(model, after, before.size)
+}
+
+// A schedule that comes before the way to a state ends in one that was found sooner.
+spec fn is_found_first(search: Search, schedule: [Size], at: Size) -> Bool {
+  state = run(search.model, schedule) else return true
+  not comes_before(schedule, path(search.visits, at))
+    or (search.visits.position(state) is some(found) and found < at)
+}
+
+proof fn finds_first(search: Search, schedule: [Size], at: Size) {
+  require at < search.visits.size
+  claim is_found_first(search, schedule, at)
+  decreases at
+
+  if at > 0 and schedule.size > 0 {
+    visit = search.visits.value_at(at)
+    earlier = schedule[..schedule.size - 1]
+    thread = schedule[schedule.size - 1]
+    finds_first(search, earlier, visit.parent)
+    path_leads_there(search.model, search.visits, visit.parent)
+    prove schedule == earlier + [thread]
+    last_step_breaks_tie(earlier, thread, path(search.visits, visit.parent), visit.thread)
+  }
+}
+
+proof fn last_step_breaks_tie(early: [Size], early_last: Size, late: [Size], late_last: Size) {
+  claim if comes_before(early + [early_last], late + [late_last]) {
+    comes_before(early, late) or (early == late and early_last < late_last)
+  }
 }
