@@ -4,6 +4,14 @@ import extra/tui { Color, Style }
 import ./app { Outcome, Progress }
 
 pub fn show(progress: Progress) {
+  claim ui.text called
+  claim before ui.text(shown) { is_worded_truly(shown, progress) }
+
+  // Nothing else can be taken for an all clear.
+  claim before ui.text(shown) {
+    shown.contains("Free of deadlock") == is_proved_free(progress)
+  }
+
   (message, color) = wording(progress)
 
   // The text takes its style from the column. Reversing it again would undo that.
@@ -11,7 +19,36 @@ pub fn show(progress: Progress) {
   ui.column(padding: (1, 0), style: style, () => ui.text(message))
 }
 
+// The message opens with the verdict, and its number of steps is the one that the search proved.
+spec fn is_worded_truly(message: [u8], progress: Progress) -> Bool {
+  match progress {
+    :not_started => message.starts_with("Not searched")
+    :running(_) => message.starts_with("Searching")
+    :ended(outcome) => match outcome.verdict {
+      :deadlock([]) => message.starts_with("Deadlock at the start")
+      :deadlock(schedule) => message.starts_with("Deadlock in " + counted_steps(schedule.size))
+      :deadlock_free => message.starts_with("Free of deadlock")
+      :fault(_) => message.starts_with("Inconclusive")
+      :limit_reached | :canceled => message.starts_with("Inconclusive")
+        and (outcome.depth == 0
+          or message.ends_with("No deadlock in under " + counted_steps(outcome.depth) + "."))
+    }
+  }
+}
+
+spec fn counted_steps(count: Int) -> [u8] {
+  decimal_with_commas(count) + if count == 1 { " step" } else { " steps" }
+}
+
+spec fn is_proved_free(progress: Progress) -> Bool {
+  progress is :ended(outcome) and outcome.verdict is :deadlock_free
+}
+
 fn wording(progress: Progress) -> (Text, Color) {
+  claim is_worded_truly(result.0, progress)
+  claim result.0.contains("Free of deadlock") == is_proved_free(progress)
+  claim (result.1 is :green) == is_proved_free(progress)
+
   match progress {
     :not_started => ("Not searched yet. Press s to try every ordering.", :usual)
     :running(search) => {

@@ -53,6 +53,10 @@ fn step_text(history: History, step: Size) -> Text {
 type Topic = cycle(List<Size>) | trouble(thread: Size) | nobody_waiting | all_finished
 
 pub fn explanation_panel(scene: Scene) {
+  claim before heading(title, _) {
+    title.starts_with("Deadlock") == machine.is_deadlock(scene.model, scene.state)
+  }
+
   topics = topics_of(scene)
   ui.column(width: :fill, () => {
     if machine.is_deadlocked(scene.model, scene.state) {

@@ -12,6 +12,8 @@ pub type Scene {
 }
 
 pub fn Scene.new(history: History) -> Scene {
+  claim result.model == history.model and result.state == history.state()
+
   // No permit is held twice or lost.
   claim every semaphore in 0..history.model.semaphores.size {
     if lends_permits(history.model, semaphore) {

@@ -62,6 +62,9 @@ fn search_keys(edit app: App) {
 }
 
 fn screen(app: App, width: Size, height: Size) {
+  claim banner.show called
+  claim before banner.show(progress) { identical(progress, app.progress) }
+
   scene = Scene(app.history)
   title_bar(app, width)
   ui.canvas((edit frame) => columns.draw(edit frame, scene, app.selected))
