@@ -82,9 +82,18 @@ pub fn App.start_search(edit self) {
 
 // Does one slice of the search's work, and loads what it finds.
 pub fn App.continue_search(edit self) {
-  // When a search finds a deadlock, that's the schedule on the screen.
+  // A search that was canceled, or has ended, is never taken up again.
+  claim if old @progress is not :running(_) { identical(self, old self) }
+
+  // One that's running ends, or gets nearer to its end.
+  claim if old @progress is :running(before) {
+    @progress is :ended(_)
+      or (@progress is :running(after) and after.work_left() < before.work_left())
+  }
+
+  // When a search finds a deadlock or an error, that's the schedule on the screen.
   claim if old @progress is :running(_)
-      and @progress is :ended(Outcome { verdict: :deadlock(found), .. }) {
+      and @progress is :ended(Outcome { verdict: :deadlock(found) | :fault(found), .. }) {
     @history.schedule[..@history.at] == found
   }
 

@@ -73,7 +73,7 @@ pub type Search {
   explored: Size = 0,
   first_faulty: Size? = none,
 }
-  claim @explored <= @visits.size
+  claim @explored <= @visits.size <= max(@max_states, 1)
   claim is_tree(@model, @visits)
   claim is_breadth_first(@visits, @explored)
   claim is_in_thread_order(@model, @visits)
@@ -82,7 +82,7 @@ pub type Search {
   claim knows_of_errors(@model, @visits, @explored, @first_faulty)
 
 pub fn Search.new(take model: Model, max_states: Size) -> Search {
-  claim result.model == old model
+  claim result.model == old model and result.max_states == max_states
 
   var visits = Map<State, Visit>()
   visits.put(start(model), Visit { parent: 0, thread: 0, depth: 0 })
@@ -94,6 +94,8 @@ pub fn default_max_states(model: Model) -> Size { min(2_000_000, 80_000_000 / st
 
 // Returns how many states can be explored in about a hundredth of a second.
 pub fn Search.slice_size(self) -> Size {
+  claim result > 0
+
   max(2_000_000 / (state_cost(@model) * @model.threads.size), 1)
 }
 
@@ -103,6 +105,13 @@ fn state_cost(model: Model) -> Int {
 }
 
 pub fn Search.state_count(self) -> Size { @visits.size }
+
+// The most states that it can still explore.
+pub spec fn Search.work_left(self) -> Int {
+  claim result >= 0
+
+  max(@max_states, 1) - @explored
+}
 
 // Returns how many steps deep the search has got.
 pub fn Search.depth(self) -> Size {
@@ -127,7 +136,13 @@ pub fn Search.advance(edit self, count: Size) -> Verdict? {
   // It gives up only when it has as many states as it's allowed.
   claim if result is some(:limit_reached) { @state_count() >= old @max_states }
 
-  for _ in 0..count {
+  // Every slice ends, and so does the search, since each slice leaves less to do.
+  claim terminates
+  claim if result is none { @work_left() == (old self).work_left() - count }
+
+  for done in 0..count {
+    invariant @work_left() == (old self).work_left() - done
+
     prove every schedule: List<Size> { is_covered(self, schedule) } by { covers(self, schedule) }
     if @explored == @visits.size {
       faulty = @first_faulty else return :deadlock_free
@@ -152,7 +167,7 @@ pub fn Search.advance(edit self, count: Size) -> Verdict? {
 fn Search.explore_next(edit self) -> Bool {
   proved require @explored < @visits.size and not is_deadlock(@model, @visits.key_at(@explored))
   claim @model == old @model and @max_states == old @max_states
-  claim result or @visits.size >= @max_states
+  claim if result { @explored == old @explored + 1 } else { @visits.size >= @max_states }
 
   parent = @explored
   state = copy @visits.key_at(parent)
