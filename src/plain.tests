@@ -1,72 +1,47 @@
 // A slow, plain version of the language, written from its description. It runs a program's tree
 // directly, and shares nothing with the parser, the machine or the search.
-import random { Rng }
 
 pub type Statement =
   | lock(Int)
   | unlock(Int)
-  | wait
-  | signal
-  | set(Int)
-  | wait_until(Int)
+  | wait(Int)
+  | signal(Int)
+  | set(counter: Int, symbol: Text, List<Part>)  // The symbol is =, += or -=.
+  | wait_until(Clauses)
   | work
   | branch(Test, List<Statement>, List<Statement>)
   | repeat(Test?, List<Statement>)
   | leave
   | again(Statement)  // This follows a loop's body while that's being run.
 
-pub type Test = counter_is(Int) | try_lock(Int)
+pub type Test = holds(Clauses) | try_lock(Int)
 
-// There are two locks, a semaphore and a counter. Each thread is what it has left to do.
-pub data World { threads: List<List<Statement>>, holders: [Int; 2], permits: Int, counter: Int }
+// The inner lists are joined by `and`, and the outer one by `or`.
+pub type Clauses = List<List<Check>>
+pub data Check { left: List<Part>, symbol: Text, right: List<Part> }
+
+// One part of a sum. `sign` is 1 or -1.
+pub data Part { sign: Int, atom: Atom }
+pub type Atom = number(Int) | counter(Int)
+
+// Each thread is what it has left to do.
+pub data World {
+  threads: List<List<Statement>>,
+  holders: List<Int>,
+  permits: List<Int>,
+  counters: List<Int>,
+}
 
 pub type Move = moved(World) | waits | done | error
-pub type Answer = deadlock(steps: Int) | error | safe
+pub type Answer = deadlock(steps: Int) | error(steps: Int) | safe
 
-const free = -1
-
-pub fn random_world(seed: u64) -> World {
-  var rng = random.new(seed), threads = List<List<Statement>>()
-  for _ in 0..2 + rng.below(2) { threads.push(random_block(edit rng, 0, false)) }
-  World { threads, holders: [free, free], permits: rng.below(3), counter: 0 }
-}
-
-// Most locks and permits are given back, since otherwise nearly every program would be stuck at
-// once. A signal always follows a wait, so the permits can't grow.
-fn random_block(edit rng: Rng, depth: Int, is_in_loop: Bool) -> List<Statement> {
-  var block = List<Statement>()
-  for _ in 0..1 + rng.below(2) {
-    which = rng.below(2)
-    condition: Test = if rng.below(4) == 0 { :try_lock(which) } else { :counter_is(which) }
-    block.append(match rng.below(if depth < 2 { 16 } else { 8 }) {
-      0..=2 => [:set(which)]
-      3 => [:wait_until(which)]
-      4 if is_in_loop => [:leave]
-      5 if rng.below(2) == 0 => [:unlock(which)]
-      0..=7 => [:work]
-      8..=10 => around(:lock(which), random_block(edit rng, depth + 1, is_in_loop), :unlock(which))
-      11 => around(:wait, random_block(edit rng, depth + 1, is_in_loop), :signal)
-      12 | 13 => {
-        then_block = random_block(edit rng, depth + 1, is_in_loop)
-        [:branch(condition, then_block, random_block(edit rng, depth + 1, is_in_loop))]
-      }
-      14 => [:repeat(condition, random_block(edit rng, depth + 1, true))]
-      else => [:repeat(none, random_block(edit rng, depth + 1, true))]
-    })
-  }
-
-  block
-}
-
-fn around(first: Statement, middle: List<Statement>, last: Statement) -> List<Statement> {
-  var block: List<Statement> = [first]
-  block.extend(middle)
-  block.push(last)
-  block
-}
+pub const free = -1
 
 pub fn World.source(self) -> Text {
-  var source = "mutex m0, m1; semaphore s = {@permits}; counter n\n"
+  var source = ""
+  for which in 0..@holders.size { source.add("mutex m{which}\n") }
+  for which, permits in @permits { source.add("semaphore s{which} = {permits}\n") }
+  for which, value in @counters { source.add("counter n{which} = {value}\n") }
   for thread, block in @threads { source.add("thread t{thread} {block_source(block)}\n") }
   source
 }
@@ -77,12 +52,12 @@ fn statement_source(statement: Statement) -> Text {
   match statement {
     :lock(which) => "lock m{which}"
     :unlock(which) => "unlock m{which}"
-    :wait => "wait s"
-    :signal => "signal s"
-    :set(value) => "n = {value}"
-    :wait_until(value) => "await n == {value}"
+    :wait(which) => "wait s{which}"
+    :signal(which) => "signal s{which}"
+    :set(which, symbol, parts) => "n{which} {symbol} {sum_source(parts)}"
+    :wait_until(clauses) => "await {clauses_source(clauses)}"
     :work => "work"
-    :branch(asked, yes, no) => "if {test_source(asked)} {block_source(yes)} else {block_source(no)}"
+    :branch(asked, yes, no) => "if {test_source(asked)} {block_source(yes)}{else_source(no)}"
     :repeat(some(asked), body) => "while {test_source(asked)} {block_source(body)}"
     :repeat(none, body) => "loop {block_source(body)}"
     :leave => "break"
@@ -90,11 +65,40 @@ fn statement_source(statement: Statement) -> Text {
   }
 }
 
+fn else_source(block: [Statement]) -> Text {
+  match block {
+    [] => ""
+    [:branch(_, _, _)] => " else {statement_source(block[0])}"
+    else => " else {block_source(block)}"
+  }
+}
+
 fn test_source(asked: Test) -> Text {
   match asked {
-    :counter_is(value) => "n == {value}"
+    :holds(clauses) => clauses_source(clauses)
     :try_lock(which) => "trylock m{which}"
   }
+}
+
+fn clauses_source(clauses: Clauses) -> Text {
+  clauses.map(checks => checks.map(check_source).join(" and ")).join(" or ")
+}
+
+fn check_source(check: Check) -> Text {
+  "{sum_source(check.left)} {check.symbol} {sum_source(check.right)}"
+}
+
+fn sum_source(parts: [Part]) -> Text {
+  var source = ""
+  for part in parts {
+    source.add(if part.sign < 0 { " - " } else { " + " })
+    source.add(match part.atom {
+      :number(number) => "{number}"
+      :counter(which) => "n{which}"
+    })
+  }
+
+  source.trim_prefix(" + ").trim()
 }
 
 pub fn World.move(take self, thread: Int) -> Move {
@@ -103,10 +107,19 @@ pub fn World.move(take self, thread: Int) -> Move {
   match statement {
     :lock(which) => if not @passes(thread, :try_lock(which)) { return :waits }
     :unlock(which) => if replace(edit @holders[which], free) != thread { return :error }
-    :wait => if @permits == 0 { return :waits } else { @permits -= 1 }
-    :signal => @permits += 1
-    :set(value) => @counter = value
-    :wait_until(value) => if @counter != value { return :waits }
+    :wait(which) => if @permits[which] == 0 { return :waits } else { @permits[which] -= 1 }
+    :signal(which) => if @permits[which] == 999 { return :error } else { @permits[which] += 1 }
+    :set(which, symbol, parts) => {
+      total = @total(parts)
+      match symbol {
+        "+=" => @counters[which] += total
+        "-=" => @counters[which] -= total
+        else => @counters[which] = total
+      }
+
+      if @counters[which].abs() > 999 { return :error }
+    }
+    :wait_until(clauses) => if not @passes(thread, :holds(clauses)) { return :waits }
     :work => {}
     :branch(asked, yes, no) => {
       chosen = if @passes(thread, asked) { yes } else { no }
@@ -130,7 +143,7 @@ pub fn World.move(take self, thread: Int) -> Move {
 
 fn World.passes(edit self, thread: Int, asked: Test) -> Bool {
   match asked {
-    :counter_is(value) => @counter == value
+    :holds(clauses) => clauses.any(checks => checks.all(check => @meets(check)))
     :try_lock(which) => {
       if @holders[which] != free { return false }
       @holders[which] = thread
@@ -139,7 +152,33 @@ fn World.passes(edit self, thread: Int, asked: Test) -> Bool {
   }
 }
 
-fn World.moves(self) -> List<Move> { List.filled_by(@threads.size, thread => @move(thread)) }
+// A symbol is made of the ways in which it lets the two sides compare, apart from `!=`.
+fn World.meets(self, check: Check) -> Bool {
+  difference = @total(check.left) - @total(check.right)
+  if check.symbol == "!=" { return difference != 0 }
+  check.symbol.contains(["<", "=", ">"][difference.sign() + 1])
+}
+
+fn World.total(self, parts: [Part]) -> Int {
+  parts.sum(
+    part => part.sign * match part.atom {
+      :number(number) => number
+      :counter(which) => @counters[which]
+    }
+  )
+}
+
+pub fn World.moves(self) -> List<Move> { List.filled_by(@threads.size, thread => @move(thread)) }
+
+pub fn World.after(self, schedule: [Size]) -> World {
+  var world = copy self
+  for thread in schedule {
+    :moved(next) = world.move(thread) else panic("the schedule can't be run")
+    world = next
+  }
+
+  world
+}
 
 pub fn World.is_stuck(self) -> Bool {
   moves = @moves()
@@ -148,16 +187,16 @@ pub fn World.is_stuck(self) -> Bool {
 
 // Goes through the worlds that are one step away, then two steps, and so on.
 pub fn World.answer(self) -> Answer {
-  var seen = Set.of([self]), layer: List<World> = [self], steps = 0, has_error = false
+  var seen = Set.of([self]), layer: List<World> = [self], steps = 0, first_error: Int? = none
   while not layer.is_empty() {
     if layer.any(world => world.is_stuck()) { return :deadlock(steps) }
     for move in replace(edit layer, []).flat_map(world => world.moves()) {
-      if move is :error { has_error = true }
+      if move is :error and first_error is none { first_error = steps }
       if move is :moved(next) and seen.add(next) { layer.push(next) }
     }
 
     steps += 1
   }
 
-  if has_error { :error } else { :safe }
+  if first_error is some(error_steps) { :error(error_steps) } else { :safe }
 }

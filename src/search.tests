@@ -1,6 +1,7 @@
 import ./examples
 import ./parser { parse }
 import ./plain
+import ./random_models
 
 fn finish(edit search: Search, slice: Size = 1000) -> Verdict {
   loop {
@@ -60,19 +61,18 @@ test "an error doesn't hide a deadlock in another ordering" {
 }
 
 fn agrees_with_plain(seed: u64, slice: Size) -> plain.Answer {
-  var world = plain.random_world(seed), search = Search(parse(world.source()), 1_000_000)
+  world = random_models.searchable(seed)
+  var search = Search(parse(world.source()), 1_000_000)
   answer = world.answer()
   match finish(edit search, slice) {
     :deadlock(schedule) => {
       expect answer == :deadlock(schedule.size)
-      for thread in schedule {
-        :moved(next) = world.move(thread) else panic("the schedule can't be run")
-        world = next
-      }
-
-      expect world.is_stuck()
+      expect world.after(schedule).is_stuck()
     }
-    :fault(_) => expect answer == :error
+    :fault(schedule) => {
+      expect answer == :error(schedule.size)
+      expect world.after(schedule).moves().has(:error)
+    }
     :deadlock_free => expect answer == :safe
     :limit_reached | :canceled => panic("these models are small")
   }
@@ -88,7 +88,7 @@ test "the random models have every kind of answer" {
   answers = List.filled_by(200, seed => agrees_with_plain(u64(seed), 7))
   expect answers.count(answer => answer is :deadlock(steps) and steps > 5) >= 20
   expect answers.count(answer => answer is :safe) >= 20
-  expect answers.count(answer => answer is :error) >= 5
+  expect answers.count(answer => answer is :error(_)) >= 5
 }
 
 test "it never keeps more states than its limit, however many threads can move" {
@@ -104,6 +104,6 @@ test "a model with large states gets a lower limit" {
 }
 
 test "a search that hits its limit never gives a different answer" (seed: u64, limit: u8) {
-  source = plain.random_world(seed).source()
+  source = random_models.searchable(seed).source()
   expect [:limit_reached, verdict_of(source)].has(verdict_of(source, Int(limit) + 1))
 }
