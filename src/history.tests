@@ -1,4 +1,8 @@
+import random
 import ./examples
+import ./parser { parse }
+import ./plain { World }
+import ./random_models
 
 fn transfers() -> History {
   example = examples.named("transfers") else panic("it's built in")
@@ -47,5 +51,47 @@ test "after any moves, the state is what the steps so far lead to" (moves: List<
     if is_step { _ = history.step(number % 2) } else { history.move_by(Int(number % 5) - 2) }
     expect history.state() == after_steps(history.schedule[..history.at]).state()
     expect back_undoes_step(history, number % 2)
+  }
+}
+
+// The parser decides what each instruction is and where it jumps, which no claim covers.
+test "after any moves, every value and every thread is as in the plain version" (seed: u64) {
+  var rng = random.new(seed), worlds: List<World> = [random_models.unrestricted(seed)]
+  var history = History(parse(worlds[0].source()))
+  for _ in 0..100 {
+    expect_same(history, worlds[history.at])
+    if rng.below(8) == 0 {
+      history.move_by(rng.below(7) - 4)
+      continue
+    }
+
+    thread = rng.below(history.model.threads.size)
+    (at, is_repeat) = (history.at, history.schedule.get(history.at) == thread)
+    move = worlds[at].move(thread)
+    expect history.step(thread) == (move is :moved(_))
+    if move is :moved(next) and not is_repeat {
+      worlds.truncate(at + 1)
+      worlds.push(next)
+    }
+  }
+}
+
+fn expect_same(history: History, world: World) {
+  (model, state) = (history.model, history.state())
+  expect state.holders.map(holder => holder.map(thread => Int(thread)) else plain.free)
+    == world.holders
+  expect state.permits.map(permits => Int(permits)) == world.permits
+  expect state.counters.map(value => Int(value)) == world.counters
+  for thread, move in world.moves() {
+    expect match machine.status(model, state, thread) {
+      :ready => move is :moved(_)
+      :blocked => move is :waits
+      :finished => move is :done
+      :faulty(_) => move is :error
+    }
+
+    if machine.next_instruction(model, state, thread) is some(next) {
+      expect world.next_text(thread) == "{model.threads[thread].text_of(next).trim_prefix("else ")}"
+    }
   }
 }

@@ -168,6 +168,17 @@ fn World.total(self, parts: [Part]) -> Int {
   )
 }
 
+// Returns the statement or the test that the thread runs next, as it's written.
+pub fn World.next_text(self, thread: Int) -> Text? { first_text(try @threads[thread].first()) }
+
+fn first_text(statement: Statement) -> Text {
+  match statement {
+    :again(repeated) => first_text(repeated)
+    :repeat(none, body) => first_text(body[0])
+    else => statement_source(statement).cut('{').0.trim()
+  }
+}
+
 pub fn World.moves(self) -> List<Move> { List.filled_by(@threads.size, thread => @move(thread)) }
 
 pub fn World.after(self, schedule: [Size]) -> World {

@@ -4,11 +4,17 @@ import ./plain { Check, Clauses, Part, Statement, Test, World, free }
 
 // It has few enough states to search them all, since no loop can keep adding to a value.
 pub fn searchable(seed: u64) -> World {
-  var generator = Generator { rng: random.new(seed) }
+  var generator = Generator { rng: random.new(seed), loops_may_grow: false }
   generator.world()
 }
 
-type Generator { rng: Rng }
+// Its loops may count, or pile up permits, so it can have millions of states.
+pub fn unrestricted(seed: u64) -> World {
+  var generator = Generator { rng: random.new(seed), loops_may_grow: true }
+  generator.world()
+}
+
+type Generator { rng: Rng, loops_may_grow: Bool }
 
 // There are two locks, two semaphores and two counters. The first semaphore and the first counter
 // always start small, and the others may start at a limit or next to one.
@@ -41,7 +47,7 @@ fn Generator.block(edit self, depth: Int, is_in_loop: Bool) -> List<Statement> {
 
 fn Generator.simple(edit self, is_in_loop: Bool) -> Statement {
   which = @rng.below(2)
-  may_grow = not is_in_loop
+  may_grow = @loops_may_grow or not is_in_loop
   match @rng.below(16) {
     0..=3 if may_grow => :set(which, @word_of("= += -="), @sum())
     0..=5 => :set(which, "=", [@part()])
@@ -61,7 +67,7 @@ fn Generator.compound(edit self, depth: Int, is_in_loop: Bool) -> List<Statement
     0..=2 => around(:lock(which), @block(depth, is_in_loop), :unlock(which))
     3 => {
       // A `break` can skip the signal, so a loop could drain a semaphore that starts at 999.
-      semaphore = if is_in_loop { 0 } else { which }
+      semaphore = if is_in_loop and not @loops_may_grow { 0 } else { which }
       around(:wait(semaphore), @block(depth, is_in_loop), :signal(semaphore))
     }
     4 | 5 => [@branch(depth, is_in_loop)]
