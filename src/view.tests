@@ -1,6 +1,7 @@
 // A Session runs the view with no terminal.
 import ./examples
 import ./parser { parse }
+import ./random_models
 
 const up = "\x1b[A"
 const down = "\x1b[B"
@@ -206,6 +207,62 @@ test "a search that meets an error loads it, and is inconclusive" {
   expect screen.contains("t would unlock a, which it doesn't hold")
 }
 
+test "the verdict shown is the plain version's, or inconclusive" (seed: u64, limit: u8) {
+  world = random_models.searchable(seed)
+  var driver = with_source(world.source(), (120, 30))
+  driver.app = App("model", driver.app.history.model, max_states: Int(limit) + 1)
+  screen = driver.search()
+  answer = world.answer()
+  :ended(outcome) = driver.app.progress else panic("the search has ended")
+  if outcome.verdict is :limit_reached {
+    expect screen.contains("Inconclusive: stopped at the limit of {Int(limit) + 1} state")
+    expect not screen.contains("Free of")
+    if answer is :deadlock(steps) { expect outcome.depth <= steps }
+    return
+  }
+
+  expect screen.contains(match answer {
+    :deadlock(0) => "Deadlock at the start"
+    :deadlock(steps) => "Deadlock in {steps} step"
+    :error(steps) => "Inconclusive: the model has an error after {steps} step"
+    :safe => "Free of deadlock"
+  })
+
+  expect screen.contains("Free of") == (answer is :safe)
+  expect screen.contains("no thread can move") == (answer is :deadlock(_))
+
+  // Each column shows the locks that its thread holds at the end of the schedule.
+  holders = world.after(driver.app.history.schedule).holders
+  for thread, held in holdings_on(screen) {
+    for lock, holder in holders { expect held.contains("m{lock}") == (holder == thread) }
+  }
+}
+
+test "a canceled search is inconclusive, whatever it would have found" (seed: u64) {
+  var driver = with_source(random_models.searchable(seed).source())
+  _ = driver.press("s")
+  driver.session.send_event(:key(:escape, :plain))
+  _ = driver.frame()
+  screen = driver.wait(1s)
+  expect screen.contains("Inconclusive: canceled after") and not screen.contains("Free of")
+  expect driver.app.history.schedule.is_empty()
+}
+
+test "steps can be taken during a search, and what it finds replaces them" {
+  var driver = with_example("transfers")
+  screen = driver.press("s222")
+  expect screen.contains("Searching") and screen.contains("step 3 of 3")
+  expect driver.search().contains("Deadlock in 2 steps") and driver.app.history.schedule == [0, 1]
+}
+
+test "opening an example ends a search of the last model" {
+  var driver = with_source(many_threads(30))
+  _ = driver.press("se")
+  _ = driver.press("\r")
+  screen = driver.wait(1s)
+  expect screen.contains("1 plato") and screen.contains("Not searched yet")
+}
+
 test "p replays a schedule from the start, and stops at its end" {
   var driver = with_example("transfers")
   expect driver.press("p").contains("There are no steps to play yet.")
@@ -291,10 +348,13 @@ test "the title, the selected thread and the verdict are highlighted" {
 // It's wide enough that no column's facts and no explanation wrap.
 fn with_lines(lines: [Str]) -> Driver { with_source(lines.join("\n"), (120, 30)) }
 
-// Returns what each column says that its thread holds.
+// Returns what each column says that its thread holds. That's lower down below a wait that wraps.
 fn holdings_on(screen: Str) -> List<Text> {
-  row = screen.lines().first_where(line => line.starts_with("holds ")) else panic("it has columns")
-  row.split_text("│").map(cell => "{cell.trim().trim_prefix("holds ")}")
+  rows = columns_of(screen).lines().map(line => line.split_text("│").map(cell => "{cell.trim()}"))
+  List.filled_by(rows[0].size, column => {
+    held = rows.filter_map(cells => "{try (try cells.get(column)).strip_prefix("holds ")}")
+    held.first() else panic("each column says what it holds")
+  })
 }
 
 const readers_and_writers: [Str; _] = [
