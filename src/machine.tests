@@ -1,4 +1,4 @@
-import ./model { Comparison, Condition, Counter, Relation, Semaphore, Sum, Term, Thread }
+import ./model { Comparison, Condition, Counter, Relation, Scope, Semaphore, Sum, Term, Thread }
 
 // A test that's false skips the rest of its thread.
 fn straight_thread(operations: [Operation]) -> Thread {
@@ -13,6 +13,10 @@ fn straight_thread(operations: [Operation]) -> Thread {
 
 // It has two locks, a semaphore and a counter, which both start at `initial`.
 fn two_threads(first: [Operation], second: [Operation], initial: Permits = 1) -> Model {
+  proved require every operation in first + second {
+    operation.is_in_range(Scope { locks: 2, semaphores: 1, counters: 1 })
+  }
+
   var model = Model()
   for name in ["a", "b"] { model.add_lock(name) }
   model.add_semaphore(Semaphore { name: "s", initial })

@@ -62,6 +62,7 @@ test "mistakes in declarations" {
     ("mutex a\nthread a \{}", "m:2:8: `a` is already a mutex, on line 1"),
     ("semaphore s;", "m:1:12: expected `=` and the number of permits, but found `;`"),
     ("semaphore s = -1", "m:1:15: permits can't be negative"),
+    ("counter n = m", "m:1:13: expected a number, but found `m`"),
     ("counter n = 1000", "m:1:13: numbers go from -999 to 999"),
     ("counter n = 99999999999999999999", "m:1:13: numbers go from -999 to 999"),
     ("thread t\n", "m:1:9: expected `\{`, but found the end of the line"),
@@ -78,6 +79,7 @@ test "mistakes in statements" {
     ("s = 1", "m:3:1: `s` is a semaphore, but this needs a counter"),
     ("n = ", "m:3:5: expected a number or a counter, but found the end of the line"),
     ("await n = 1", "m:3:9: expected one of == != < <= > >=, but found `=`"),
+    ("await n == 1 || n == 2", "m:3:14: write `or` in place of `||`"),
     ("thread u", "m:3:1: declare a thread outside any thread. Is a `}` missing above?"),
   )
   expect mistake_in("{declarations}thread t \{\n{code}\n}") == report

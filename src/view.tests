@@ -299,6 +299,15 @@ test "a dialog takes the keys until it's closed" {
   expect driver.wait(1s) == before and not driver.session.has_quit()
 }
 
+test "a reload's problem is shown until it's closed" {
+  var driver = with_example("transfers")
+  before = driver.press("")
+  driver.app.dialog = :problem("m.threads:1:1: a mistake")
+  screen = driver.press("")
+  expect screen.contains("Not reloaded") and screen.contains("m.threads:1:1: a mistake")
+  expect driver.press("\r") == before
+}
+
 test "the help scrolls to the language" {
   var driver = with_example("transfers")
   screen = driver.press("?")
