@@ -6,15 +6,12 @@ pub proof fn step_returns(model: Model, state: State, thread: Size) {
   claim status(model, state, thread) returns _ and step(model, state, thread) returns _
 
   if upcoming(model, state, thread) is some(instruction) {
-    prove instruction.operation.is_in_range(model.scope())
     match instruction.operation {
       :assign(_, sum) => prove value_in_range(sum, state.counters) returns _
       :wait_until(condition) | :branch(condition) => prove holds_in_range(condition, state.counters) returns _
       else => {}
     }
   }
-
-  prove status(model, state, thread) returns _
 }
 
 // Only the lemma above calls these. `never panics` can't have a condition, so it needs a wrapper.

@@ -150,12 +150,6 @@ proof fn stays_in_thread_order(
   prove every state: State {
     if before.position(state) is some(at) { after.position(state) == at }
   }
-
-  prove every at in 1..before.size { is_after_earlier_steps(model, after, at) } by {
-    prove is_after_earlier_steps(model, before, at)
-  }
-
-  prove is_after_earlier_steps(model, after, before.size)
 }
 
 // A schedule that comes before the way to a state ends in one that was found sooner.
