@@ -72,7 +72,12 @@ fn Generator.compound(edit self, depth: Int, is_in_loop: Bool) -> List<Statement
     }
     4 | 5 => [@branch(depth, is_in_loop)]
     6 => [:repeat(@test_of(which), @body(depth, true))]
-    else => [:repeat(none, @block(depth, true))]
+    else => {
+      // Without this, a `break` in a loop within a loop would be too rare to be tried.
+      var body = @block(depth, true)
+      if @rng.below(if is_in_loop { 2 } else { 4 }) == 0 { body.push(:leave) }
+      [:repeat(none, body)]
+    }
   }
 }
 
