@@ -77,19 +77,37 @@ Permits are shown as held only where every thread that signals the semaphore als
 
 ## What's proved
 
-These hold for every model, given the program's rules for one step. They say nothing about a run that crashes or runs out of memory.
+These hold for every model. They're about its instructions once it has been read, and say nothing about a run that crashes or runs out of memory.
 
-- The schedule that a search reports runs from the start to a state in which some thread is unfinished and every unfinished one has to wait. No shorter schedule reaches such a state.
-- A search calls a model free of deadlock only when it has found every reachable state, and none is a deadlock.
-- A canceled search ends with no finding. When it, or one that hits its limit, rules out deadlock in under some number of steps, that's true.
-- The verdict that the program keeps is always about the model that's open, and a deadlock's schedule is loaded as soon as it's found.
+**Models and steps**
+- No model, whatever it was read from, names a lock, semaphore or counter that it doesn't have, or jumps out of a thread. Working out a step never crashes in any state that can be reached, so the claims below leave out no schedule.
+- A run starts with every thread at its first instruction, every lock free, and the model's starting numbers.
+- A thread can step exactly when it's unfinished, doesn't have to wait, and wouldn't make an error. Sums, comparisons, `and` and `or` are worked out correctly.
+- A step does what the table of statements says, and moves its thread to that instruction's next one, or to its other one if a test fails. It leaves every other thread, lock, semaphore and counter alone.
+- No step takes or frees a lock that another thread holds. A thread gets past `lock` only by taking a free lock, and past `wait` only by taking a permit. Only `signal` makes a permit, and only `wait` uses one up.
+
+**The search**
+- A deadlock's schedule runs from the start to a state in which some thread is unfinished and every unfinished one has to wait. No shorter schedule reaches such a state, and nor does one of the same length that comes earlier in the order of the threads.
+- It calls a model free of deadlock only when it has found every reachable state, and none is a deadlock or has a thread whose next step is an error.
+- An error's schedule runs from the start to a state in which some thread's next step is an error. It's reported only if no schedule reaches a deadlock.
+- It stops at its limit only when it has that many states, and never keeps more. If it's given time and isn't canceled, it ends.
+- A canceled search ends with no finding, and isn't taken up again. When it, or one that hits its limit, rules out deadlock in under some number of steps, that's true.
+- The verdict that the program keeps is always about the model that's open, and the schedule of a deadlock or an error is loaded as soon as it's found.
+
+**The history and the screen**
 - At every point in the history, the locks, permits, counters and threads' positions are exactly what the steps up to there lead to. A step and then a step back leave them as they were.
-- No step takes or frees a lock that another thread holds. A thread gets past `lock` only by taking a free lock, and past `wait` only by taking a permit.
+- The verdict's line opens with "Inconclusive" after a cancel, the limit or an error, and with "Deadlock" and the schedule's length, or "at the start", after a deadlock. It says "Free of deadlock" for that verdict, and for no other. The explanation is headed "Deadlock" only at a deadlock. These proofs stop at the text that's handed to the terminal library.
 - Where a semaphore's permits are shown as held, the number counted as held and the number that are free add up to its starting number, plus one for each signal given while none was held. That's so at every point in the history.
+
+## What's checked as it runs
+
+- A schedule is stepped through again each time that it's loaded, and the program stops if a step can't be taken.
+- Indexes and sums that the compiler couldn't prove safe are checked too.
 
 ## What's only tested
 
-- Reading a model, its error messages, its arithmetic and comparisons, and the rest of what a step does. Random models are run through the parser and the search, and compared with a separate, plain interpreter.
-- That a search ends, and that it reports a step that's an error.
+- That a model is read as it was written: which instruction each statement becomes, which of the jumps that are in range it gets, and the error messages. Random models that use every statement and operator, with values at the limits, are compared with a separate, plain interpreter, both step by step and by their verdicts.
+- That an error's schedule is a shortest one, and the words that describe the error.
+- That the keys start, continue and cancel a search, that it gets the limit that was asked for, and that the verdict's text is drawn where it can be read.
 - Which semaphores' permits are shown as held, who holds each one, and that the screen shows all that were counted. Random models are stepped backward and forward, and compared with a plain list of holders.
-- Everything else on the screen: the keys, the explanations, and that a search that's canceled or hits its limit is worded as inconclusive.
+- Everything else on the screen: the other keys, the columns and the explanations.
