@@ -443,3 +443,29 @@ test "permits that pass between a producer and a consumer aren't shown as held" 
   expect screen.contains("Deadlock in 10 steps") and holdings_on(screen) == ["buffer", "nothing"]
   expect screen.contains("producer waits for room, which only consumer can signal (line 8).")
 }
+
+test "a column that has no room for all that its thread holds says so" {
+  names = "alice bob carol dave erin frank grace heidi ivan judy".words().list()
+  accounts = names.map(name => "account_{name}")
+  locks = accounts.map(account => "lock {account}; ").join("")
+  var driver = with_source(
+    [
+      "mutex {accounts.join(", ")}",
+      "thread audit \{ {locks}work sum }",
+      "thread pay \{ lock account_judy }",
+      many_threads(3),
+    ].join("\n")
+  )
+  screen = columns_of(driver.press("1".repeat(10)))
+  expect screen.contains("account_alice") and screen.contains("…")
+  expect screen.contains("│■ lock") and screen.contains("│  account_judy")
+}
+
+test "a long wait doesn't push out what its thread holds" {
+  condition = List.filled(8, "ticket == 1").join(" and ") + " and ticket == 2".repeat(2)
+  var driver = with_source(
+    "mutex printer; counter ticket; thread t \{ lock printer; await {condition} }\n"
+      + many_threads(4)
+  )
+  expect columns_of(driver.press("1")).contains("holds printer")
+}
