@@ -1,4 +1,5 @@
 // A Session runs the view with no terminal.
+import unicode
 import ./examples
 import ./parser { parse }
 import ./random_models
@@ -468,4 +469,17 @@ test "a long wait doesn't push out what its thread holds" {
       + many_threads(4)
   )
   expect columns_of(driver.press("1")).contains("holds printer")
+}
+
+// Returns the history's rows, from the heading down, without the explanation that's beside them.
+fn history_on(screen: Str) -> List<Text> {
+  rows = (screen.cut_text("─ History").1 else panic("the history has a heading")).lines()
+  width = ("─ History" + rows[0].cut_text(" ─ ").0).char_count()
+  rows[1..rows.size - 2].map(row => "{unicode.truncate(row, width, "").trim()}")
+}
+
+test "the history tells apart threads whose names only differ at the end" {
+  source = many_threads(6).replace("thread t", "thread philosopher_")
+  var first = with_source(source), sixth = with_source(source)
+  expect history_on(first.press("1")) != history_on(sixth.press("6"))
 }
