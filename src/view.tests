@@ -1,4 +1,5 @@
 // A Session runs the view with no terminal.
+import random
 import unicode
 import ./examples
 import ./parser { parse }
@@ -482,4 +483,22 @@ test "the history tells apart threads whose names only differ at the end" {
   source = many_threads(6).replace("thread t", "thread philosopher_")
   var first = with_source(source), sixth = with_source(source)
   expect history_on(first.press("1")) != history_on(sixth.press("6"))
+}
+
+// The names differ at their start, their middle or their end, and longer histories have less room.
+test "no two threads' steps read alike in the history" (seed: u64) {
+  var rng = random.new(seed)
+  (start, rest) = ("t".repeat(1 + rng.below(30)), "x".repeat(rng.below(2) * rng.below(30)))
+  count = 2 + rng.below(12)
+  threads = List.filled_by(count, at => "thread {start}{at}{rest} \{ loop \{ work } }\n")
+  var driver = with_source(threads.join(""), (80 + rng.below(60), 24))
+  for _ in 0..rng.below(120) { driver.app.step(0) }
+
+  var entries = Set<Text>()
+  for thread in 0..count {
+    driver.app.step(thread)
+    entry = history_on(driver.press("")).first_where(row => row.starts_with("▶"))
+    expect entries.add(entry else panic("the history marks the current step"))
+    driver.app.move_by(-1)
+  }
 }
