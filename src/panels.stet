@@ -32,10 +32,16 @@ fn draw_history(edit frame: Frame, history: History) {
 
     thread = history.schedule[entry - 1]
     room = max(frame.columns - frame.write_position().0, 0)
-    name = tui.truncate(history.model.threads[thread].name, room / 2)
+    name = short_name(history, thread, room / 2)
     frame.append(name, Style { ..style, color: thread_style(thread).color })
     frame.append(tui.truncate(" " + step_text(history, entry - 1), room - name.char_count()), style)
   }
+}
+
+// A name that's cut could be another thread's too, so it comes after its column's number.
+fn short_name(history: History, thread: Size, width: Size) -> Text {
+  name = history.model.threads[thread].name
+  if name.size <= width { name } else { tui.truncate("#{thread + 1} {name}", width) }
 }
 
 // A test's result comes first, so that it isn't what gets cut off.

@@ -483,6 +483,7 @@ test "the history tells apart threads whose names only differ at the end" {
   source = many_threads(6).replace("thread t", "thread philosopher_")
   var first = with_source(source), sixth = with_source(source)
   expect history_on(first.press("1")) != history_on(sixth.press("6"))
+  expect history_on(sixth.press("")).has("▶ 1 #6 philosop… work")
 }
 
 // The names differ at their start, their middle or their end, and longer histories have less room.
