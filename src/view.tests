@@ -503,3 +503,20 @@ test "no two threads' steps read alike in the history" (seed: u64) {
     driver.app.move_by(-1)
   }
 }
+
+test "an error that a search loads isn't scrolled out of view" {
+  waiting = many_threads(12).replace("work", "await 0 == 1")
+  var driver = with_source(`mutex a; thread u { work; unlock a }` + "\n" + waiting)
+  _ = driver.press("1")
+  _ = driver.press(page_down)
+  expect driver.search().contains("u would unlock a")
+}
+
+test "a deadlock that a search loads isn't shown with a notice about the steps that it replaced" {
+  var driver = with_example("transfers")
+  expect driver.press("s2221").contains("to_savings waits for checking, held by to_checking")
+  while driver.app.progress is :running(_) { _ = driver.wait(1ms) }
+  screen = driver.press("")
+  expect screen.contains("Deadlock in 2 steps")
+    and not screen.contains("to_savings waits for checking")
+}
