@@ -520,3 +520,36 @@ test "a deadlock that a search loads isn't shown with a notice about the steps t
   expect screen.contains("Deadlock in 2 steps")
     and not screen.contains("to_savings waits for checking")
 }
+
+type Press = first | second | third | back | scroll | load | search
+type Presses = List<Press> where it.size <= 12
+
+table keys_of(press: Press) -> Str {
+  :first  => "1"
+  :second => "2"
+  :third  => "3"
+  :back   => up
+  :scroll => page_down
+  :load   => "l"
+  :search => "s"
+}
+
+// Each model's finding is one step long, and has more to explain than fits.
+test "what's loaded or opened looks the same, whatever came before" (presses: Presses) {
+  source = each(`mutex a; thread u { work; unlock a }`, `mutex a; thread u { lock a }`)
+    + "\n"
+    + many_threads(12).replace("work", "await 0 == 1")
+  var fresh = with_source(source), used = with_source(source)
+  opened = fresh.press("")
+  _ = used.press("")
+  for press in presses { _ = used.press(keys_of(press)) }
+
+  if each(true, false) {
+    used.app.open("model", parse(source))
+    expect used.press("") == opened
+  } else {
+    used.app.start_search()
+    used.app.continue_search()
+    expect used.press("") == fresh.search()
+  }
+}
