@@ -11,10 +11,12 @@ pub data Outcome { verdict: Verdict, state_count: Size, depth: Size }
 
 pub type Dialog = closed | help | examples(selected: Size) | problem(report: Text)
 
-// `notice` answers the last key, if that needs an answer.
+// `notice` answers the last key, if that needs an answer. `moment` goes up whenever another state
+// is shown, even one with the same step number.
 pub type App {
   pub readonly name: Text,
   pub readonly history: History,
+  pub readonly moment: Int = 0,
   pub readonly selected: Size = 0,
   pub readonly progress: Progress = :not_started,
   pub readonly max_states: Size? = none,
@@ -34,7 +36,9 @@ pub fn App.new(name: Str, take model: Model, max_states: Size? = none) -> App {
 }
 
 // Starts afresh with another model, so no steps, search or verdict carry over.
-pub fn App.open(edit self, name: Str, take model: Model) { self = App(name, model, @max_states) }
+pub fn App.open(edit self, name: Str, take model: Model) {
+  self = App { name, history: History(model), moment: @moment + 1, max_states: @max_states }
+}
 
 pub fn App.thread_count(self) -> Size { @history.model.threads.size }
 
@@ -50,7 +54,9 @@ pub fn App.step(edit self, thread: Size) {
   }
 
   @selected = thread
-  if not @history.step(thread) {
+  if @history.step(thread) {
+    @begin_moment()
+  } else {
     scene = Scene(@history)
     @notice = "{scene.name(thread)} {scene.trouble(thread) else "has finished."}"
   }
@@ -60,6 +66,13 @@ pub fn App.step(edit self, thread: Size) {
 pub fn App.move_by(edit self, steps: Int) {
   @history.move_by(steps)
   @selected = @history.schedule[..@history.at].last() else 0
+  @begin_moment()
+}
+
+// What was said about the last state may not be true of this one.
+fn App.begin_moment(edit self) {
+  @moment += 1
+  @notice.clear()
 }
 
 // Plays the steps that lie ahead, or all of them again if there are none.

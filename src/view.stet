@@ -72,8 +72,8 @@ fn screen(app: App, width: Size, height: Size) {
   ui.row(height: :percent(38), gap: 1, () => {
     panels.history_panel(app.history)
 
-    // Each step has its own component, so its explanation starts at the top.
-    ui.component("step {app.history.at}", () => panels.explanation_panel(scene))
+    // Each moment has its own component, so its explanation starts at the top.
+    ui.component("moment {app.moment}", () => panels.explanation_panel(scene))
   })
 
   banner.show(app.progress)
