@@ -1,7 +1,6 @@
 // Types into the built program, PROGRAM, on a terminal of its own, and checks what it draws.
-// The model has a billion states, so this shows that a real search can be canceled, and that one
-// stops at the default limit.
 import exec
+import file_details
 import io
 import net
 import settings
@@ -16,7 +15,7 @@ fn wait_for(terminal: net.Conn, edit screen: tui.Pane, text: Str) {
   }
 }
 
-fn main() {
+fn start(file: Str) -> exec.Child {
   program = settings.program("PROGRAM") else panic("PROGRAM isn't set")
   options = exec.Start {
     input: :terminal,
@@ -26,19 +25,17 @@ fn main() {
     input_permit: exec.any_input(),
   }
 
-  io.save("wide.threads", List.filled_by(30, at => "thread t{at} \{ work }\n").join(""))
-  :started(child) = exec.start("{program} wide.threads", options) else panic("it didn't start")
+  :started(child) =
+    exec.start("{program} {exec.any_argument(file)}", options) else panic("it didn't start")
+  child
+}
+
+// Types each run of keys and waits for the text that goes with it, and then quits.
+fn play(take child: exec.Child, turns: [(Str, Str)]) {
   terminal = Exec.stream(child, :input) else panic("it has no terminal")
   var screen = tui.Pane.new(80, 24, 0)
   wait_for(terminal, edit screen, "step 0 of 0")
-  for (keys, expected) in [
-    ("1", "step 1 of 1"),
-    ("b", "step 0 of 1"),
-    ("s", "Searching"),
-    ("\x1b", "Inconclusive: canceled"),
-    ("s", "Inconclusive: stopped at the limit of 1,600,000 states."),
-    ("e\rs", "Deadlock in 5 steps"),
-  ] {
+  for (keys, expected) in turns {
     terminal.add(keys.bytes)
     wait_for(terminal, edit screen, expected)
   }
@@ -48,4 +45,32 @@ fn main() {
   // Read to the end, since it can't end while the terminal's buffer is full.
   while tasks.limit_waits(10s, () => terminal.next()) is not none {}
   if not exec.wait_for_end(child) is :exited(0) { panic("it didn't end cleanly") }
+}
+
+// The model has a billion states, so this shows that a real search can be canceled, and that one
+// stops at the default limit.
+fn search_a_huge_model() {
+  io.save("wide.threads", List.filled_by(30, at => "thread t{at} \{ work }\n").join(""))
+  play(start("wide.threads"), [
+    ("1", "step 1 of 1"),
+    ("b", "step 0 of 1"),
+    ("s", "Searching"),
+    ("\x1b", "Inconclusive: canceled"),
+    ("s", "Inconclusive: stopped at the limit of 1,600,000 states."),
+    ("e\rs", "Deadlock in 5 steps"),
+  ])
+}
+
+// Nothing writes to the pipe a second time, so the reload has to give up.
+fn reload_from_a_named_pipe() {
+  io.save("small.threads", "thread t \{ work }")
+  file_details.make_pipe("pipe", 0o600)
+  child = start("pipe")
+  _ = exec.run("cp small.threads pipe", timeout: 10s)
+  play(child, [("r", "Not reloaded"), ("\r1", "step 1 of 1")])
+}
+
+fn main() {
+  search_a_huge_model()
+  reload_from_a_named_pipe()
 }
