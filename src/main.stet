@@ -4,6 +4,7 @@
 import cli
 import io
 import screen_io { ScreenIo }
+import tasks
 import terminal
 import extra/term_ui as ui
 import ./app { App }
@@ -26,6 +27,9 @@ Options is cli.Cli { file as "FILE", example as "-e --example NAME" }
 
 // How long the program has to finish after a signal such as SIGTERM.
 const time_to_stop = 5s
+
+// Keys aren't read during a reload, not even Ctrl-C, and a pipe may never be written again.
+const time_to_reload = 2s
 
 type Unusable { message: Text }
 
@@ -58,7 +62,7 @@ fn reload(edit app: App, file: cli.File?) {
     return
   }
 
-  reloaded = read_model(path) catch problem {
+  reloaded = tasks.limit_waits(time_to_reload, () => read_model(path)) catch problem {
     app.dialog = :problem(problem.message)
     return
   }
