@@ -553,3 +553,22 @@ test "what's loaded or opened looks the same, whatever came before" (presses: Pr
     expect used.press("") == fresh.search()
   }
 }
+
+// Returns what's in the dialog from the spot that its `^` points to, in the row above.
+fn pointed_to(source: Str) -> Text {
+  var driver = with_source(many_threads(1))
+  _ = parse(source) catch mistake {
+    driver.app.dialog = :problem(mistake.report("m", source))
+    rows = driver.press("").lines()
+    row = rows.find_where(each => each.contains("^")) else panic("a report has a ^")
+    above = unicode.truncate(rows[row - 1], unicode.display_width(rows[row].cut('^').0), "")
+    return rows[row - 1].trim_prefix(above)
+  }
+
+  panic("the source has a mistake")
+}
+
+test "a reload points to a mistake in a long line" {
+  code = "lock a; work read; unlock a; ".repeat(3)
+  expect pointed_to("mutex a\nthread r1 \{ {code}lock zz; work read; unlock a }").starts_with("zz")
+}
