@@ -572,3 +572,10 @@ test "a reload points to a mistake in a long line" {
   code = "lock a; work read; unlock a; ".repeat(3)
   expect pointed_to("mutex a\nthread r1 \{ {code}lock zz; work read; unlock a }").starts_with("zz")
 }
+
+test "a reload points to the mistake, wherever it is in a line of any length" (seed: u64) {
+  var rng = random.new(seed)
+  before = "\t".repeat(rng.below(4)) + "work; ".repeat(rng.below(20))
+  after = "; work".repeat(rng.below(20)) + " # " + each("why ", "なぜ").repeat(rng.below(40))
+  expect pointed_to("thread t \{\n{before}lock missing{after}\n}").starts_with("missing")
+}
