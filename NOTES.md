@@ -26,5 +26,6 @@ None.
 - If a column has no room for all of the next instruction, the wait or what's held, each keeps at least a row, and what's cut ends in "…".
 - A thread's name that's cut in the history comes after the thread's number, as in "#6 philosop…".
 - Blocks can nest about 1,000 deep.
+- A mistake's report quotes at most 70 columns of its line, around the mistake.
 - Opening an example or reloading the file drops the steps, the search and its verdict. A reload that fails changes nothing, and one that has waited 2 seconds for a pipe fails.
 - The program exits with 1 if it can't use the model or the terminal, 2 for a wrong command line, and 130 after Ctrl-C.

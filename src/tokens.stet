@@ -1,4 +1,5 @@
 // Splits a model's source into tokens, and words a mistake in it.
+import unicode
 
 // `start` and `end` are offsets in the source.
 pub data Token { kind: Kind, text: Text, start: Size, end: Size, line: Size }
@@ -90,12 +91,19 @@ pub fn Token.unexpected(self, expected: Str) -> Mistake {
   @mistake("expected {expected}, but found {found}")
 }
 
+// A quoted line mustn't wrap in 80 columns, even in a dialog, or its `^` would be in the wrong
+// place.
+const max_quote_width = 70
+
 // Says where the mistake is and what it is, and then points to it in its line.
 pub fn Mistake.report(self, file_name: Str, source: Str) -> Text {
   earlier = source[..@offset]
-  before = earlier.cut_last('\n').1 else earlier
-  line = (before + source[@offset..].cut('\n').0).trim_end().replace("\t", " ")
-  column = before.char_count()
-  place = "{file_name}:{earlier.count("\n") + 1}:{column + 1}"
-  "{place}: {@message}\n  {line}\n  {" ".repeat(column)}^"
+  before = (earlier.cut_last('\n').1 else earlier).replace("\t", " ")
+  after = source[@offset..].cut('\n').0.trim_end().replace("\t", " ")
+  place = "{file_name}:{earlier.count("\n") + 1}:{before.char_count() + 1}"
+
+  lead_width = max(max_quote_width - unicode.display_width(after), max_quote_width / 2)
+  lead = unicode.truncate_start(before, lead_width)
+  quote = unicode.truncate((lead + after).trim_end(), max_quote_width)
+  "{place}: {@message}\n  {quote}\n  {" ".repeat(unicode.display_width(lead))}^"
 }

@@ -20,3 +20,12 @@ test "a mistake is shown in its line" {
 }
 
 test "any text is either split or reported" (source: Text) { _ = report_of(source) }
+
+test "a long line is quoted around its mistake, and the column still counts from its start" {
+  (left, right) = ("a".repeat(100), "b".repeat(100))
+  expect report_of("{left}&{right}").lines() == [
+    "m:1:101: write `and` in place of `&&`",
+    "  …{left[..34]}&{right[..33]}…",
+    "  {" ".repeat(35)}^",
+  ]
+}
