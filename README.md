@@ -77,7 +77,7 @@ Permits are shown as held only where every thread that signals the semaphore als
 
 ## What's proved
 
-These hold for every model. They're about its instructions once it has been read, and say nothing about a run that crashes or runs out of memory.
+These hold for every model. They're about its instructions once it has been read, and say nothing about a run that crashes or runs out of memory. A step that's an error, such as unlocking a lock that the thread doesn't hold, is never taken, so they say nothing about what would come after one.
 
 **Models and steps**
 - No model, whatever it was read from, names a lock, semaphore or counter that it doesn't have, or jumps out of a thread. Working out a step never crashes in any state that can be reached, so the claims below leave out no schedule.
@@ -109,5 +109,6 @@ These hold for every model. They're about its instructions once it has been read
 - That a model is read as it was written: which instruction each statement becomes, which of the jumps that are in range it gets, and the error messages. Random models that use every statement and operator, with values at the limits, are compared with a separate, plain interpreter, both step by step and by their verdicts.
 - That an error's schedule is a shortest one, and the words that describe the error.
 - That the keys start, continue and cancel a search, that it gets the limit that was asked for, and that the verdict's text is drawn where it can be read.
-- Which semaphores' permits are shown as held, who holds each one, and that the screen shows all that were counted. Random models are stepped backward and forward, and compared with a plain list of holders.
-- Everything else on the screen: the other keys, the columns and the explanations.
+- That a search which reached an answer is never reported as canceled or at its limit, and the number of states that's shown.
+- Which semaphores' permits are shown as held, who holds each one, and that the columns show all that were counted, or end in "…". Random models are stepped backward and forward, and compared with a plain list of holders.
+- Everything else on the screen: the other keys, the columns, the list of steps and the explanations.
