@@ -1,7 +1,8 @@
 # Notes
 
 ## Open questions
-None.
+- **Should a search mention an error that it met, if it also finds a deadlock, hits its limit or is canceled?** Today it doesn't. In a large model, a wrong `unlock` in the second step goes unreported, and the verdict is only "No deadlock in under 1,413 steps", which leaves out all that would follow that step. It could name the error too, and let `l` load it.
+- **Should there be a way to read what doesn't fit?** In 80 by 24, about 17 shared values or 6 long lock names in a column are shown, and then "…". Only a larger terminal shows the rest. A key could list them all in a dialog.
 
 ## Rules that must always hold
 1. A deadlock that I'm shown is real: its schedule runs from the start, and ends with some thread unfinished and none able to move.
@@ -23,7 +24,7 @@ None.
 - A step that's an error is never taken, and its thread doesn't count as stuck. The search goes on through the other orderings, and reports the shortest deadlock among them. If there's none, it shows the error and says it's inconclusive.
 - `break` is a step. Going round a `loop` isn't, so a `loop` can't be empty.
 - The explanation names a cycle only if it's made of locks.
-- If a column has no room for all of the next instruction, the wait or what's held, each keeps at least a row, and what's cut ends in "…".
+- If a column has no room for all of the next instruction, the wait or what's held, each keeps at least a row, and what's cut ends in "…". That needs columns at least five rows high, so a very short terminal leaves some out.
 - A thread's name that's cut in the history comes after the thread's number, as in "#6 philosop…".
 - Blocks can nest about 1,000 deep.
 - A mistake's report quotes at most 70 columns of its line, around the mistake.
