@@ -1,30 +1,37 @@
 # Notes
 
 ## Open questions
-- **Should a search mention an error that it met, if it also finds a deadlock, hits its limit or is canceled?** Today it doesn't. In a large model, a wrong `unlock` in the second step goes unreported, and the verdict is only "No deadlock in under 1,413 steps", which leaves out all that would follow that step. It could name the error too, and let `l` load it.
-- **Should there be a way to read what doesn't fit?** In 80 by 24, about 17 shared values or 6 long lock names in a column are shown, and then "…". Only a larger terminal shows the rest. A key could list them all in a dialog.
+None.
 
 ## Rules that must always hold
 1. A deadlock that I'm shown is real: its schedule runs from the start, and ends with some thread unfinished and none able to move.
 2. No shorter schedule from the start reaches a deadlock.
-3. My model is called free of deadlock only after every reachable state has been covered.
+3. My model is called free of deadlock only after every reachable state has been covered, and only if none has a deadlock, an error or a thread stuck for good.
 4. A search that I cancel, or that hits its limit, says it's inconclusive.
 5. Stepping backward puts everything back exactly as it was.
 6. Locks and semaphores work as mine do: no thread takes or frees a lock that another holds, or gets a permit that isn't there.
 7. Where a semaphore's permits are shown as held, its held and free permits add up to its starting number, plus one for each signal given while none was held.
 8. After stepping backward or forward, each thread is shown holding exactly what it held at that step.
+9. A thread that's called stuck for good can never step again, whatever the others do.
+10. "No deadlock, but…" is said only after every reachable state has been covered.
 
 ## Other rules
-- A search always begins at the start, whatever has been stepped by hand. Stepping still works while it runs, and a schedule that it finds replaces those steps.
-- Of several shortest deadlocks, it reports the first in the order of the threads.
+- A search always begins at the start, whatever has been stepped by hand. Stepping still works while it runs, and its verdict's schedule replaces those steps.
+- Every schedule that it reports is a shortest one, and of several, the first in the order of the threads.
+- A deadlock decides the verdict, or else an error, or else a thread stuck for good, however many steps lead to each.
+- An error that a search met is named in an "Also" line below a deadlock, the limit or a cancel. If it met none, a thread stuck for good is named there, but never below a deadlock.
+- That line is always there if fewer steps reach its finding than the verdict's own number. With just as many steps, it depends on how far the search had got. It goes when its verdict does.
+- Only `a` loads that line's schedule. With no such line, `a` says that there's nothing to load, and changes nothing else, though like any key it pauses a replay.
 - The default limit is 2,000,000 states, and is lower for a model with more than 20 threads, locks, semaphores and counters in all, to stay under about a gigabyte.
 - After stepping back, repeating the next step keeps the steps ahead, and any other step drops them.
 - Locks aren't reentrant, and a thread that finishes keeps what it holds.
 - A step is an error if it unlocks a lock that its thread doesn't hold, puts a counter outside -999 to 999, or gives a semaphore more than 999 permits.
 - A step that's an error is never taken, and its thread doesn't count as stuck. The search goes on through the other orderings, and reports the shortest deadlock among them. If there's none, it shows the error and says it's inconclusive.
 - `break` is a step. Going round a `loop` isn't, so a `loop` can't be empty.
+- In any state that has threads stuck for good and isn't a deadlock, the explanation is headed "Stuck for good". It begins by naming all of them and no others, in the order of the threads.
 - The explanation names a cycle only if it's made of locks.
 - If a column has no room for all of the next instruction, the wait or what's held, each keeps at least a row, and what's cut ends in "…". That needs columns at least five rows high, so a very short terminal leaves some out.
+- Shared values and holdings that don't fit end in "…". A larger terminal shows them, and no key lists them.
 - A thread's name that's cut in the history comes after the thread's number, as in "#6 philosop…".
 - Blocks can nest about 1,000 deep.
 - A mistake's report quotes at most 70 columns of its line, around the mistake.
