@@ -169,13 +169,15 @@ fn World.total(self, parts: [Part]) -> Int {
 }
 
 // Returns the statement or the test that the thread runs next, as it's written.
-pub fn World.next_text(self, thread: Int) -> Text? { first_text(try @threads[thread].first()) }
+pub fn World.next_text(self, thread: Int) -> Text? {
+  "{statement_source(first_step(try @threads[thread].first())).cut('{').0.trim()}"
+}
 
-fn first_text(statement: Statement) -> Text {
+fn first_step(statement: Statement) -> Statement {
   match statement {
-    :again(repeated) => first_text(repeated)
-    :repeat(none, body) => first_text(body[0])
-    else => statement_source(statement).cut('{').0.trim()
+    :again(repeated) => first_step(repeated)
+    :repeat(none, body) => first_step(body[0])
+    else => statement
   }
 }
 
@@ -191,16 +193,34 @@ pub fn World.after(self, schedule: [Size]) -> World {
   world
 }
 
-pub fn World.is_stuck(self) -> Bool {
+pub fn World.is_deadlocked(self) -> Bool {
   moves = @moves()
   moves.has(:waits) and moves.all(move => move is :waits | :done)
+}
+
+// Goes from each waiting thread to the holder of its lock, to a finished thread or round a cycle.
+fn World.is_stuck_for_good(self, thread: Int) -> Bool {
+  var passed = List<Int>(), current = thread
+  while not passed.has(current) {
+    statement = @threads[current].first() else return current != thread
+    :lock(which) = first_step(statement) else return false
+    if @holders[which] == free { return false }
+    passed.push(current)
+    current = @holders[which]
+  }
+
+  true
+}
+
+pub fn World.stuck_threads(self) -> List<Int> {
+  List.filled_by(@threads.size, thread => thread).filter(thread => @is_stuck_for_good(thread))
 }
 
 // Goes through the worlds that are one step away, then two steps, and so on.
 pub fn World.answer(self) -> Answer {
   var seen = Set.of([self]), layer: List<World> = [self], steps = 0, first_error: Int? = none
   while not layer.is_empty() {
-    if layer.any(world => world.is_stuck()) { return :deadlock(steps) }
+    if layer.any(world => world.is_deadlocked()) { return :deadlock(steps) }
     for move in replace(edit layer, []).flat_map(world => world.moves()) {
       if move is :error and first_error is none { first_error = steps }
       if move is :moved(next) and seen.add(next) { layer.push(next) }

@@ -14,6 +14,15 @@ pub fn unrestricted(seed: u64) -> World {
   generator.world()
 }
 
+// Its threads take three locks in any order, and may keep them, so they often get stuck for good.
+// Most have a last thread that loops, and so have no deadlock.
+pub fn tangled(seed: u64) -> World {
+  var generator = Generator { rng: random.new(seed), loops_may_grow: false }
+  var threads = List.filled_by(2 + generator.rng.below(3), _ => generator.locking(0))
+  if generator.rng.below(4) > 0 { threads.push([:repeat(none, [:work])]) }
+  World { threads, holders: [free, free, free], permits: [1, 0], counters: [0, 0] }
+}
+
 type Generator { rng: Rng, loops_may_grow: Bool }
 
 // There are two locks, two semaphores and two counters. The first semaphore and the first counter
@@ -78,6 +87,22 @@ fn Generator.compound(edit self, depth: Int, is_in_loop: Bool) -> List<Statement
       if @rng.below(if is_in_loop { 2 } else { 4 }) == 0 { body.push(:leave) }
       [:repeat(none, body)]
     }
+  }
+}
+
+fn Generator.locking(edit self, depth: Int) -> List<Statement> {
+  which = @rng.below(3)
+  if depth == 2 {
+    return if @rng.below(4) == 0 { [@simple(false)] } else { [] }
+  }
+
+  inner = @locking(depth + 1)
+  match @rng.below(10) {
+    0 => around(:lock(which), inner, :work)
+    1 => [:branch(:try_lock(which), around(:work, inner, :unlock(which)), [])]
+    2 => around(:wait(0), inner, :signal(0))
+    3 if depth == 1 => [:repeat(none, [:lock(which), :unlock(which)])]
+    else => around(:lock(which), inner, :unlock(which))
   }
 }
 

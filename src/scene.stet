@@ -3,6 +3,7 @@ import ./history { History }
 import ./loans { Loans }
 import ./machine { Fault, Holder, State, Status }
 import ./model { Instruction, Model, max_value }
+import ./stuck { lock_holder_awaited_by }
 
 // `loans` has an item for each semaphore, which stays empty if its permits aren't shown as held.
 pub type Scene {
@@ -157,7 +158,7 @@ pub fn Scene.cycles(self) -> List<List<Size>> {
     var chain = List<Size>(), next: Size? = first
     while next is some(thread) and visited.add(thread) {
       chain.push(thread)
-      next = @lock_holder_awaited_by(thread)
+      next = lock_holder_awaited_by(@model, @state, thread)
     }
 
     if next is some(repeated) and chain.find(repeated) is some(start) and chain.size - start > 1 {
@@ -166,11 +167,6 @@ pub fn Scene.cycles(self) -> List<List<Size>> {
   }
 
   cycles
-}
-
-fn Scene.lock_holder_awaited_by(self, thread: Size) -> Size? {
-  :lock(lock) = (try machine.next_instruction(@model, @state, thread)).operation else return none
-  Size(try @state.holders[lock])
 }
 
 fn Scene.names_where(self, is_wanted: fn(Size) -> Bool) -> Text {

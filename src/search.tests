@@ -67,7 +67,7 @@ fn agrees_with_plain(seed: u64, slice: Size) -> plain.Answer {
   match finish(edit search, slice) {
     :deadlock(schedule) => {
       expect answer == :deadlock(schedule.size)
-      expect world.after(schedule).is_stuck()
+      expect world.after(schedule).is_deadlocked()
     }
     :fault(schedule) => {
       expect answer == :error(schedule.size)
