@@ -4,7 +4,8 @@ import extra/tui { Frame, Run, Style }
 import ./columns { faint, thread_style }
 import ./history { History }
 import ./machine
-import ./scene { Scene }
+import ./scene { Scene, separator_before }
+import ./stuck { stuck_threads }
 
 pub const alarm = Style { color: :red, bold: true }
 
@@ -56,17 +57,26 @@ fn step_text(history: History, step: Size) -> Text {
 }
 
 // A paragraph is only worded when it's in view, since one can name every thread.
-type Topic = cycle(List<Size>) | trouble(thread: Size) | nobody_waiting | all_finished
+type Topic =
+  | stuck(List<Size>)
+  | cycle(List<Size>)
+  | trouble(thread: Size)
+  | nobody_waiting
+  | all_finished
 
 pub fn explanation_panel(scene: Scene) {
   claim before heading(title, _) {
     title.starts_with("Deadlock") == machine.is_deadlock(scene.model, scene.state)
   }
 
-  topics = topics_of(scene)
+  var topics = topics_of(scene)
+  stuck = stuck_threads(scene.model, scene.state)
   ui.column(width: :fill, () => {
     if machine.is_deadlocked(scene.model, scene.state) {
       heading("Deadlock: no thread can move", alarm)
+    } else if not stuck.is_empty() {
+      heading("Stuck for good", alarm)
+      topics.insert(0, :stuck(stuck))
     } else {
       heading("Who is waiting", Style { bold: true })
     }
@@ -96,6 +106,15 @@ fn topics_of(scene: Scene) -> List<Topic> {
 
 fn paragraph(scene: Scene, topic: Topic) -> List<Run> {
   match topic {
+    :stuck(threads) => {
+      var runs = List<Run>()
+      for at, thread in threads {
+        runs.extend([Run { text: separator_before(at, threads.size) }, name_run(scene, thread)])
+      }
+
+      runs.push(Run { text: " can never step again." })
+      runs
+    }
     :cycle(threads) => {
       var runs: List<Run> = [Run { text: "Cycle: ", style: alarm }]
       for thread in threads { runs.extend([name_run(scene, thread), Run { text: " → " }]) }

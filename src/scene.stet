@@ -180,6 +180,9 @@ fn Scene.names_where(self, is_wanted: fn(Size) -> Bool) -> Text {
 
 // Joins the items as in "a, b and c".
 fn in_words(items: [Text]) -> Text {
-  if items.size < 2 { return items.join("") }
-  "{items[..items.size - 1].join(", ")} and {items[items.size - 1]}"
+  List.filled_by(items.size, at => separator_before(at, items.size) + items[at]).join("")
+}
+
+pub fn separator_before(at: Size, count: Size) -> Str {
+  if at == 0 { "" } else if at == count - 1 { " and " } else { ", " }
 }

@@ -579,3 +579,93 @@ test "a reload points to the mistake, wherever it is in a line of any length" (s
   after = "; work".repeat(rng.below(20)) + " # " + each("why ", "なぜ").repeat(rng.below(40))
   expect pointed_to("thread t \{\n{before}lock missing{after}\n}").starts_with("missing")
 }
+
+const crossed = [
+  `mutex a, b`,
+  `thread one { lock a; lock b; unlock b; unlock a }`,
+  `thread two { lock b; lock a; unlock a; unlock b }`,
+].join("\n")
+
+const logger = `thread logger { loop { work } }`
+
+const behind_a_quitter = [
+  `mutex m, n`,
+  `thread quitter { lock m }`,
+  `thread first { lock n; lock m; unlock m; unlock n }`,
+  `thread second { lock n; unlock n }`,
+].join("\n")
+
+// Returns the explanation's heading, and then the rows below it.
+fn explanation_on(screen: Str) -> List<Text> {
+  rows = (screen.cut_text("─ History").1 else panic("the history has a heading")).lines()
+  (before, title) = rows[0].cut_text(" ─ ")
+  var texts: List<Text> = ["{(title else panic("so has the explanation")).cut_text(" ─").0}"]
+  for row in rows[1..] {
+    history = unicode.truncate(row, ("─ History " + before).char_count(), "")
+    texts.push(row.trim_prefix(history).trim())
+  }
+
+  texts
+}
+
+test "threads that are stuck for good are named first, however the state was reached" {
+  var driver = with_source("{crossed}\n{logger}")
+  stuck = [
+    "Stuck for good",
+    "one and two can never step again.",
+    "Cycle: one → two → one",
+    "one waits for b, held by two (line 2).",
+    "two waits for a, held by one (line 3).",
+  ].join("\n")
+  expect explanation_on(driver.press("21")).join("\n").starts_with(stuck)
+  expect explanation_on(driver.press(up))[0] == "Who is waiting"
+  expect explanation_on(driver.press(down + "33")).join("\n").starts_with(stuck)
+}
+
+test "threads that queue behind one that has finished are stuck for good" {
+  var driver = with_lines([behind_a_quitter, logger])
+  expect explanation_on(driver.press("12"))[..2]
+    == ["Stuck for good", "first and second can never step again."]
+}
+
+test "a deadlock keeps its own heading and explanation" {
+  var driver = with_lines([crossed])
+  expect explanation_on(driver.press("12"))[..2]
+    == ["Deadlock: no thread can move", "Cycle: one → two → one"]
+}
+
+test "an error and other waits follow the threads that are stuck, and aren't named with them" {
+  var driver = with_lines([`thread idle { await 0 == 1 }`, crossed, `thread bad { unlock a }`])
+  expect explanation_on(driver.press("23"))[..5] == [
+    "Stuck for good",
+    "one and two can never step again.",
+    "bad would unlock a, which it doesn't hold (line 5).",
+    "Cycle: one → two → one",
+    "idle waits until 0 == 1, which is never true (line 1).",
+  ]
+}
+
+test "every stuck thread's name can be read, even if they fill several pages" {
+  var driver = with_source("mutex m\n{many_threads(200).replace("work", "lock m")}{logger}")
+  var seen = explanation_on(driver.press("1")).join(" ")
+  for _ in 0..5 { seen.add(explanation_on(driver.press(page_down)).join(" ")) }
+  expect seen.starts_with("Stuck for good t2, t3, ")
+  for number in 2..199 { expect seen.contains("t{number},") }
+  expect seen.contains("t199 and t200 can never step again.")
+}
+
+test "the explanation names the plain version's stuck threads, at every step" (seed: u64) {
+  var rng = random.new(seed), world = random_models.tangled(seed)
+  var driver = with_source(world.source(), (120, 30))
+  for _ in 0..12 {
+    thread = rng.below(world.threads.size)
+    rows = explanation_on(driver.press("{thread + 1}"))
+    if world.move(thread) is :moved(next) { world = next }
+    names = world.stuck_threads().map(stuck => "t{stuck}")
+    is_headed = not names.is_empty() and not world.is_deadlocked()
+    expect (rows[0] == "Stuck for good") == is_headed
+    if is_headed {
+      expect rows[1].replace(" and ", ", ") == "{names.join(", ")} can never step again."
+    }
+  }
+}
