@@ -129,7 +129,7 @@ fn outcome_of(ended: Search, take verdict: Verdict) -> Outcome {
 // Loads the schedule that the last search found. Returns false if it didn't find one.
 pub fn App.load_finding(edit self) -> Bool {
   :ended(outcome) = @progress else return false
-  (:deadlock(schedule) | :fault(schedule)) = outcome.verdict else return false
+  (:deadlock(schedule) | :fault(schedule) | :stuck(schedule)) = outcome.verdict else return false
   @history.load(schedule)
   @move_by(0)
   @is_playing = false

@@ -28,6 +28,8 @@ spec fn is_worded_truly(message: [u8], progress: Progress) -> Bool {
       :deadlock([]) => message.starts_with("Deadlock at the start")
       :deadlock(schedule) => message.starts_with("Deadlock in " + counted_steps(schedule.size))
       :deadlock_free => message.starts_with("Free of deadlock")
+      :stuck(schedule) => message.starts_with("No deadlock, but")
+        and message.ends_with("stuck for good after " + counted_steps(schedule.size) + ".")
       :fault(_) => message.starts_with("Inconclusive")
       :limit_reached | :canceled => message.starts_with("Inconclusive")
         and (outcome.depth == 0
@@ -48,6 +50,7 @@ fn wording(progress: Progress) -> (Text, Color) {
   claim is_worded_truly(result.0, progress)
   claim result.0.contains("Free of deadlock") == is_proved_free(progress)
   claim (result.1 is :green) == is_proved_free(progress)
+  claim if progress is :ended(outcome) and outcome.verdict is :stuck(_) { result.1 is :red }
 
   match progress {
     :not_started => ("Not searched yet. Press s to try every ordering.", :usual)
@@ -74,6 +77,8 @@ fn outcome_wording(outcome: Outcome) -> (Text, Color) {
       error = "the model has an error after {steps(schedule.size)}"
       ("Inconclusive: {error}, which may hide a deadlock.", :yellow)
     }
+    :stuck(schedule) =>
+      ("No deadlock, but a thread can be stuck for good after {steps(schedule.size)}.", :red)
     :limit_reached => ("Inconclusive: stopped at the limit of {covered}.{ruled_out}", :yellow)
     :canceled => ("Inconclusive: canceled after {covered}.{ruled_out}", :yellow)
   }

@@ -33,7 +33,7 @@ pub data World {
 }
 
 pub type Move = moved(World) | waits | done | error
-pub type Answer = deadlock(steps: Int) | error(steps: Int) | safe
+pub type Answer = deadlock(steps: Int) | error(steps: Int) | stuck(steps: Int) | safe
 
 pub const free = -1
 
@@ -216,18 +216,29 @@ pub fn World.stuck_threads(self) -> List<Int> {
   List.filled_by(@threads.size, thread => thread).filter(thread => @is_stuck_for_good(thread))
 }
 
-// Goes through the worlds that are one step away, then two steps, and so on.
-pub fn World.answer(self) -> Answer {
-  var seen = Set.of([self]), layer: List<World> = [self], steps = 0, first_error: Int? = none
-  while not layer.is_empty() {
-    if layer.any(world => world.is_deadlocked()) { return :deadlock(steps) }
-    for move in replace(edit layer, []).flat_map(world => world.moves()) {
-      if move is :error and first_error is none { first_error = steps }
-      if move is :moved(next) and seen.add(next) { layer.push(next) }
-    }
+pub fn World.has_error(self) -> Bool { @moves().has(:error) }
+pub fn World.has_stuck_thread(self) -> Bool { not @stuck_threads().is_empty() }
 
-    steps += 1
+// Goes through the worlds that are one step away, then two steps, and so on. Returns the least of
+// the shortest schedules to one that's wanted.
+pub fn World.first_schedule(self, is_wanted: fn(World) -> Bool) -> List<Size>? {
+  var seen = Set.of([self]), layer: List<(List<Size>, World)> = [([], self)]
+  while not layer.is_empty() {
+    wanted = layer.filter(((_, world)) => is_wanted(world)).map(((schedule, _)) => schedule)
+    if not wanted.is_empty() { return wanted.sorted()[0] }
+    for (schedule, world) in replace(edit layer, []) {
+      for thread, move in world.moves() {
+        if move is :moved(next) and seen.add(next) { layer.push((schedule + [thread], next)) }
+      }
+    }
   }
 
-  if first_error is some(error_steps) { :error(error_steps) } else { :safe }
+  none
+}
+
+pub fn World.answer(self) -> Answer {
+  if @first_schedule(World.is_deadlocked) is some(schedule) { return :deadlock(schedule.size) }
+  if @first_schedule(World.has_error) is some(schedule) { return :error(schedule.size) }
+  if @first_schedule(World.has_stuck_thread) is some(schedule) { return :stuck(schedule.size) }
+  :safe
 }

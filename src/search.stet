@@ -6,12 +6,14 @@ import ./machine {
   State, has_error, would_err, is_deadlock, is_deadlocked, run, start, status, step,
 }
 import ./model { Model }
+import ./stuck { stuck_threads }
 
 // A schedule is the threads that take each step from the start, in order.
 pub type Verdict =
   | deadlock(schedule: List<Size>)
   | deadlock_free
   | fault(schedule: List<Size>)  // There's no deadlock, but after this, some step is an error.
+  | stuck(schedule: List<Size>)  // There's neither, but after this, a thread is stuck for good.
   | limit_reached
   | canceled
 
@@ -21,7 +23,7 @@ pub spec fn is_true_of(model: Model, verdict: Verdict) -> Bool {
     :deadlock(schedule) => ends_in_deadlock(model, schedule)
       and has_no_deadlock_under(model, schedule.size)
       and has_no_deadlock_before(model, schedule)
-    :deadlock_free => has_no_deadlock(model)
+    :deadlock_free | :stuck(_) => has_no_deadlock(model)
       and every schedule: List<Size> { not ends_at_error(model, schedule) }
     :fault(schedule) => has_no_deadlock(model) and ends_at_error(model, schedule)
     :limit_reached | :canceled => true
@@ -72,6 +74,7 @@ pub type Search {
   visits: Map<State, Visit>,
   explored: Size = 0,
   first_faulty: Size? = none,
+  first_stuck: Size? = none,
 }
   claim @explored <= @visits.size <= max(@max_states, 1)
   claim is_tree(@model, @visits)
@@ -145,8 +148,9 @@ pub fn Search.advance(edit self, count: Size) -> Verdict? {
 
     prove every schedule: List<Size> { is_covered(self, schedule) } by { covers(self, schedule) }
     if @explored == @visits.size {
-      faulty = @first_faulty else return :deadlock_free
-      return :fault(@schedule_to(faulty))
+      if @first_faulty is some(faulty) { return :fault(@schedule_to(faulty)) }
+      if @first_stuck is some(stuck) { return :stuck(@schedule_to(stuck)) }
+      return :deadlock_free
     }
 
     if is_deadlocked(@model, @visits.key_at(@explored)) {
@@ -172,6 +176,7 @@ fn Search.explore_next(edit self) -> Bool {
   parent = @explored
   state = copy @visits.key_at(parent)
   depth = @visits.value_at(parent).depth + 1
+  if @first_stuck is none and not stuck_threads(@model, state).is_empty() { @first_stuck = parent }
   for thread in 0..@model.threads.size {
     invariant @visits.size >= old @visits.size
     invariant every at in 0..old @visits.size {

@@ -1,6 +1,6 @@
 import ./examples
 import ./parser { parse }
-import ./plain
+import ./plain { World }
 import ./random_models
 
 fn finish(edit search: Search, slice: Size = 1000) -> Verdict {
@@ -33,7 +33,19 @@ test "a model may be deadlocked before any step" {
 
 test "it isn't a deadlock while one thread can still move" {
   expect verdict_of(`mutex a; thread t { lock a; lock a }; thread u { loop { work } }`)
-    == :deadlock_free
+    == :stuck([0])
+}
+
+test "a deadlock or an error decides the verdict, even if a thread is stuck sooner" {
+  twice = `mutex a; thread t { lock a; lock a }`
+  expect verdict_of(twice + `; thread u { work; work }`) == :deadlock([0, 1, 1])
+  expect verdict_of(twice + `; thread u { work; work; unlock a }`) == :fault([1, 1])
+}
+
+test "a thread that's stuck isn't the verdict until every state has been covered" {
+  source = `mutex a; thread t { lock a; lock a }; thread u { loop { work; work; work } }`
+  expect verdict_of(source, max_states: 6) == :stuck([0])
+  expect verdict_of(source, max_states: 5) == :limit_reached
 }
 
 test "of several shortest deadlocks, the first in the order of the threads is reported" {
@@ -60,18 +72,23 @@ test "an error doesn't hide a deadlock in another ordering" {
   ) == :deadlock([1, 0])
 }
 
-fn agrees_with_plain(seed: u64, slice: Size) -> plain.Answer {
-  world = random_models.searchable(seed)
+fn agrees_with_plain(world: World, slice: Size) -> plain.Answer {
   var search = Search(parse(world.source()), 1_000_000)
   answer = world.answer()
   match finish(edit search, slice) {
     :deadlock(schedule) => {
       expect answer == :deadlock(schedule.size)
       expect world.after(schedule).is_deadlocked()
+      expect world.first_schedule(World.is_deadlocked) == schedule
     }
     :fault(schedule) => {
       expect answer == :error(schedule.size)
       expect world.after(schedule).moves().has(:error)
+      expect world.first_schedule(World.has_error) == schedule
+    }
+    :stuck(schedule) => {
+      expect answer == :stuck(schedule.size)
+      expect world.first_schedule(World.has_stuck_thread) == schedule
     }
     :deadlock_free => expect answer == :safe
     :limit_reached | :canceled => panic("these models are small")
@@ -81,11 +98,21 @@ fn agrees_with_plain(seed: u64, slice: Size) -> plain.Answer {
 }
 
 test "the search agrees with the plain version, in slices of any size" (seed: u64, slice: u8) {
-  _ = agrees_with_plain(seed, Int(slice) + 1)
+  _ = agrees_with_plain(random_models.searchable(seed), Int(slice) + 1)
+}
+
+test "it agrees on models that take locks in any order" (seed: u64, slice: u8) {
+  _ = agrees_with_plain(random_models.tangled(seed), Int(slice) + 1)
+}
+
+test "those models often have a thread stuck for good, and often don't" {
+  answers = List.filled_by(100, seed => agrees_with_plain(random_models.tangled(u64(seed)), 7))
+  expect answers.count(answer => answer is :stuck(steps) and steps > 1) >= 10
+  expect answers.count(answer => answer is :safe) >= 10
 }
 
 test "the random models have every kind of answer" {
-  answers = List.filled_by(200, seed => agrees_with_plain(u64(seed), 7))
+  answers = List.filled_by(200, seed => agrees_with_plain(random_models.searchable(u64(seed)), 7))
   expect answers.count(answer => answer is :deadlock(steps) and steps > 5) >= 20
   expect answers.count(answer => answer is :safe) >= 20
   expect answers.count(answer => answer is :error(_)) >= 5

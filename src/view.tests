@@ -227,6 +227,7 @@ test "the verdict shown is the plain version's, or inconclusive" (seed: u64, lim
     :deadlock(0) => "Deadlock at the start"
     :deadlock(steps) => "Deadlock in {steps} step"
     :error(steps) => "Inconclusive: the model has an error after {steps} step"
+    :stuck(steps) => "No deadlock, but a thread can be stuck for good after {steps} step"
     :safe => "Free of deadlock"
   })
 
@@ -668,4 +669,33 @@ test "the explanation names the plain version's stuck threads, at every step" (s
       expect rows[1].replace(" and ", ", ") == "{names.join(", ")} can never step again."
     }
   }
+}
+
+test "a search says that a thread can be stuck for good, and loads that schedule" {
+  var driver = with_source("{crossed}\n{logger}")
+  found = driver.search()
+  expect found.contains("No deadlock, but a thread can be stuck for good after 2 steps.")
+  expect driver.app.history.schedule == [0, 1] and explanation_on(found)[0] == "Stuck for good"
+  expect explanation_on(driver.press(up))[0] == "Who is waiting"
+  _ = driver.press(home + "333")
+  expect driver.press("l") == found
+}
+
+test "a search finds a thread that waits for one that has finished" {
+  var driver = with_lines([behind_a_quitter, logger])
+  expect driver.search().contains("No deadlock, but a thread can be stuck for good after 2 steps.")
+  expect driver.app.history.schedule == [0, 1]
+}
+
+test "a search finds a thread that waits for itself" {
+  var driver = with_lines([`mutex m`, `thread twice { lock m; lock m }`, logger])
+  expect driver.search().contains("No deadlock, but a thread can be stuck for good after 1 step.")
+}
+
+test "a thread that only has to wait its turn isn't stuck for good" {
+  body = `{ lock a; lock b; unlock b; unlock a }`
+  var driver = with_lines([`mutex a, b`, "thread one {body}", "thread two {body}", logger])
+  expect explanation_on(driver.press("1"))[..2]
+    == ["Who is waiting", "two waits for a, held by one (line 3)."]
+  expect driver.search().contains("Free of deadlock: every reachable state was covered, 16 in all.")
 }
