@@ -17,6 +17,10 @@ pub type Verdict =
   | limit_reached
   | canceled
 
+// Something short of a deadlock that a search can meet, and the schedule that leads to it.
+pub type Flaw = error | stuck
+pub data Finding { flaw: Flaw, schedule: List<Size> }
+
 // What each verdict promises about the model.
 pub spec fn is_true_of(model: Model, verdict: Verdict) -> Bool {
   match verdict {
@@ -165,6 +169,17 @@ pub fn Search.advance(edit self, count: Size) -> Verdict? {
   }
 
   none
+}
+
+// Returns what the search has met that this verdict would leave unsaid. An error comes first.
+pub fn Search.side_finding(self, verdict: Verdict) -> Finding? {
+  if verdict is :deadlock_free | :fault(_) | :stuck(_) { return none }
+  if @first_faulty is some(faulty) {
+    return Finding { flaw: :error, schedule: @schedule_to(faulty) }
+  }
+
+  if verdict is :deadlock(_) { return none }
+  Finding { flaw: :stuck, schedule: @schedule_to(try @first_stuck) }
 }
 
 // Returns false, and leaves the state in the queue, if there's no room for one that it leads to.

@@ -134,3 +134,55 @@ test "a search that hits its limit never gives a different answer" (seed: u64, l
   source = random_models.searchable(seed).source()
   expect [:limit_reached, verdict_of(source)].has(verdict_of(source, Int(limit) + 1))
 }
+
+// Checks what's reported beside a verdict, and returns its kind.
+fn checked_side_finding(world: World, search: Search, verdict: Verdict) -> Flaw? {
+  found = search.side_finding(verdict)
+  if verdict is :deadlock_free | :fault(_) | :stuck(_) {
+    expect found is none
+    return none
+  }
+
+  own_steps = if verdict is :deadlock(schedule) { schedule.size } else { search.depth() }
+  error = world.first_schedule(World.has_error)
+  stuck = if verdict is :deadlock(_) { none } else { world.first_schedule(World.has_stuck_thread) }
+  if error is some(steps) and steps.size < own_steps { expect found?.flaw == :error }
+  if stuck is some(steps) and steps.size < own_steps { expect found is not none }
+  finding = try found
+  expect (if finding.flaw is :error { error } else { stuck }) == finding.schedule
+  finding.flaw
+}
+
+fn either_kind(seed: u64) -> World {
+  if seed % 2 == 0 { random_models.searchable(seed) } else { random_models.tangled(seed) }
+}
+
+fn side_finding_at_limit(world: World, max_states: Size) -> Flaw? {
+  var search = Search(parse(world.source()), max_states)
+  verdict = finish(edit search)
+  checked_side_finding(world, search, verdict)
+}
+
+test "what's met on the way is the plain version's, at any limit" (seed: u64, limit: u8) {
+  _ = side_finding_at_limit(either_kind(seed), each(Int(limit) + 1, 1_000_000))
+}
+
+test "what's met on the way is the plain version's, at any cancel" (seed: u64, count: u8) {
+  world = either_kind(seed)
+  var search = Search(parse(world.source()), 1_000_000)
+  verdict = search.advance(count % 64) else :canceled
+  _ = checked_side_finding(world, search, verdict)
+}
+
+test "the random models meet both kinds of finding on the way" {
+  flaws = List.filled_by(200, seed => side_finding_at_limit(either_kind(u64(seed)), 25))
+  for flaw in Flaw.all { expect flaws.count(found => found == flaw) >= 10 }
+}
+
+test "an error is reported ahead of a thread that was stuck sooner" {
+  source = `mutex a; counter n; thread t { lock a; lock a }; thread u { work; work; unlock a }; `
+    + `thread v { while n < 999 { n += 1 } }`
+  var search = Search(parse(source), 100)
+  expect finish(edit search) == :limit_reached
+  expect search.side_finding(:limit_reached) == Finding { flaw: :error, schedule: [1, 1] }
+}
