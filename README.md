@@ -18,6 +18,7 @@ It's best in a terminal of 80 by 24 or more.
 | p | Plays the steps, until the next key |
 | s, Esc | Starts or cancels a search |
 | l | Loads the search's schedule again |
+| a | Loads the schedule of the "Also" line below the verdict |
 | Page Up, Page Down | Scrolls the explanation |
 | e, r | Opens an example, or reads the file again |
 | ?, q | Shows help, or quits |

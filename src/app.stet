@@ -2,12 +2,17 @@
 import ./history { History }
 import ./model { Model }
 import ./scene { Scene }
-import ./search { Search, Verdict, has_no_deadlock_under, is_true_of }
+import ./search { Finding, Search, Verdict, has_no_deadlock_under, is_true_of }
 
 pub type Progress = not_started | running(Search) | ended(Outcome)
 
-// No schedule of fewer than `depth` steps reaches a deadlock.
-pub data Outcome { verdict: Verdict, state_count: Size, depth: Size }
+// No schedule of fewer than `depth` steps reaches a deadlock. `also` was met on the way.
+pub data Outcome { verdict: Verdict, also: Finding?, state_count: Size, depth: Size }
+
+pub fn Progress.side_finding(self) -> read Finding? {
+  :ended(outcome) = self else return none
+  outcome.also
+}
 
 pub type Dialog = closed | help | examples(selected: Size) | problem(report: Text)
 
@@ -123,15 +128,27 @@ pub fn App.cancel_search(edit self) {
 }
 
 fn outcome_of(ended: Search, take verdict: Verdict) -> Outcome {
-  Outcome { verdict, state_count: ended.state_count(), depth: ended.depth() }
+  also = ended.side_finding(verdict)
+  Outcome { verdict, also, state_count: ended.state_count(), depth: ended.depth() }
 }
 
-// Loads the schedule that the last search found. Returns false if it didn't find one.
+// Loads the schedule of the last search's verdict. Returns false if it doesn't have one.
 pub fn App.load_finding(edit self) -> Bool {
   :ended(outcome) = @progress else return false
   (:deadlock(schedule) | :fault(schedule) | :stuck(schedule)) = outcome.verdict else return false
+  @load(schedule)
+  true
+}
+
+// Loads the schedule of what the last search met on the way. Returns false if there's none.
+pub fn App.load_side_finding(edit self) -> Bool {
+  finding = @progress.side_finding() else return false
+  @load(finding.schedule)
+  true
+}
+
+fn App.load(edit self, schedule: [Size]) {
   @history.load(schedule)
   @move_by(0)
   @is_playing = false
-  true
 }

@@ -1,4 +1,4 @@
-// The line that says how the search is going, or how it ended.
+// The line that says how the search is going, or how it ended, and the line below it.
 import extra/term_ui as ui
 import extra/tui { Color, Style }
 import ./app { Outcome, Progress }
@@ -13,7 +13,21 @@ pub fn show(progress: Progress) {
   }
 
   (message, color) = wording(progress)
+  line(message, color)
+}
 
+// Says what the search met on the way, if its verdict doesn't.
+pub fn show_side_finding(progress: Progress) {
+  finding = progress.side_finding() else return
+  flaw = match finding.flaw {
+    :error => "an error"
+    :stuck => "a thread stuck for good"
+  }
+
+  line("Also {flaw} after {steps(finding.schedule.size)}. Press a to load it.", :yellow)
+}
+
+fn line(message: Str, color: Color) {
   // The text takes its style from the column. Reversing it again would undo that.
   style = Style { color, reverse: true }
   ui.column(padding: (1, 0), style: style, () => ui.text(message))

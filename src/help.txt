@@ -5,6 +5,7 @@ KEYS
   p            play the steps. Any key pauses
   s            search every ordering for a deadlock. Esc cancels
   l            load the search's schedule again
+  a            load the error or stuck thread that it also met
   PgUp PgDn    scroll the explanation
   e            open an example
   r            read the file again, after you have edited it

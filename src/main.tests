@@ -106,6 +106,19 @@ test "a reload drops the verdict on the old model, and a failed one changes noth
   expect app.max_states == 50
 }
 
+test "a reload drops the line below a verdict" {
+  run_as_written()
+  source = `mutex m; thread bad { unlock m }; thread t { work; work; work }`
+  var app = App("m.threads", parser.parse(source), max_states: 3)
+  app.start_search()
+  app.continue_search()
+  expect app.progress.side_finding() is not none
+
+  give_file(source)
+  reload(edit app, cli.read<Options>("deadlock").file)
+  expect app.progress is :not_started and not app.load_side_finding()
+}
+
 test "r says so if there's no file" {
   run_as_written()
   Stdin.after(1s, "r")

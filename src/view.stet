@@ -57,6 +57,10 @@ fn search_keys(edit app: App) {
     app.notice = "No search has found a schedule to load."
   }
 
+  if ui.is_pressed(:char('a')) and not app.load_side_finding() {
+    app.notice = "There's nothing to load: no search has an extra finding."
+  }
+
   // Keys are handled between the slices.
   if app.progress is :running(_) and ui.every("search", 1ms) { app.continue_search() }
 }
@@ -77,6 +81,7 @@ fn screen(app: App, width: Size, height: Size) {
   })
 
   banner.show(app.progress)
+  banner.show_side_finding(app.progress)
   bottom_line(app)
 }
 

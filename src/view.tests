@@ -315,6 +315,7 @@ test "the help scrolls to the language" {
   var driver = with_example("transfers")
   screen = driver.press("?")
   expect screen.contains("step that thread") and screen.contains("Esc close")
+  expect screen.contains("a            load the error or stuck thread that it also met")
   expect driver.press(end).contains("loop \{ break }")
 }
 
@@ -698,4 +699,105 @@ test "a thread that only has to wait its turn isn't stuck for good" {
   expect explanation_on(driver.press("1"))[..2]
     == ["Who is waiting", "two waits for a, held by one (line 3)."]
   expect driver.search().contains("Free of deadlock: every reachable state was covered, 16 in all.")
+  expect driver.press("a").contains("nothing to load") and driver.app.history.schedule == [0]
+}
+
+fn with_limit(lines: [Str], max_states: Size) -> Driver {
+  app = App("model", parse(lines.join("\n")), max_states)
+  Driver { app, session: ui.Session.new((80, 24)) }
+}
+
+// Returns the last rows of the screen, apart from the one for the keys or a notice.
+fn banner_on(screen: Str, rows: Size) -> List<Text> {
+  screen.lines().last_items(rows + 1)[..rows].map(row => "{row.trim()}")
+}
+
+const early_error = [
+  `mutex m`,
+  `counter x`,
+  `thread bad { work; unlock m }`,
+  `thread count { while x < 999 { x += 1 } }`,
+].join("\n")
+
+const counting = `counter x; thread count { loop { while x < 999 { x += 1 }; x = 0 } }`
+const also_an_error = "Also an error after 1 step. Press a to load it."
+const also_stuck = "Also a thread stuck for good after 2 steps. Press a to load it."
+
+test "an error that was met before the limit is named, and is only loaded by a" {
+  var driver = with_limit([early_error], 100)
+  var screen = driver.search()
+  expect banner_on(screen, 3).join(" ")
+    == "Inconclusive: stopped at the limit of 100 states. No deadlock in under 49 steps. "
+      + also_an_error
+  expect banner_on(screen, 1) == [also_an_error] and screen.contains("step 0 of 0")
+  expect driver.press("l").contains("step 0 of 0")
+
+  screen = driver.press("a")
+  expect driver.app.history.schedule == [0] and screen.contains("bad would unlock m")
+
+  driver.app.open("model", parse(early_error))
+  screen = driver.press("")
+  expect screen.contains("Not searched yet") and not screen.contains("Also")
+}
+
+test "a stuck thread that was met before the limit is named" {
+  var driver = with_limit([crossed, counting], 100)
+  screen = driver.search()
+  expect banner_on(screen, 3).join(" ")
+    == "Inconclusive: stopped at the limit of 100 states. No deadlock in under 8 steps. "
+      + also_stuck
+  expect banner_on(screen, 1) == [also_stuck] and screen.contains("step 0 of 0")
+  expect explanation_on(driver.press("a"))[0] == "Stuck for good"
+  expect driver.app.history.schedule == [0, 1]
+}
+
+test "a canceled search names what it has met, until the next search starts" {
+  (source, also) = each((early_error, also_an_error), (crossed, also_stuck))
+  var driver = with_source("{source}\n{many_threads(30)}")
+  _ = driver.press("s")
+  expect not driver.wait(1ms).contains("Also")
+  _ = driver.press(escape)
+  var screen = driver.wait(1s)
+  expect screen.contains("Inconclusive: canceled after") and screen.contains("step 0 of 0")
+  expect banner_on(screen, 1) == [also]
+
+  screen = driver.press("sa")
+  expect screen.contains("nothing to load") and not screen.contains("Also")
+}
+
+test "a and l go between a deadlock and an error that was met before it" {
+  var driver = with_lines([
+    `mutex m`,
+    `counter x`,
+    `thread one { if x == 0 { unlock m }; lock m; lock m }`,
+    `thread two { x = 1 }`,
+  ])
+  both: List<Text> = ["Deadlock in 3 steps, and no shorter schedule has one.", also_an_error]
+  expect banner_on(driver.search(), 2) == both and driver.app.history.schedule == [1, 0, 0]
+  expect banner_on(driver.press("a"), 2) == both and driver.app.history.schedule == [0]
+  expect banner_on(driver.press("l"), 2) == both and driver.app.history.schedule == [1, 0, 0]
+}
+
+test "a deadlock has no line about a stuck thread, even one that was stuck sooner" {
+  (rest, steps) = each(("", 2), (`thread slow { work; work }`, 4))
+  var driver = with_lines([crossed, rest])
+  expect banner_on(driver.search(), 1)
+    == ["Deadlock in {steps} steps, and no shorter schedule has one."]
+}
+
+test "an error that's the verdict has no line below it" {
+  var driver = with_lines([crossed, logger, `thread bad { work; work; work; unlock a }`])
+  expect banner_on(driver.search(), 1)
+    == ["Inconclusive: the model has an error after 3 steps, which may hide a deadlock."]
+  expect driver.app.history.schedule == [3, 3, 3]
+}
+
+test "with nothing to load, a says so, and leaves the steps and the scrolling alone" {
+  waiting = many_threads(12).replace("work", "await 0 == 1")
+  var driver = with_source(`thread u { work }; thread v { work }` + "\n" + waiting)
+  if each(true, false) { _ = driver.search() }
+  _ = driver.press(home + "21" + up + right)
+  before = driver.press(page_down).lines()
+  after = driver.press("a").lines()
+  expect after[..23] == before[..23] and after[23].starts_with("There's nothing to load")
 }
