@@ -187,7 +187,7 @@ pub spec fn has_error(model: Model, state: State) -> Bool {
   any thread in 0..model.threads.size { would_err(model, state, thread) }
 }
 
-spec fn has_finished(model: Model, state: State, thread: Size) -> Bool {
+pub spec fn has_finished(model: Model, state: State, thread: Size) -> Bool {
   model.threads.get(thread) is some(code)
     and state.positions.get(thread) is some(position)
     and position >= code.instructions.size
@@ -215,7 +215,7 @@ pub spec fn would_err(model: Model, state: State, thread: Size) -> Bool {
   }
 }
 
-spec fn upcoming(model: Model, state: State, thread: Size) -> Instruction? {
+pub spec fn upcoming(model: Model, state: State, thread: Size) -> Instruction? {
   (try model.threads.get(thread)).instructions.get(try state.positions.get(thread))
 }
 
