@@ -109,9 +109,10 @@ pub fn App.continue_search(edit self) {
       or (@progress is :running(after) and after.work_left() < before.work_left())
   }
 
-  // When a search finds a deadlock or an error, that's the schedule on the screen.
+  // When a search's verdict has a schedule, that's the one on the screen.
   claim if old @progress is :running(_)
-      and @progress is :ended(Outcome { verdict: :deadlock(found) | :fault(found), .. }) {
+      and @progress
+        is :ended(Outcome { verdict: :deadlock(found) | :fault(found) | :stuck(found), .. }) {
     @history.schedule[..@history.at] == found
   }
 

@@ -6,7 +6,7 @@ import ./machine {
   State, has_error, would_err, is_deadlock, is_deadlocked, run, start, status, step,
 }
 import ./model { Model }
-import ./stuck { stuck_threads }
+import ./stuck { has_stuck_thread, stuck_threads }
 
 // A schedule is the threads that take each step from the start, in order.
 pub type Verdict =
@@ -27,9 +27,12 @@ pub spec fn is_true_of(model: Model, verdict: Verdict) -> Bool {
     :deadlock(schedule) => ends_in_deadlock(model, schedule)
       and has_no_deadlock_under(model, schedule.size)
       and has_no_deadlock_before(model, schedule)
-    :deadlock_free | :stuck(_) => has_no_deadlock(model)
-      and every schedule: List<Size> { not ends_at_error(model, schedule) }
-    :fault(schedule) => has_no_deadlock(model) and ends_at_error(model, schedule)
+    :deadlock_free =>
+      has_no_deadlock(model) and never_has(model, :error) and never_has(model, :stuck)
+    :fault(schedule) => has_no_deadlock(model) and is_first_way_to(model, schedule, :error)
+    :stuck(schedule) => has_no_deadlock(model)
+      and never_has(model, :error)
+      and is_first_way_to(model, schedule, :stuck)
     :limit_reached | :canceled => true
   }
 }
@@ -63,8 +66,30 @@ pub spec fn ends_in_deadlock(model: Model, schedule: [Size]) -> Bool {
   run(model, schedule) is some(state) and is_deadlock(model, state)
 }
 
-pub spec fn ends_at_error(model: Model, schedule: [Size]) -> Bool {
-  run(model, schedule) is some(state) and has_error(model, state)
+spec fn never_has(model: Model, flaw: Flaw) -> Bool {
+  every schedule: List<Size> { not ends_at(model, schedule, flaw) }
+}
+
+// It's a shortest schedule to such a flaw, and of several, the first in the order of the threads.
+spec fn is_first_way_to(model: Model, schedule: [Size], flaw: Flaw) -> Bool {
+  opaque
+
+  ends_at(model, schedule, flaw) and every other: List<Size> {
+    if other.size < schedule.size or comes_before(other, schedule) {
+      not ends_at(model, other, flaw)
+    }
+  }
+}
+
+spec fn ends_at(model: Model, schedule: [Size], flaw: Flaw) -> Bool {
+  run(model, schedule) is some(state) and has_flaw(model, state, flaw)
+}
+
+spec fn has_flaw(model: Model, state: State, flaw: Flaw) -> Bool {
+  match flaw {
+    :error => has_error(model, state)
+    :stuck => has_stuck_thread(model, state)
+  }
 }
 
 // How a state was first reached: by a step of `thread`, from the state at position `parent`.
@@ -86,7 +111,8 @@ pub type Search {
   claim is_in_thread_order(@model, @visits)
   claim every at in 0..@explored { not is_deadlock(@model, @visits.key_at(at)) }
   claim every at in 0..@explored { is_explored(@model, @visits, at) }
-  claim knows_of_errors(@model, @visits, @explored, @first_faulty)
+  claim is_first_with(@model, @visits, @explored, @first_faulty, :error)
+  claim is_first_with(@model, @visits, @explored, @first_stuck, :stuck)
 
 pub fn Search.new(take model: Model, max_states: Size) -> Search {
   claim result.model == old model and result.max_states == max_states
@@ -133,8 +159,8 @@ pub fn Search.advance(edit self, count: Size) -> Verdict? {
   claim @model == old @model
   claim if result is some(verdict) { is_true_of(@model, verdict) }
 
-  // It calls a model free of deadlock only when it has found every state that can be reached.
-  claim if result is some(:deadlock_free) {
+  // It says that there's no deadlock only when it has found every state that can be reached.
+  claim if result is some(:deadlock_free | :stuck(_)) {
     every schedule: List<Size> {
       if run(@model, schedule) is some(state) { @visits.has(state) }
     }
@@ -152,6 +178,8 @@ pub fn Search.advance(edit self, count: Size) -> Verdict? {
 
     prove every schedule: List<Size> { is_covered(self, schedule) } by { covers(self, schedule) }
     if @explored == @visits.size {
+      proof meets_first_way(self, @first_faulty, :error)
+      proof meets_first_way(self, @first_stuck, :stuck)
       if @first_faulty is some(faulty) { return :fault(@schedule_to(faulty)) }
       if @first_stuck is some(stuck) { return :stuck(@schedule_to(stuck)) }
       return :deadlock_free
@@ -204,7 +232,8 @@ fn Search.explore_next(edit self) -> Bool {
     invariant is_in_thread_order(@model, @visits)
     invariant every at in 0..parent { is_explored(@model, @visits, at) }
     invariant every tried in 0..thread { has_successor(@model, @visits, parent, tried) }
-    invariant knows_of_errors(@model, @visits, parent, @first_faulty)
+    invariant is_first_with(@model, @visits, parent, @first_faulty, :error)
+    invariant is_first_with(@model, @visits, parent, @first_stuck, :stuck)
     invariant if @first_faulty is none {
       every tried in 0..thread { not would_err(@model, state, tried) }
     }

@@ -79,18 +79,19 @@ spec fn is_found_within(visits: Map<State, Visit>, state: State, steps: Int) -> 
   visits.get(state) is some(visit) and visit.depth <= steps
 }
 
-// `faulty` is a state that has an error, or else none of those that have been explored has one.
-spec fn knows_of_errors(
+// `first` is the first state that has the flaw, or else none of those that have been explored has
+// it.
+spec fn is_first_with(
   model: Model,
   visits: Map<State, Visit>,
   explored: Size,
-  faulty: Size?,
+  first: Size?,
+  flaw: Flaw,
 ) -> Bool {
-  if faulty is some(at) {
-    return at < visits.size and has_error(model, visits.key_at(at))
-  }
-
-  explored <= visits.size and every at in 0..explored { not has_error(model, visits.key_at(at)) }
+  sound = first else explored
+  sound <= explored <= visits.size
+    and (first is none or (sound < visits.size and has_flaw(model, visits.key_at(sound), flaw)))
+    and every at in 0..sound { not has_flaw(model, visits.key_at(at), flaw) }
 }
 
 spec fn path(visits: Map<State, Visit>, at: Size) -> [Size] {
@@ -178,5 +179,27 @@ proof fn finds_first(search: Search, schedule: [Size], at: Size) {
 proof fn last_step_breaks_tie(early: [Size], early_last: Size, late: [Size], late_last: Size) {
   claim if comes_before(early + [early_last], late + [late_last]) {
     comes_before(early, late) or (early == late and early_last < late_last)
+  }
+}
+
+// Any schedule that's shorter, or comes before, ends in a state that was found sooner.
+proof fn meets_first_way(search: Search, first: Size?, flaw: Flaw) {
+  require is_first_with(search.model, search.visits, search.explored, first, flaw)
+  claim if first is some(at) { is_first_way_to(search.model, path(search.visits, at), flaw) }
+
+  if first is some(at) {
+    way = path(search.visits, at)
+    path_leads_there(search.model, search.visits, at)
+    prove every other: List<Size> {
+      if other.size < way.size { not ends_at(search.model, other, flaw) }
+    } by {
+      covers(search, other)
+    }
+
+    prove every other: List<Size> {
+      if comes_before(other, way) { not ends_at(search.model, other, flaw) }
+    } by {
+      finds_first(search, other, at)
+    }
   }
 }
