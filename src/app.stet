@@ -2,7 +2,7 @@
 import ./history { History }
 import ./model { Model }
 import ./scene { Scene }
-import ./search { Finding, Search, Verdict, has_no_deadlock_under, is_true_of }
+import ./search { Finding, Search, Verdict, has_no_deadlock_under, is_true_beside, is_true_of }
 
 pub type Progress = not_started | running(Search) | ended(Outcome)
 
@@ -29,10 +29,11 @@ pub type App {
   pub dialog: Dialog = :closed,
   pub notice: Text = "",
 }
-  // A verdict is always true of the model that's on the screen.
+  // A verdict, and the finding beside it, are always true of the model that's on the screen.
   claim if @progress is :ended(outcome) {
     is_true_of(@history.model, outcome.verdict)
       and has_no_deadlock_under(@history.model, outcome.depth)
+      and is_true_beside(@history.model, outcome.verdict, outcome.depth, outcome.also)
   }
   claim if @progress is :running(current) { current.model == @history.model }
 
@@ -129,6 +130,8 @@ pub fn App.cancel_search(edit self) {
 }
 
 fn outcome_of(ended: Search, take verdict: Verdict) -> Outcome {
+  proved require if verdict is :deadlock(schedule) { schedule.size == ended.depth() }
+
   also = ended.side_finding(verdict)
   Outcome { verdict, also, state_count: ended.state_count(), depth: ended.depth() }
 }
@@ -143,6 +146,13 @@ pub fn App.load_finding(edit self) -> Bool {
 
 // Loads the schedule of what the last search met on the way. Returns false if there's none.
 pub fn App.load_side_finding(edit self) -> Bool {
+  claim identical(@progress, old @progress)
+  claim if @progress is :ended(Outcome { also: some(found), .. }) {
+    result and @history.schedule[..@history.at] == found.schedule
+  } else {
+    not result and identical(self, old self)
+  }
+
   finding = @progress.side_finding() else return false
   @load(finding.schedule)
   true

@@ -5,7 +5,7 @@ import ./columns { faint, thread_style }
 import ./history { History }
 import ./machine
 import ./scene { Scene, separator_before }
-import ./stuck { stuck_threads }
+import ./stuck { has_stuck_thread, stuck_threads }
 
 pub const alarm = Style { color: :red, bold: true }
 
@@ -67,6 +67,12 @@ type Topic =
 pub fn explanation_panel(scene: Scene) {
   claim before heading(title, _) {
     title.starts_with("Deadlock") == machine.is_deadlock(scene.model, scene.state)
+  }
+
+  claim before heading(title, _) {
+    (title == "Stuck for good")
+      == (has_stuck_thread(scene.model, scene.state)
+        and not machine.is_deadlock(scene.model, scene.state))
   }
 
   var topics = topics_of(scene)

@@ -37,6 +37,22 @@ pub spec fn is_true_of(model: Model, verdict: Verdict) -> Bool {
   }
 }
 
+// What the finding beside a verdict promises, if the search got `depth` steps deep.
+pub spec fn is_true_beside(model: Model, verdict: Verdict, depth: Size, also: Finding?) -> Bool {
+  if also is some(finding) and not is_first_way_to(model, finding.schedule, finding.flaw) {
+    return false
+  }
+
+  is_error = also?.flaw == :error
+  match verdict {
+    :deadlock(schedule) =>
+      is_error or (also is none and has_none_under(model, :error, schedule.size))
+    :limit_reached | :canceled => (is_error or has_none_under(model, :error, depth))
+      and (also is not none or has_none_under(model, :stuck, depth))
+    :deadlock_free | :fault(_) | :stuck(_) => also is none
+  }
+}
+
 pub spec fn has_no_deadlock(model: Model) -> Bool {
   every schedule: List<Size> { not ends_in_deadlock(model, schedule) }
 }
@@ -68,6 +84,12 @@ pub spec fn ends_in_deadlock(model: Model, schedule: [Size]) -> Bool {
 
 spec fn never_has(model: Model, flaw: Flaw) -> Bool {
   every schedule: List<Size> { not ends_at(model, schedule, flaw) }
+}
+
+spec fn has_none_under(model: Model, flaw: Flaw, steps: Int) -> Bool {
+  every schedule: List<Size> {
+    if schedule.size < steps { not ends_at(model, schedule, flaw) }
+  }
 }
 
 // It's a shortest schedule to such a flaw, and of several, the first in the order of the threads.
@@ -158,6 +180,7 @@ pub fn Search.depth(self) -> Size {
 pub fn Search.advance(edit self, count: Size) -> Verdict? {
   claim @model == old @model
   claim if result is some(verdict) { is_true_of(@model, verdict) }
+  claim if result is some(:deadlock(schedule)) { schedule.size == @depth() }
 
   // It says that there's no deadlock only when it has found every state that can be reached.
   claim if result is some(:deadlock_free | :stuck(_)) {
@@ -201,6 +224,12 @@ pub fn Search.advance(edit self, count: Size) -> Verdict? {
 
 // Returns what the search has met that this verdict would leave unsaid. An error comes first.
 pub fn Search.side_finding(self, verdict: Verdict) -> Finding? {
+  proved require if verdict is :deadlock(schedule) { schedule.size == @depth() }
+  claim is_true_beside(@model, verdict, @depth(), result)
+
+  prove every schedule: List<Size> { is_covered(self, schedule) } by { covers(self, schedule) }
+  proof meets_first_way(self, @first_faulty, :error)
+  proof meets_first_way(self, @first_stuck, :stuck)
   if verdict is :deadlock_free | :fault(_) | :stuck(_) { return none }
   if @first_faulty is some(faulty) {
     return Finding { flaw: :error, schedule: @schedule_to(faulty) }
