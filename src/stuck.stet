@@ -23,21 +23,17 @@ pub fn stuck_threads(model: Model, state: State) -> List<Size> {
 
   var passed_by = List<Size?>.filled(model.threads.size, none), stuck = List<Size>()
   for first in 0..model.threads.size {
-    invariant passed_by.size == model.threads.size
     invariant every thread in stuck { thread < first and is_stuck(model, state, thread) }
     invariant every thread in 0..first {
       if is_stuck(model, state, thread) { stuck.has(thread) }
     }
 
-    invariant every at in 1..stuck.size { stuck[at - 1] < stuck[at] }
     invariant every thread, mark in passed_by {
       if mark is some(walker) { walker < first and ends_alike(model, state, thread, walker) }
     }
 
     var last = lock_holder_awaited_by(model, state, first) else continue
-    proof follows_holder(model, state, first)
     while passed_by[last] is none and lock_holder_awaited_by(model, state, last) is some(holder) {
-      invariant passed_by.size == model.threads.size
       invariant every thread, mark in passed_by {
         if mark is some(walker) { walker <= first and ends_alike(model, state, thread, walker) }
       }
@@ -46,7 +42,6 @@ pub fn stuck_threads(model: Model, state: State) -> List<Size> {
       invariant is_one_walk(model, state, passed_by, first, last)
       decreases passed_by.count(mark => mark is none)
 
-      proof follows_holder(model, state, last)
       passed_by[last] = first
       last = holder
     }
@@ -109,7 +104,6 @@ pub proof fn never_steps_again(model: Model, schedule: [Size], rest: [Size], thr
   if rest.last() is some(mover) {
     earlier = rest[..rest.size - 1]
     never_steps_again(model, schedule, earlier, thread)
-    prove (schedule + rest)[..schedule.size + rest.size - 1] == schedule + earlier
     if run(model, schedule + earlier) is some(before)
         and run(model, schedule + rest) is some(after) {
       stays_stuck(model, before, mover, after, thread)

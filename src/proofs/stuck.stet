@@ -94,7 +94,6 @@ proof fn stays_stuck(model: Model, before: State, mover: Size, after: State, thr
   require is_stuck(model, before, thread)
   claim mover != thread and is_stuck(model, after, thread)
 
-  keeps_its_wait(model, before, mover, after, thread)
   prove every hops: Hops { not leads_out(model, after, thread, hops.count) } by {
     opens_no_way_out(model, before, mover, after, thread, hops.count)
   }
@@ -125,6 +124,8 @@ proof fn opens_no_way_out(
   decreases hops
 
   follows_holder(model, before, thread)
+
+  // The step leaves each wait on the way as it was.
   keeps_its_wait(model, before, mover, after, thread)
   if hops > 0 and blocker(model, before, thread) is some(holder) {
     opens_no_way_out(model, before, mover, after, holder, hops - 1)
