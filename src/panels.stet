@@ -56,9 +56,12 @@ fn step_text(history: History, step: Size) -> Text {
   }
 }
 
+// A longer list of stuck threads is split, since laying it all out would slow a running search.
+const names_per_paragraph = 100
+
 // A paragraph is only worded when it's in view, since one can name every thread.
 type Topic =
-  | stuck(List<Size>)
+  | stuck(from: Size)
   | cycle(List<Size>)
   | trouble(thread: Size)
   | nobody_waiting
@@ -82,13 +85,14 @@ pub fn explanation_panel(scene: Scene) {
       heading("Deadlock: no thread can move", alarm)
     } else if not stuck.is_empty() {
       heading("Stuck for good", alarm)
-      topics.insert(0, :stuck(stuck))
+      parts = stuck.size.ceil_div(names_per_paragraph)
+      topics = List.filled_by(parts, at => Topic.stuck(at * names_per_paragraph)) + topics
     } else {
       heading("Who is waiting", Style { bold: true })
     }
 
     ui.scroll_list("explanation", topics.size, takes_focus: false, at => {
-      ui.styled_text(paragraph(scene, topics[at]))
+      ui.styled_text(paragraph(scene, stuck, topics[at]))
     })
   })
 }
@@ -110,15 +114,16 @@ fn topics_of(scene: Scene) -> List<Topic> {
   [if is_anyone_ready { :nobody_waiting } else { :all_finished }]
 }
 
-fn paragraph(scene: Scene, topic: Topic) -> List<Run> {
+fn paragraph(scene: Scene, stuck: [Size], topic: Topic) -> List<Run> {
   match topic {
-    :stuck(threads) => {
+    :stuck(from) => {
       var runs = List<Run>()
-      for at, thread in threads {
-        runs.extend([Run { text: separator_before(at, threads.size) }, name_run(scene, thread)])
+      for at in from..min(from + names_per_paragraph, stuck.size) {
+        is_last = at == stuck.size - 1
+        text = if is_last { " can never step again." } else { separator_before(at + 1, stuck.size) }
+        runs.extend([name_run(scene, stuck[at]), Run { text }])
       }
 
-      runs.push(Run { text: " can never step again." })
       runs
     }
     :cycle(threads) => {
