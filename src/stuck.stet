@@ -24,6 +24,7 @@ pub fn stuck_threads(model: Model, state: State) -> List<Size> {
   var passed_by = List<Size?>.filled(model.threads.size, none), stuck = List<Size>()
   for first in 0..model.threads.size {
     invariant every thread in stuck { thread < first and is_stuck(model, state, thread) }
+    invariant stuck.is_sorted()
     invariant every thread in 0..first {
       if is_stuck(model, state, thread) { stuck.has(thread) }
     }
@@ -49,7 +50,7 @@ pub fn stuck_threads(model: Model, state: State) -> List<Size> {
     proof follows_holder(model, state, last)
     proof cycle_is_dead_end(model, state, passed_by, first, last)
     is_for_good = match passed_by[last] {
-      some(walker) => walker == first or stuck.has(walker)
+      some(walker) => walker == first or has_in_order(stuck, walker)
       none => next_instruction(model, state, last) is none
     }
 
@@ -57,6 +58,13 @@ pub fn stuck_threads(model: Model, state: State) -> List<Size> {
   }
 
   stuck
+}
+
+fn has_in_order(threads: [Size], wanted: Size) -> Bool {
+  proved require threads.is_sorted()
+  claim result == threads.has(wanted)
+
+  threads.get(threads.partition_point(thread => thread < wanted)) == wanted
 }
 
 // The rest says what it is to be stuck without asking the code above, which it's a check on.

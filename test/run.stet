@@ -61,6 +61,25 @@ fn search_a_huge_model() {
   ])
 }
 
+// Half of the crowd waits for a thread that has finished, and half for one that's only waiting.
+fn search_a_crowd_of_stuck_threads() {
+  var lines: List<Text> = [
+    `mutex m, n, o`,
+    `thread quitter { lock m }`,
+    `thread busy { lock n; loop { work } }`,
+    `thread patient { lock o; lock n }`,
+  ]
+  for at in 0..100_000 {
+    lines.push("thread t{at} \{ lock {if at < 50_000 { "m" } else { "o" }} }")
+  }
+
+  io.save("crowd.threads", lines.join("\n"))
+  play(start("crowd.threads"), [
+    ("123", "t0, t1, t2, "),
+    ("s", "Inconclusive: stopped at the limit of 799 states."),
+  ])
+}
+
 // Nothing writes to the pipe a second time, so the reload has to give up.
 fn reload_from_a_named_pipe() {
   io.save("small.threads", "thread t \{ work }")
@@ -72,5 +91,6 @@ fn reload_from_a_named_pipe() {
 
 fn main() {
   search_a_huge_model()
+  search_a_crowd_of_stuck_threads()
   reload_from_a_named_pipe()
 }
