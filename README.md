@@ -65,6 +65,22 @@ Each statement, and each test, is one indivisible step. To model a race inside `
 
 A deadlock is when some thread is unfinished and **none** can move. A thread that spins in a loop is moving, even if others are stuck for good, so write a busy wait as `await`.
 
+## What a search finds
+
+A thread is **stuck for good** when it waits for a lock, and going from each waiting thread to the holder of its lock leads to a finished thread, or round a cycle. Waiting for a lock that it holds is such a cycle. Unless that's a deadlock, the explanation is headed "Stuck for good", and names those threads.
+
+Only waits for locks are judged. A wait for a permit or a condition isn't, and nor is a wait for a lock whose holder is at one. So a model that's "Free of deadlock" may still have a thread that waits forever while another runs.
+
+| The verdict begins | When |
+|-|-|
+| Deadlock | Some schedule reaches one |
+| Inconclusive: the model has an error | None does, but one reaches an error, such as a wrong `unlock` |
+| No deadlock, but a thread can be stuck for good | None reaches either, but one leaves a thread stuck for good |
+| Free of deadlock | No reachable state has any of the three |
+| Inconclusive: stopped, or canceled | The search ended before it could tell |
+
+The first three load their shortest schedule. If a search met an error before a deadlock, its limit or a cancel, an "Also" line below the verdict says so, and `a` loads it. After the limit or a cancel, if it met no error, that line tells of a thread that it met stuck for good.
+
 ## Who holds a permit
 
 A model can't always say whose permit a signal returns, so the columns and the explanations follow a convention. It has no effect on who can move, or on what a search finds.
@@ -87,17 +103,24 @@ These hold for every model. They're about its instructions once it has been read
 - A step does what the table of statements says, and moves its thread to that instruction's next one, or to its other one if a test fails. It leaves every other thread, lock, semaphore and counter alone.
 - No step takes or frees a lock that another thread holds. A thread gets past `lock` only by taking a free lock, and past `wait` only by taking a permit. Only `signal` makes a permit, and only `wait` uses one up.
 
+**Threads that are stuck for good**
+- The threads that it finds stuck for good in a state are exactly those that fit the definition above, in the order of the threads.
+- Such a thread stays stuck, and takes no step, in every schedule that goes on from there.
+
 **The search**
 - A deadlock's schedule runs from the start to a state in which some thread is unfinished and every unfinished one has to wait. No shorter schedule reaches such a state, and nor does one of the same length that comes earlier in the order of the threads.
-- It calls a model free of deadlock only when it has found every reachable state, and none is a deadlock or has a thread whose next step is an error.
-- An error's schedule runs from the start to a state in which some thread's next step is an error. It's reported only if no schedule reaches a deadlock.
+- It calls a model free of deadlock only when it has found every reachable state, and none is a deadlock, or has a thread that's stuck for good or whose next step is an error.
+- An error's schedule runs from the start to a state in which some thread's next step is an error. It's the verdict only if no schedule reaches a deadlock.
+- A thread stuck for good is the verdict only when it has found every reachable state, and none has a deadlock or an error. Its schedule runs from the start to a state that has such a thread.
+- An error is kept for the "Also" line whenever fewer steps reach one than the number in a verdict of deadlock, the limit or a cancel. If fewer reach a thread stuck for good, the last two keep that or an error. A deadlock never keeps a stuck thread, and the other verdicts keep nothing.
+- The schedule of an error or a stuck thread, in a verdict or beside it, does lead to one. It's a shortest, and of several, the first in the order of the threads.
 - It stops at its limit only when it has that many states, and never keeps more. If it's given time and isn't canceled, it ends.
 - A canceled search ends with no finding, and isn't taken up again. When it, or one that hits its limit, rules out deadlock in under some number of steps, that's true.
-- The verdict that the program keeps is always about the model that's open, and the schedule of a deadlock or an error is loaded as soon as it's found.
+- The verdict that the program keeps, and the finding beside it, are always about the model that's open. A verdict's own schedule is loaded as soon as the search ends.
 
 **The history and the screen**
 - At every point in the history, the locks, permits, counters and threads' positions are exactly what the steps up to there lead to. A step and then a step back leave them as they were.
-- The verdict's line opens with "Inconclusive" after a cancel, the limit or an error, and with "Deadlock" and the schedule's length, or "at the start", after a deadlock. It says "Free of deadlock" for that verdict, and for no other. The explanation is headed "Deadlock" only at a deadlock. These proofs stop at the text that's handed to the terminal library.
+- The verdict's line opens with "Inconclusive" after a cancel, the limit or an error, and with "Deadlock" and the schedule's length, or "at the start", after a deadlock. It says "Free of deadlock" for that verdict, and for no other. For a stuck thread it opens with "No deadlock, but", and ends with the schedule's length. The explanation is headed "Deadlock" only at a deadlock, and "Stuck for good" in just those other states that have such a thread. These proofs stop at the text that's handed to the terminal library.
 - Where a semaphore's permits are shown as held, the number counted as held and the number that are free add up to its starting number, plus one for each signal given while none was held. That's so at every point in the history.
 
 ## What's checked as it runs
@@ -108,7 +131,8 @@ These hold for every model. They're about its instructions once it has been read
 ## What's only tested
 
 - That a model is read as it was written: which instruction each statement becomes, which of the jumps that are in range it gets, and the error messages. Random models that use every statement and operator, with values at the limits, are compared with a separate, plain interpreter, both step by step and by their verdicts.
-- That an error's schedule is a shortest one, and the words that describe the error.
+- The words that describe an error, and that the explanation names the stuck threads that were found.
+- The words of the "Also" line, that it's drawn, and that `a` and `l` load their schedules.
 - That the keys start, continue and cancel a search, that it gets the limit that was asked for, and that the verdict's text is drawn where it can be read.
 - That a search which reached an answer is never reported as canceled or at its limit, and the number of states that's shown.
 - Which semaphores' permits are shown as held, who holds each one, and that the columns show all that were counted, or end in "…". Random models are stepped backward and forward, and compared with a plain list of holders.
