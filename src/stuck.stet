@@ -24,7 +24,6 @@ pub fn stuck_threads(model: Model, state: State) -> List<Size> {
   var passed_by = List<Size?>.filled(model.threads.size, none), stuck = List<Size>()
   for first in 0..model.threads.size {
     invariant every thread in stuck { thread < first and is_stuck(model, state, thread) }
-    invariant stuck.is_sorted()
     invariant every thread in 0..first {
       if is_stuck(model, state, thread) { stuck.has(thread) }
     }

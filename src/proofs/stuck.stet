@@ -107,7 +107,6 @@ proof fn keeps_its_wait(model: Model, before: State, mover: Size, after: State, 
   claim has_finished(model, after, thread) == has_finished(model, before, thread)
 
   follows_holder(model, before, thread)
-  follows_holder(model, before, mover)
 }
 
 proof fn opens_no_way_out(
