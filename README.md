@@ -120,7 +120,7 @@ These hold for every model. They're about its instructions once it has been read
 
 **The history and the screen**
 - At every point in the history, the locks, permits, counters and threads' positions are exactly what the steps up to there lead to. A step and then a step back leave them as they were.
-- The verdict's line opens with "Inconclusive" after a cancel, the limit or an error, and with "Deadlock" and the schedule's length, or "at the start", after a deadlock. It says "Free of deadlock" for that verdict, and for no other. For a stuck thread it opens with "No deadlock, but", and ends with the schedule's length. The explanation is headed "Deadlock" only at a deadlock, and "Stuck for good" in just those other states that have such a thread. These proofs stop at the text that's handed to the terminal library.
+- The verdict's line opens with "Inconclusive" after a cancel, the limit or an error, and with "Deadlock" and the schedule's length, or "at the start", after a deadlock. It says "Free of deadlock" for that verdict, and for no other. For a stuck thread it opens with "No deadlock, but", and ends with the schedule's length. The explanation is headed "Deadlock" only at a deadlock, and "Stuck for good" only in another state that has such a thread. These proofs stop at the text that's handed to the terminal library.
 - Where a semaphore's permits are shown as held, the number counted as held and the number that are free add up to its starting number, plus one for each signal given while none was held. That's so at every point in the history.
 
 ## What's checked as it runs
