@@ -12,8 +12,10 @@ None.
 6. Locks and semaphores work as mine do: no thread takes or frees a lock that another holds, or gets a permit that isn't there.
 7. Where a semaphore's permits are shown as held, its held and free permits add up to its starting number, plus one for each signal given while none was held.
 8. After stepping backward or forward, each thread is shown holding exactly what it held at that step.
-9. A thread that's called stuck for good can never step again, whatever the others do.
+9. A thread that's called stuck for good, on any kind of wait, can never step again, whatever the others do.
 10. "No deadlock, but…" is said only after every reachable state has been covered.
+11. A sleeper wakes only by a notify given during that sleep, one `notify` wakes at most one thread, and a thread that gets past `wait c, m` holds m.
+12. A search covers every choice of who wakes.
 
 ## Other rules
 - A search always begins at the start, whatever has been stepped by hand. Stepping still works while it runs, and its verdict's schedule replaces those steps.
@@ -22,14 +24,19 @@ None.
 - An error that a search met is named in an "Also" line below a deadlock, the limit or a cancel. If it met none, a thread stuck for good is named there, but never below a deadlock.
 - That line is always there if fewer steps reach its finding than the verdict's own number. With just as many steps, it depends on how far the search had got. It goes when its verdict does.
 - Only `a` loads that line's schedule. With no such line, `a` says that there's nothing to load, and changes nothing else, though like any key it pauses a replay.
-- The default limit is 2,000,000 states, and is lower for a model with more than 20 threads, locks, semaphores and counters in all, to stay under about a gigabyte.
+- The default limit is 2,000,000 states, and is lower for a model with more than 20 threads, locks, semaphores, condvars and counters in all, to stay under about a gigabyte. In a model with a condvar, each thread counts twice.
 - After stepping back, repeating the next step keeps the steps ahead, and any other step drops them.
 - Locks aren't reentrant, and a thread that finishes keeps what it holds.
-- A step is an error if it unlocks a lock that its thread doesn't hold, puts a counter outside -999 to 999, or gives a semaphore more than 999 permits.
+- A step is an error if it unlocks, or waits on a condvar with, a lock that its thread doesn't hold, puts a counter outside -999 to 999, or gives a semaphore more than 999 permits.
 - A step that's an error is never taken, and its thread doesn't count as stuck. The search goes on through the other orderings, and reports the shortest deadlock among them. If there's none, it shows the error and says it's inconclusive.
 - `break` is a step. Going round a `loop` isn't, so a `loop` can't be empty.
 - In any state that has threads stuck for good and isn't a deadlock, the explanation is headed "Stuck for good". It begins by naming all of them and no others, in the order of the threads.
-- The explanation names a cycle only if it's made of locks.
+- A helper whose next step is an error has neither finished nor is waiting, so it counts as help. So does a sleeper that's ready to wake.
+- A thread can be stuck for good from the start, which is reported as "after 0 steps".
+- The explanation names a cycle only if it's made of locks. A wait to relock is a wait for a lock.
+- A sleeper's explanation names every thread that notifies its condvar anywhere, even one that has finished, or the sleeper itself. Its line number is that of the `wait`.
+- It adds "The notify at step N woke nobody." if that condvar's latest `notify` or `notify_all`, up to the step shown, was lost, even if that was before this sleep.
+- Shared lists the condvars after the counters. A sleeper that's ready to wake counts as asleep until it takes its wakeup.
 - If a column has no room for all of the next instruction, the wait or what's held, each keeps at least a row, and what's cut ends in "…". That needs columns at least five rows high, so a very short terminal leaves some out.
 - Shared values and holdings that don't fit end in "…". A larger terminal shows them, and no key lists them.
 - A thread's name that's cut in the history comes after the thread's number, as in "#6 philosop…".
