@@ -20,7 +20,7 @@ test "going back restores locks, counters and positions" {
   expect history.state().counters == [70, 80] and history.state().holders == [0, none]
   history.move_by(-2)
   expect history.state()
-    == State { positions: [4, 0], holders: [0, 0], permits: [], counters: [70, 50] }
+    == State { positions: [4, 0], holders: [0, 0], permits: [], counters: [70, 50], wakeups: [] }
   history.move_by(-99)
   expect history.at == 0 and history.state() == transfers().state()
   history.move_by(99)

@@ -1,5 +1,5 @@
 // The rules by which a model runs. Stepping by hand and the search both go through `step`.
-part proofs/machine
+part condvars, proofs/machine
 
 import ./model {
   Condition, Sum, Instruction, Model, Operation, Permits, Position, Value, is_true, max_value,
@@ -12,6 +12,7 @@ pub data State {
   holders: List<Holder?>,
   permits: List<Permits>,
   counters: List<Value>,
+  wakeups: List<Wakeups>,  // It has an item for each thread, or none if the model has no condvars.
 }
 
 // The state has an item for each of the model's, and every thread is in its code or just past it.
@@ -20,6 +21,7 @@ pub spec fn fits(model: Model, state: State) -> Bool {
     and state.holders.size == model.locks.size
     and state.permits.size == model.semaphores.size
     and state.counters.size == model.counters.size
+    and state.wakeups.size == (if model.condvars.is_empty() { 0 } else { model.threads.size })
     and every thread, code in model.threads { state.positions[thread] <= code.instructions.size }
 }
 
@@ -31,6 +33,7 @@ pub type Status = ready | blocked | finished | faulty(Fault)
 
 pub type Fault =
   | not_holder(lock: Size)
+  | sleep_without_lock(condvar: Size, lock: Size)
   | too_many_permits(semaphore: Size)
   | out_of_range(counter: Size, value: Int)
 
@@ -42,12 +45,17 @@ pub fn start(model: Model) -> State {
     and every at, semaphore in model.semaphores { result.permits[at] == semaphore.initial }
   claim result.counters.size == model.counters.size
     and every at, counter in model.counters { result.counters[at] == counter.initial }
+  claim every wakeups in result.wakeups { wakeups == 0 }
 
   State {
     positions: List.filled(model.threads.size, Position(0)),
     holders: List<Holder?>.filled(model.locks.size, none),
     permits: model.semaphores.map(semaphore => semaphore.initial),
     counters: model.counters.map(counter => counter.initial),
+    wakeups: List.filled(
+      if model.condvars.is_empty() { 0 } else { model.threads.size },
+      Wakeups(0),
+    ),
   }
 }
 
@@ -64,12 +72,15 @@ pub fn status(model: Model, state: State, thread: Size) -> Status {
 
   instruction = next_instruction(model, state, thread) else return :finished
   match instruction.operation {
-    :lock(lock) => if state.holders[lock] is none { :ready } else { :blocked }
+    :lock(lock) | :relock(lock) => if state.holders[lock] is none { :ready } else { :blocked }
     :wait(semaphore) => if state.permits[semaphore] > 0 { :ready } else { :blocked }
     :wait_until(condition) => if condition.holds(state.counters) { :ready } else { :blocked }
-    :unlock(lock) => {
-      is_holder = state.holders[lock] is some(holder) and holder == thread
-      if is_holder { :ready } else { :faulty(:not_holder(lock)) }
+    :wake(_) => if state.wakeups[thread] > 0 { :ready } else { :blocked }
+    :unlock(lock) => if holds(state, thread, lock) { :ready } else { :faulty(:not_holder(lock)) }
+    :sleep(condvar, lock) => if holds(state, thread, lock) {
+      :ready
+    } else {
+      :faulty(:sleep_without_lock(condvar, lock))
     }
     :signal(semaphore) => {
       has_room = state.permits[semaphore] < max_value
@@ -79,8 +90,12 @@ pub fn status(model: Model, state: State, thread: Size) -> Status {
       value = sum.value(state.counters)
       if Value.of(value) is none { :faulty(:out_of_range(counter, value)) } else { :ready }
     }
-    :try_lock(_) | :branch(_) | :pass => :ready
+    :try_lock(_) | :notify(_) | :notify_all(_) | :branch(_) | :pass => :ready
   }
+}
+
+fn holds(state: State, thread: Size, lock: Size) -> Bool {
+  state.holders[lock] is some(holder) and holder == thread
 }
 
 // Returns the state after the thread's next instruction, or none if the thread isn't ready.
@@ -95,6 +110,7 @@ pub fn step(model: Model, state: State, thread: Size) -> State? {
       and changes_locks(taken.operation, thread, state.holders, after.holders)
       and changes_permits(taken.operation, state.permits, after.permits)
       and changes_counters(taken.operation, state.counters, after.counters)
+      and changes_wakeups(model, taken.operation, thread, state, after.wakeups)
   }
 
   // No thread takes or frees a lock that another holds, or gives a lock to another.
@@ -109,7 +125,7 @@ pub fn step(model: Model, state: State, thread: Size) -> State? {
   // A thread gets past `lock` only by taking a free lock, and past `wait` only by taking a permit.
   claim if result is some(after) and next_instruction(model, state, thread) is some(taken) {
     match taken.operation {
-      :lock(lock) => state.holders[lock] is none and after.holders[lock] is not none
+      :lock(lock) | :relock(lock) => state.holders[lock] is none and after.holders[lock] is not none
       :wait(semaphore) => 0 <= after.permits[semaphore] == state.permits[semaphore] - 1
       else => true
     }
@@ -128,11 +144,15 @@ pub fn step(model: Model, state: State, thread: Size) -> State? {
   instruction = try next_instruction(model, state, thread)
   var after = copy state
   match instruction.operation {
-    :lock(lock) => after.holders[lock] = Holder(thread)
+    :lock(lock) | :relock(lock) => after.holders[lock] = Holder(thread)
     :try_lock(lock) => if state.holders[lock] is none { after.holders[lock] = Holder(thread) }
-    :unlock(lock) => after.holders[lock] = none
+    :unlock(lock) | :sleep(_, lock) => after.holders[lock] = none
     :wait(semaphore) => after.permits[semaphore] -= 1
     :signal(semaphore) => after.permits[semaphore] += 1
+    :wake(condvar) => take_wakeup(model, state, condvar, thread, edit after.wakeups)
+    :notify(condvar) => add_wakeups(model, state, condvar, 1, edit after.wakeups)
+    :notify_all(condvar) =>
+      add_wakeups(model, state, condvar, model.threads.size, edit after.wakeups)
     :assign(counter, sum) => after.counters[counter] = Value(sum.value(state.counters))
     :wait_until(_) | :branch(_) | :pass => {}
   }
@@ -197,8 +217,9 @@ pub spec fn has_finished(model: Model, state: State, thread: Size) -> Bool {
 spec fn has_to_wait(model: Model, state: State, thread: Size) -> Bool {
   instruction = upcoming(model, state, thread) else return false
   match instruction.operation {
-    :lock(lock) => state.holders.get(lock) is some(holder) and holder is not none
+    :lock(lock) | :relock(lock) => state.holders.get(lock) is some(holder) and holder is not none
     :wait(semaphore) => state.permits.get(semaphore) is some(permits) and permits == 0
+    :wake(_) => state.wakeups.get(thread) is some(wakeups) and wakeups == 0
     :wait_until(condition) => not is_true(condition, state.counters)
     else => false
   }
@@ -208,7 +229,8 @@ spec fn has_to_wait(model: Model, state: State, thread: Size) -> Bool {
 pub spec fn would_err(model: Model, state: State, thread: Size) -> Bool {
   instruction = upcoming(model, state, thread) else return false
   match instruction.operation {
-    :unlock(lock) => not (state.holders.get(lock) is some(some(holder)) and holder == thread)
+    :unlock(lock) | :sleep(_, lock) =>
+      not (state.holders.get(lock) is some(some(holder)) and holder == thread)
     :signal(semaphore) => state.permits.get(semaphore) is some(permits) and permits + 1 > 999
     :assign(_, sum) => not -999 <= value_of(sum, state.counters) <= 999
     else => false
@@ -236,9 +258,11 @@ spec fn changes_locks(
   after: [Holder?],
 ) -> Bool {
   after.size == before.size and every lock, holder in before {
-    if holder is none and (operation == :lock(lock) or operation == :try_lock(lock)) {
+    if holder is none
+        and operation is :lock(named) | :try_lock(named) | :relock(named)
+        and named == lock {
       after[lock] is some(taker) and taker == thread
-    } else if operation == :unlock(lock) {
+    } else if operation is :unlock(named) | :sleep(_, named) and named == lock {
       after[lock] is none
     } else {
       after[lock] == holder

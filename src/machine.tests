@@ -11,15 +11,16 @@ fn straight_thread(operations: [Operation]) -> Thread {
   Thread { name: "thread", instructions }
 }
 
-// It has two locks, a semaphore and a counter, which both start at `initial`.
+// It has two locks and a condvar, and a semaphore and a counter, which both start at `initial`.
 fn two_threads(first: [Operation], second: [Operation], initial: Permits = 1) -> Model {
   proved require every operation in first + second {
-    operation.is_in_range(Scope { locks: 2, semaphores: 1, counters: 1 })
+    operation.is_in_range(Scope { locks: 2, semaphores: 1, condvars: 1, counters: 1 })
   }
 
   var model = Model()
   for name in ["a", "b"] { model.add_lock(name) }
   model.add_semaphore(Semaphore { name: "s", initial })
+  model.add_condvar("c")
   model.add_counter(Counter { name: "n", initial })
   for operations in [first, second] { model.add_thread(straight_thread(operations)) }
   model
@@ -95,6 +96,8 @@ test "a step that's an error is never taken, and isn't a deadlock" {
   (operation, fault) = each(
     (Operation.unlock(0), Fault.not_holder(0)),
     (Operation.unlock(1), Fault.not_holder(1)),
+    (Operation.sleep(0, 0), Fault.sleep_without_lock(0, 0)),
+    (Operation.sleep(0, 1), Fault.sleep_without_lock(0, 1)),
     (Operation.signal(0), Fault.too_many_permits(0)),
     (Operation.assign(0, counter_plus(1)), Fault.out_of_range(0, 1000)),
   )
@@ -108,4 +111,26 @@ test "a step may reach a limit" {
   model = two_threads([:signal(0), :assign(0, counter_plus(1))], [], initial: 998)
   state = after_steps(model, [0, 0])
   expect state.permits == [999] and state.counters == [999]
+}
+
+fn sleeper_and_notifier() -> Model {
+  two_threads(
+    [:lock(0), :sleep(0, 0), :wake(0), :relock(0)],
+    [:notify(0), :notify_all(0), :lock(0)],
+  )
+}
+
+test "a sleeper frees its lock, waits for a wakeup, and then competes for the lock" {
+  model = sleeper_and_notifier()
+  asleep = after_steps(model, [0, 0])
+  expect asleep.holders == [none, none] and status(model, asleep, 0) == :blocked
+  expect after_steps(model, [0, 0, 1, 0, 0]).holders == [0, none]
+  expect status(model, after_steps(model, [0, 0, 1, 0, 1, 1]), 0) == :blocked
+}
+
+test "a notify is lost if nobody is asleep, or each sleeper has a wakeup" {
+  model = sleeper_and_notifier()
+  expect tallies(model, after_steps(model, [1, 1, 0, 0])) == [Tally { asleep: 1, wakeups: 0 }]
+  expect tallies(model, after_steps(model, [1, 0, 0, 1])) == [Tally { asleep: 1, wakeups: 1 }]
+  expect tallies(model, after_steps(model, [0, 0, 1, 1])) == [Tally { asleep: 1, wakeups: 1 }]
 }

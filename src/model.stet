@@ -15,6 +15,7 @@ const max_threads = 1 << 32
 pub type Model {
   pub readonly locks: List<Text> = [],
   pub readonly semaphores: List<Semaphore> = [],
+  pub readonly condvars: List<Text> = [],
   pub readonly counters: List<Counter> = [],
   pub readonly threads: List<Thread> = [],
 }
@@ -23,6 +24,7 @@ pub type Model {
     thread.is_in_range(Scope {
       locks: @locks.size,
       semaphores: @semaphores.size,
+      condvars: @condvars.size,
       counters: @counters.size,
     })
   }
@@ -32,6 +34,7 @@ pub fn Model.new() -> Model { Model {} }
 
 pub fn Model.add_lock(edit self, name: Str) { @locks.push(name) }
 pub fn Model.add_semaphore(edit self, take semaphore: Semaphore) { @semaphores.push(semaphore) }
+pub fn Model.add_condvar(edit self, name: Str) { @condvars.push(name) }
 pub fn Model.add_counter(edit self, take counter: Counter) { @counters.push(counter) }
 
 pub fn Model.add_thread(edit self, take thread: Thread) {
@@ -41,10 +44,15 @@ pub fn Model.add_thread(edit self, take thread: Thread) {
 }
 
 // How many of each kind of thing there are for a thread to name.
-pub data Scope { locks: Size, semaphores: Size, counters: Size }
+pub data Scope { locks: Size, semaphores: Size, condvars: Size, counters: Size }
 
 pub fn Model.scope(self) -> Scope {
-  Scope { locks: @locks.size, semaphores: @semaphores.size, counters: @counters.size }
+  Scope {
+    locks: @locks.size,
+    semaphores: @semaphores.size,
+    condvars: @condvars.size,
+    counters: @counters.size,
+  }
 }
 
 pub data Semaphore { name: Text, initial: Permits }
@@ -75,12 +83,18 @@ pub data Instruction {
   source_line: Size = 0,
 }
 
+// `wait c, m` is three instructions in a row: `sleep`, `wake` and `relock`.
 pub type Operation =
   | lock(Size)
   | unlock(Size)
   | try_lock(Size)
   | wait(Size)
   | signal(Size)
+  | sleep(condvar: Size, lock: Size)
+  | wake(Size)
+  | relock(Size)
+  | notify(Size)
+  | notify_all(Size)
   | assign(Size, Sum)
   | wait_until(Condition)
   | branch(Condition)
@@ -188,8 +202,10 @@ pub spec fn Thread.is_in_range(self, scope: Scope) -> Bool {
 
 pub spec fn Operation.is_in_range(self, scope: Scope) -> Bool {
   match self {
-    :lock(lock) | :unlock(lock) | :try_lock(lock) => lock < scope.locks
+    :lock(lock) | :unlock(lock) | :try_lock(lock) | :relock(lock) => lock < scope.locks
     :wait(semaphore) | :signal(semaphore) => semaphore < scope.semaphores
+    :sleep(condvar, lock) => condvar < scope.condvars and lock < scope.locks
+    :wake(condvar) | :notify(condvar) | :notify_all(condvar) => condvar < scope.condvars
     :assign(counter, sum) => counter < scope.counters and sum.is_in_range(scope.counters)
     :wait_until(condition) | :branch(condition) => condition.is_in_range(scope.counters)
     :pass => true

@@ -144,6 +144,8 @@ fn Scene.obstacle(self, thread: Size) -> Text {
 fn fault_text(model: Model, fault: Fault) -> Text {
   match fault {
     :not_holder(lock) => "would unlock {model.locks[lock]}, which it doesn't hold"
+    :sleep_without_lock(condvar, lock) =>
+      "would wait on {model.condvars[condvar]}, but doesn't hold {model.locks[lock]}"
     :too_many_permits(semaphore) =>
       "would give {model.semaphores[semaphore].name} more than {max_value} permits"
     :out_of_range(counter, value) =>

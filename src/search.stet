@@ -154,9 +154,15 @@ pub fn Search.slice_size(self) -> Size {
   max(2_000_000 / (state_cost(@model) * @model.threads.size), 1)
 }
 
-// It's roughly in proportion to a state's memory, and to the time that it takes to copy.
+// It's roughly in proportion to a state's memory, and to the time that a step takes.
 fn state_cost(model: Model) -> Int {
-  20 + model.threads.size + model.locks.size + model.semaphores.size + model.counters.size
+  per_thread = if model.condvars.is_empty() { 1 } else { 2 }  // Its position, and any wakeups.
+  20
+    + per_thread * model.threads.size
+    + model.locks.size
+    + model.semaphores.size
+    + model.condvars.size
+    + model.counters.size
 }
 
 pub fn Search.state_count(self) -> Size { @visits.size }

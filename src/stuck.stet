@@ -9,7 +9,8 @@ import ./model { Model }
 pub fn lock_holder_awaited_by(model: Model, state: State, thread: Size) -> Size? {
   claim result == blocker(model, state, thread)
 
-  :lock(lock) = (try next_instruction(model, state, thread)).operation else return none
+  (:lock(lock) | :relock(lock)) =
+    (try next_instruction(model, state, thread)).operation else return none
   Size(try state.holders[lock])
 }
 
@@ -78,7 +79,7 @@ pub spec fn is_stuck(model: Model, state: State, thread: Size) -> Bool {
 }
 
 spec fn blocker(model: Model, state: State, thread: Size) -> Size? {
-  :lock(lock) = (try upcoming(model, state, thread)).operation else return none
+  (:lock(lock) | :relock(lock)) = (try upcoming(model, state, thread)).operation else return none
   Size(try try state.holders.get(lock))
 }
 

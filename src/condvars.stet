@@ -1,0 +1,113 @@
+// Who is asleep on each condvar, and which wakeups they may take.
+//
+// A thread is asleep while its next instruction is a `wake`. It may take the wakeups that were
+// added since it fell asleep, which are its condvar's newest, so a state only has to say how many
+// those are. The thread that has slept longest may take any, so its number is also the condvar's.
+part of machine
+
+// How many wakeups a thread may take. It's narrow because a search keeps millions of states.
+pub type Wakeups = u32
+
+// A condvar's sleepers, and its untaken wakeups.
+pub data Tally { asleep: Size = 0, wakeups: Wakeups = 0 }
+
+// Returns one for each condvar.
+pub fn tallies(model: Model, state: State) -> List<Tally> {
+  claim result.size == model.condvars.size and every condvar, tally in result {
+    tally.asleep == sleepers(model, state, condvar, model.threads.size)
+      and tally.wakeups == untaken(model, state, condvar, model.threads.size)
+  }
+
+  var all = List.filled(model.condvars.size, Tally {})
+  for thread in 0..model.threads.size {
+    condvar = condvar_slept_on(model, state, thread) else continue
+    all[condvar].asleep += 1
+    all[condvar].wakeups = max(all[condvar].wakeups, state.wakeups[thread])
+  }
+
+  all
+}
+
+fn condvar_slept_on(model: Model, state: State, thread: Size) -> Size? {
+  :wake(condvar) = (try next_instruction(model, state, thread)).operation else return none
+  condvar
+}
+
+// Adds up to `most`, but stops at one for each sleeper.
+fn add_wakeups(model: Model, state: State, condvar: Size, most: Size, edit wakeups: List<Wakeups>) {
+  tally = tallies(model, state)[condvar]
+  if tally.asleep <= tally.wakeups { return }
+  added = Wakeups(min(tally.asleep - tally.wakeups, most))
+  for thread, edit count in wakeups {
+    if condvar_slept_on(model, state, thread) == condvar { count += added }
+  }
+}
+
+// The waker takes the oldest that it may. A sleeper that may take fewer never had a right to that.
+fn take_wakeup(
+  model: Model,
+  state: State,
+  condvar: Size,
+  waker: Size,
+  edit wakeups: List<Wakeups>,
+) {
+  oldest = state.wakeups[waker]
+  for thread, edit count in wakeups {
+    if count >= oldest and condvar_slept_on(model, state, thread) == condvar { count -= 1 }
+  }
+}
+
+// The rest says what a step does to the wakeups without asking the code above.
+pub spec fn is_asleep(model: Model, state: State, thread: Size, condvar: Size) -> Bool {
+  upcoming(model, state, thread) is some(instruction) and instruction.operation == :wake(condvar)
+}
+
+// This and `untaken` look at the first `threads` threads.
+spec fn sleepers(model: Model, state: State, condvar: Size, threads: Size) -> Int {
+  claim 0 <= result <= threads
+
+  if threads == 0 { return 0 }
+  others = sleepers(model, state, condvar, threads - 1)
+  if is_asleep(model, state, threads - 1, condvar) { others + 1 } else { others }
+}
+
+spec fn untaken(model: Model, state: State, condvar: Size, threads: Size) -> Int {
+  claim result >= 0
+
+  if threads == 0 { return 0 }
+  max(untaken(model, state, condvar, threads - 1), may_take(model, state, threads - 1, condvar))
+}
+
+spec fn may_take(model: Model, state: State, thread: Size, condvar: Size) -> Int {
+  if is_asleep(model, state, thread, condvar) { state.wakeups.get(thread) else 0 } else { 0 }
+}
+
+spec fn changes_wakeups(
+  model: Model,
+  operation: Operation,
+  mover: Size,
+  before: State,
+  after: [Wakeups],
+) -> Bool {
+  after.size == before.wakeups.size and every thread, wakeups in before.wakeups {
+    after[thread] - wakeups == match operation {
+      :notify(condvar) if is_asleep(model, before, thread, condvar) =>
+        min(shortfall(model, before, condvar), 1)
+      :notify_all(condvar) if is_asleep(model, before, thread, condvar) =>
+        shortfall(model, before, condvar)
+      :wake(condvar) if is_asleep(model, before, thread, condvar) => if wakeups
+          < may_take(model, before, mover, condvar) {
+        0
+      } else {
+        -1
+      }
+      else => 0
+    }
+  }
+}
+
+// How many more sleepers the condvar has than untaken wakeups.
+spec fn shortfall(model: Model, state: State, condvar: Size) -> Int {
+  threads = model.threads.size
+  max(sleepers(model, state, condvar, threads) - untaken(model, state, condvar, threads), 0)
+}
