@@ -23,11 +23,18 @@ pub fn Builder.position(self) -> Size { @thread.instructions.size }
 pub fn Builder.add(edit self, take operation: Operation, text: Str, source_line: Size) {
   proved require operation.is_in_range(@scope)
 
+  @add_line(text)
+  @add_to_line(operation, source_line)
+}
+
+// Adds an instruction that's shown as the listing's last line.
+pub fn Builder.add_to_line(edit self, take operation: Operation, source_line: Size) {
+  proved require operation.is_in_range(@scope)
+
   position = @position()
   @jump_to(position)
-  listing_line = @thread.listing.size
+  listing_line = @thread.listing.size - 1
   @thread.instructions.push(Instruction { operation, next: 0, listing_line, source_line })
-  @add_line(text)
   @open_exits.push(:next(position))
 }
 

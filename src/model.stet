@@ -69,6 +69,10 @@ pub fn Thread.has(self, operation: Operation) -> Bool {
   @instructions.any(instruction => instruction.operation == operation)
 }
 
+pub fn Thread.notifies(self, condvar: Size) -> Bool {
+  @has(:notify(condvar)) or @has(:notify_all(condvar))
+}
+
 pub data Line { depth: Size, text: Text }
 
 // An index in a thread's instructions. The one past the last means that the thread has finished.

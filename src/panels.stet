@@ -48,7 +48,14 @@ fn short_name(history: History, thread: Size, width: Size) -> Text {
 // A test's result comes first, so that it isn't what gets cut off.
 fn step_text(history: History, step: Size) -> Text {
   instruction = history.instruction(step)
-  text = history.model.threads[history.schedule[step]].text_of(instruction)
+  model = history.model
+  text: Text = match instruction.operation {
+    :sleep(condvar, _) => "sleep {model.condvars[condvar]}"
+    :wake(condvar) => "wake {model.condvars[condvar]}"
+    :relock(lock) => "relock {model.locks[lock]}"
+    else => model.threads[history.schedule[step]].text_of(instruction)
+  }
+
   match machine.test_result(instruction.operation, history.states[step]) {
     some(true) => "✓ {text}"
     some(false) => "✗ {text}"

@@ -8,6 +8,7 @@ import ./model {
 }
 import ./tokens { Token }
 
+// `condvar`, `notify` and `notify_all` aren't here, since older models may use them as names.
 const keywords: [Str; _] = [
   "mutex", "semaphore", "counter", "thread", "lock", "unlock", "trylock", "wait", "signal",
   "await", "work", "if", "else", "while", "loop", "break", "and", "or",
@@ -16,7 +17,7 @@ const keywords: [Str; _] = [
 // This keeps the parser's recursion within its stack.
 const max_nesting = 1000
 
-type NameKind = mutex | semaphore | counter | thread
+type NameKind = mutex | semaphore | condvar | counter | thread
 
 // `index` is a position in the model's list of that kind.
 data Declaration { kind: NameKind, index: Size, line: Size }
@@ -38,6 +39,7 @@ spec fn count_of(model: Model, kind: NameKind) -> Size {
   match kind {
     :mutex => model.locks.size
     :semaphore => model.semaphores.size
+    :condvar => model.condvars.size
     :counter => model.counters.size
     :thread => model.threads.size
   }
@@ -63,12 +65,13 @@ fn Parser.declaration(edit self) {
   if @eat("thread") { return @thread() }
   keyword = @peek()
   kind = NameKind.from_name(keyword.text)
-    else fail keyword.unexpected("`mutex`, `semaphore`, `counter` or `thread`")
+    else fail keyword.unexpected("`mutex`, `semaphore`, `condvar`, `counter` or `thread`")
   @at += 1
   loop {
     match kind {
       :mutex => @mutex()
       :semaphore => @semaphore()
+      :condvar => @condvar()
       else => @counter()
     }
 
@@ -89,6 +92,12 @@ fn Parser.semaphore(edit self) {
   initial = Permits.of(@number()) else fail first.mistake("permits can't be negative")
   @model.add_semaphore(Semaphore { name: name.text, initial })
   @declare(name, :semaphore, @model.semaphores.size - 1)
+}
+
+fn Parser.condvar(edit self) {
+  name = @new_name(:condvar)
+  @model.add_condvar(name.text)
+  @declare(name, :condvar, @model.condvars.size - 1)
 }
 
 fn Parser.counter(edit self) {
@@ -145,6 +154,10 @@ fn Parser.statement(edit self, edit code: Builder) {
     else => {
       operation = @operation()
       code.add(operation, @text_since(first), first.line)
+      if operation is :sleep(condvar, lock) {
+        code.add_to_line(:wake(condvar), first.line)
+        code.add_to_line(:relock(lock), first.line)
+      }
     }
   }
 }
@@ -155,7 +168,7 @@ fn Parser.operation(edit self) -> Operation {
 
   if @eat("lock") { return :lock(@declared(:mutex)) }
   if @eat("unlock") { return :unlock(@declared(:mutex)) }
-  if @eat("wait") { return :wait(@declared(:semaphore)) }
+  if @eat("wait") { return @wait() }
   if @eat("signal") { return :signal(@declared(:semaphore)) }
   if @eat("await") { return :wait_until(@condition()) }
   if @eat("work") {
@@ -165,11 +178,30 @@ fn Parser.operation(edit self) -> Operation {
 
   first = @peek()
   if is_name(first) and @tokens[@at + 1].text is "=" | "+=" | "-=" { return @assignment() }
+  if @eat("notify") { return :notify(@declared(:condvar)) }
+  if @eat("notify_all") { return :notify_all(@declared(:condvar)) }
   if NameKind.from_name(first.text) is not none {
     fail first.mistake("declare a {first.text} outside any thread. Is a `}` missing above?")
   }
 
-  fail first.unexpected("lock, unlock, wait, signal, await, work, if, while, loop or an assignment")
+  fail first.unexpected(
+    "lock, unlock, wait, signal, notify, notify_all, await, work, if, while, loop or an assignment"
+  )
+}
+
+// Reads what follows `wait`, and returns its first step.
+fn Parser.wait(edit self) -> Operation {
+  name = @peek()
+  is_on_condvar =
+    @names.get(name.text)?.kind == :condvar or (is_name(name) and @tokens[@at + 1].text == ",")
+  if not is_on_condvar { return :wait(@declared(:semaphore)) }
+
+  condvar = @declared(:condvar)
+  if not @eat(",") {
+    fail @peek().unexpected("`,` and the mutex that this wait frees")
+  }
+
+  :sleep(condvar, @declared(:mutex))
 }
 
 // Reads a name that hasn't been declared.

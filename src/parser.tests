@@ -55,7 +55,10 @@ test "`and` binds more tightly than `or`" {
 test "mistakes in declarations" {
   (source, report) = each(
     ("# empty\n", "m:2:1: a model needs a thread, such as `thread main \{ work }`"),
-    ("lock a", "m:1:1: expected `mutex`, `semaphore`, `counter` or `thread`, but found `lock`"),
+    (
+      "lock a",
+      "m:1:1: expected `mutex`, `semaphore`, `condvar`, `counter` or `thread`, but found `lock`",
+    ),
     ("mutex a b", "m:1:9: expected the end of the line, but found `b`"),
     ("mutex a,", "m:1:9: expected the name of a mutex, but found the end of the file"),
     ("mutex wait", "m:1:7: `wait` is a keyword, so it can't name a mutex"),
@@ -83,6 +86,38 @@ test "mistakes in statements" {
     ("thread u", "m:3:1: declare a thread outside any thread. Is a `}` missing above?"),
   )
   expect mistake_in("{declarations}thread t \{\n{code}\n}") == report
+}
+
+test "a wait on a condvar is three instructions on one line" {
+  model = parse("mutex a, b; condvar c, d\nthread t \{ wait d, b; notify d; notify_all c }")
+  instructions = model.threads[0].instructions
+  expect model.condvars == ["c", "d"]
+  expect instructions.map(each => each.operation)
+    == [:sleep(1, 1), :wake(1), :relock(1), :notify(1), :notify_all(0)]
+  expect instructions.map(each => each.next) == [1, 2, 3, 4, 5]
+  expect instructions.map(each => each.listing_line) == [0, 0, 0, 1, 2]
+}
+
+test "mistakes with condvars" {
+  (code, report) = each(
+    ("wait c", "m:4:27: expected `,` and the mutex that this wait frees, but found `}`"),
+    ("wait c,", "m:4:28: expected the name of a mutex, but found `}`"),
+    ("wait c, n", "m:4:28: `n` is a counter, but this needs a mutex"),
+    ("wait m, c", "m:4:25: `m` is a mutex, but this needs a condvar"),
+    ("wait d, m", "m:4:25: `d` isn't declared. Write `condvar d` above this thread"),
+    ("signal c", "m:4:27: `c` is a condvar, but this needs a semaphore"),
+    ("notify m", "m:4:27: `m` is a mutex, but this needs a condvar"),
+    ("notify_all", "m:4:31: expected the name of a condvar, but found `}`"),
+    ("c = 1", "m:4:20: `c` is a condvar, but this needs a counter"),
+    ("condvar d", "m:4:20: declare a condvar outside any thread. Is a `}` missing above?"),
+  )
+  expect mistake_in("mutex m\ncondvar c\ncounter n\nthread bad \{ work; {code} }") == report
+}
+
+test "the words for condvars can be names, even of condvars" {
+  model = parse(`mutex condvar; condvar notify; thread t { notify notify; wait notify, condvar }`)
+  expect model.threads[0].instructions[..2].map(each => each.operation)
+    == [:notify(0), :sleep(0, 0)]
 }
 
 test "an if takes exactly one of its branches, and then goes on" {

@@ -85,12 +85,13 @@ pub fn Scene.holdings(self, thread: Size) -> List<Text> {
 // Says in a few words whether the thread can move, or what it's waiting for.
 pub fn Scene.summary(self, thread: Size) -> Text {
   match @status(thread) {
-    :ready => "ready"
+    :ready => if @next(thread).operation is :wake(_) { "ready to wake" } else { "ready" }
     :finished => "finished"
     :faulty(_) => "error"
     :blocked => match @next(thread).operation {
-      :lock(lock) => "waits for {@model.locks[lock]}"
+      :lock(lock) | :relock(lock) => "waits for {@model.locks[lock]}"
       :wait(semaphore) => "waits for {@model.semaphores[semaphore].name}"
+      :wake(condvar) => "waits for {@model.condvars[condvar]}"
       else => "waits until {@model.threads[thread].text_of(@next(thread)).trim_prefix("await ")}"
     }
   }
@@ -114,7 +115,7 @@ fn Scene.next(self, thread: Size) -> read Instruction {
 
 fn Scene.obstacle(self, thread: Size) -> Text {
   match @next(thread).operation {
-    :lock(lock) => {
+    :lock(lock) | :relock(lock) => {
       holder = @state.holders[lock] else panic("a free lock blocks nobody")
       if holder == thread { return ", which it already holds" }
       if @status(holder) is :finished {
@@ -131,6 +132,14 @@ fn Scene.obstacle(self, thread: Size) -> Text {
         ", which no thread signals"
       } else {
         ", which only {senders} can signal"
+      }
+    }
+    :wake(condvar) => {
+      senders = @names_where(other => @model.threads[other].notifies(condvar))
+      if senders.is_empty() {
+        ", which no thread notifies"
+      } else {
+        ", which only {senders} can notify"
       }
     }
     :wait_until(condition) => {

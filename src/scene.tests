@@ -2,8 +2,9 @@ import random { Rng }
 import ./parser { parse }
 
 fn history_of(threads: Str, schedule: [Size]) -> History {
-  var history =
-    History(parse("mutex a, b, c, d; semaphore s = 2, z = 0; counter n = 1, m\n{threads}"))
+  var history = History(
+    parse("mutex a, b, c, d; semaphore s = 2, z = 0; condvar v1, v2; counter n = 1, m\n{threads}")
+  )
   history.load(schedule)
   history
 }
@@ -40,6 +41,20 @@ test "a wait for a semaphore names who could end it" {
     == "waits for z, which only u can signal (line 2)."
   expect trouble_after(`thread t { wait z }`, [])
     == "waits for z, which no thread signals (line 2)."
+}
+
+test "a sleeper's wait names who could notify it, in either way" {
+  sleeper = `thread t { lock a; wait v1, a }; thread u { notify v2 }`
+  expect trouble_after(sleeper, [0, 0]) == "waits for v1, which no thread notifies (line 2)."
+  expect trouble_after(sleeper + `; thread v { notify v1 }; thread w { notify_all v1 }`, [0, 0])
+    == "waits for v1, which only v and w can notify (line 2)."
+}
+
+test "a wait to relock is a wait for a lock, in a cycle too" {
+  threads = `thread t { lock b; lock a; wait v1, a }; thread u { lock a; notify v1; lock b }`
+  history = history_of(threads, [0, 0, 0, 1, 1, 0])
+  expect Scene(history).trouble(0) == "waits for a, held by u (line 2)."
+  expect Scene(history).cycles() == [[0, 1]]
 }
 
 test "a wait for a condition gives its counters" {

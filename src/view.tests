@@ -801,3 +801,51 @@ test "with nothing to load, a says so, and leaves the steps and the scrolling al
   after = driver.press("a").lines()
   expect after[..23] == before[..23] and after[23].starts_with("There's nothing to load")
 }
+
+fn with_monitor(lines: [Str]) -> Driver {
+  with_source("mutex m\ncondvar c\ncounter n\n{lines.join("\n")}", (160, 30))
+}
+
+// Returns what each column says about whether its thread can move.
+fn summaries_on(screen: Str) -> List<Text> {
+  rows = screen.lines()
+  rule = rows.find_where(row => row.contains("┄")) else panic("a column has a rule")
+  rows[rule + 1].split_text("│").map(cell => "{cell.trim()}")
+}
+
+const sender = `thread sender { lock m; n = 1; notify c; unlock m }`
+
+test "a wait on a condvar sleeps, wakes and relocks, with its mark on the wait" {
+  var driver =
+    with_monitor([`thread waiter { lock m; while n == 0 { wait c, m }; unlock m }`, sender])
+  expect driver.search().contains("Free of deadlock")
+  var screen = driver.press("111")
+  expect summaries_on(screen)[0] == "waits for c" and screen.contains("■   wait c, m")
+  screen = driver.press("222")
+  expect summaries_on(screen)[0] == "ready to wake" and screen.contains("▶   wait c, m")
+  screen = driver.press("1")
+  expect summaries_on(screen)[0] == "waits for m" and screen.contains("■   wait c, m")
+  expect screen.contains("waiter waits for m, held by sender (line 4).")
+
+  screen = driver.press("21")
+  expect holdings_on(screen) == ["m", "nothing"] and screen.contains("▶ while n == 0")
+  for entry in ["3 waiter sleep c", "6 sender notify c", "7 waiter wake c", "9 waiter relock m"] {
+    expect screen.contains(entry)
+  }
+}
+
+test "it's an error to wait on a condvar without holding the mutex" {
+  var driver = with_monitor([`thread bad { work; wait c, m }`])
+  screen = driver.search()
+  expect banner_on(screen, 1)
+    == ["Inconclusive: the model has an error after 1 step, which may hide a deadlock."]
+  expect screen.contains("bad would wait on c, but doesn't hold m (line 4).")
+}
+
+test "a model that uses the words for condvars as names still loads" {
+  var driver = with_lines([
+    `counter notify, condvar`,
+    `thread notify_all { notify = 1; condvar += notify; work notify }`,
+  ])
+  expect driver.search().contains("Free of deadlock: every reachable state was covered, 4 in all.")
+}
