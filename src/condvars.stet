@@ -55,6 +55,8 @@ fn take_wakeup(
   for thread, edit count in wakeups {
     if count >= oldest and condvar_slept_on(model, state, thread) == condvar { count -= 1 }
   }
+
+  wakeups[waker] = 0  // Its right to the rest ends with this sleep.
 }
 
 // The rest says what a step does to the wakeups without asking the code above.
@@ -95,6 +97,7 @@ spec fn changes_wakeups(
         min(shortfall(model, before, condvar), 1)
       :notify_all(condvar) if is_asleep(model, before, thread, condvar) =>
         shortfall(model, before, condvar)
+      :wake(_) if thread == mover => -wakeups
       :wake(condvar) if is_asleep(model, before, thread, condvar) => if wakeups
           < may_take(model, before, mover, condvar) {
         0

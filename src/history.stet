@@ -32,6 +32,17 @@ pub fn History.instruction(self, step: Size) -> read Instruction {
   @model.threads[thread].instructions[@states[step].positions[thread]]
 }
 
+// Returns the condvar's latest notify among the steps that have been taken, if that one was lost.
+pub fn History.lost_notify(self, condvar: Size) -> Size? {
+  for step in reverse 0..@at {
+    if @instruction(step).operation is :notify(named) | :notify_all(named) and named == condvar {
+      return if @states[step + 1].wakeups == @states[step].wakeups { step } else { none }
+    }
+  }
+
+  none
+}
+
 // Returns false, and changes nothing, if the thread isn't ready. The steps that lay ahead are kept
 // if this is the first of them, and are otherwise dropped.
 pub fn History.step(edit self, thread: Size) -> Bool {

@@ -9,6 +9,7 @@ import ./stuck { lock_holder_awaited_by }
 pub type Scene {
   pub readonly model: read Model,
   pub readonly state: read State,
+  history: read History,
   loans: List<Loans>,
 }
 
@@ -42,7 +43,7 @@ pub fn Scene.new(history: History) -> Scene {
     }
   }
 
-  Scene { model: history.model, state: history.state(), loans }
+  Scene { model: history.model, state: history.state(), history, loans }
 }
 
 // The semaphore's starting number, plus one for each signal given while all its permits were free.
@@ -106,7 +107,13 @@ pub fn Scene.trouble(self, thread: Size) -> Text? {
     :faulty(fault) => fault_text(@model, fault)
   }
 
-  "{reason} (line {@next(thread).source_line})."
+  "{reason} (line {@next(thread).source_line}).{@lost_notify_note(thread) else ""}"
+}
+
+fn Scene.lost_notify_note(self, thread: Size) -> Text? {
+  :wake(condvar) = @next(thread).operation else return none
+  step = try @history.lost_notify(condvar)
+  " The notify at step {step + 1} woke nobody."
 }
 
 fn Scene.next(self, thread: Size) -> read Instruction {

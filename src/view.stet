@@ -5,6 +5,7 @@ import ./app { App }
 import ./banner
 import ./columns { faint }
 import ./dialogs
+import ./machine { tallies }
 import ./panels
 import ./scene { Scene }
 
@@ -104,6 +105,16 @@ fn shared_values(scene: Scene, max_rows: Size) {
 
   for at, counter in scene.model.counters {
     values.push("{counter.name}={scene.state.counters[at]}")
+  }
+
+  for at, tally in tallies(scene.model, scene.state) {
+    untaken = if tally.wakeups > 0 {
+      ", {Int(tally.wakeups).with_noun("wakeup", "wakeups")}"
+    } else {
+      ""
+    }
+
+    values.push("{scene.model.condvars[at]}: {tally.asleep} asleep{untaken}")
   }
 
   if values.is_empty() { return }
