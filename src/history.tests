@@ -56,9 +56,26 @@ test "after any moves, the state is what the steps so far lead to" (moves: List<
 
 // The parser decides what each instruction is and where it jumps, which no claim covers.
 test "after any moves, every value and every thread is as in the plain version" (seed: u64) {
-  var rng = random.new(seed), worlds: List<World> = [random_models.unrestricted(seed)]
-  var history = History(parse(worlds[0].source()))
-  for _ in 0..100 {
+  _ = walk_beside_plain(random_models.unrestricted(seed), seed, 100)
+}
+
+test "so is every sleeper, and every wakeup" (seed: u64) {
+  _ = walk_beside_plain(random_models.monitors(seed, thread_count: 8), seed, 200)
+}
+
+test "those walks often meet wakeups that different sleepers may take" {
+  walks = List.filled_by(100, seed => {
+    walk_beside_plain(random_models.monitors(u64(seed), thread_count: 8), u64(seed), 200)
+  })
+
+  expect walks.count(worlds => worlds.any(world => Set.of(world.condvars[0]).size > 1)) >= 10
+}
+
+// Makes random moves, and checks each. Returns the worlds along the schedule that they leave.
+fn walk_beside_plain(first: World, seed: u64, moves: Size) -> List<World> {
+  var rng = random.new(seed), worlds: List<World> = [first]
+  var history = History(parse(first.source()))
+  for _ in 0..moves {
     expect_same(history, worlds[history.at])
     if rng.below(8) == 0 {
       history.move_by(rng.below(7) - 4)
@@ -74,6 +91,8 @@ test "after any moves, every value and every thread is as in the plain version" 
       worlds.push(next)
     }
   }
+
+  worlds
 }
 
 fn expect_same(history: History, world: World) {
@@ -82,6 +101,11 @@ fn expect_same(history: History, world: World) {
     == world.holders
   expect state.permits.map(permits => Int(permits)) == world.permits
   expect state.counters.map(value => Int(value)) == world.counters
+  for condvar, tally in machine.tallies(model, state) {
+    expect tally.asleep == world.sleepers(condvar).size
+    expect tally.wakeups == world.condvars[condvar].size
+  }
+
   for thread, move in world.moves() {
     expect match machine.status(model, state, thread) {
       :ready => move is :moved(_)

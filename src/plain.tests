@@ -6,13 +6,18 @@ pub type Statement =
   | unlock(Int)
   | wait(Int)
   | signal(Int)
+  | wait_on(condvar: Int, lock: Int)
+  | notify(Int)
+  | notify_all(Int)
   | set(counter: Int, symbol: Text, List<Part>)  // The symbol is =, += or -=.
   | wait_until(Clauses)
   | work
   | branch(Test, List<Statement>, List<Statement>)
   | repeat(Test?, List<Statement>)
   | leave
-  | again(Statement)  // This follows a loop's body while that's being run.
+  | again(Statement)                 // This follows a loop's body while that's being run.
+  | asleep(condvar: Int, lock: Int)  // A `wait_on` becomes this, and then `woken`.
+  | woken(condvar: Int, lock: Int)
 
 pub type Test = holds(Clauses) | try_lock(Int)
 
@@ -24,12 +29,16 @@ pub data Check { left: List<Part>, symbol: Text, right: List<Part> }
 pub data Part { sign: Int, atom: Atom }
 pub type Atom = number(Int) | counter(Int)
 
-// Each thread is what it has left to do.
+// `takers` were asleep when it was given, and haven't woken since.
+pub data Wakeup { takers: List<Int> }
+
+// Each thread is what it has left to do, and each condvar is its untaken wakeups, oldest first.
 pub data World {
   threads: List<List<Statement>>,
   holders: List<Int>,
   permits: List<Int>,
   counters: List<Int>,
+  condvars: List<List<Wakeup>> = [],
 }
 
 pub type Move = moved(World) | waits | done | error
@@ -42,6 +51,7 @@ pub fn World.source(self) -> Text {
   for which in 0..@holders.size { source.add("mutex m{which}\n") }
   for which, permits in @permits { source.add("semaphore s{which} = {permits}\n") }
   for which, value in @counters { source.add("counter n{which} = {value}\n") }
+  for which in 0..@condvars.size { source.add("condvar c{which}\n") }
   for thread, block in @threads { source.add("thread t{thread} {block_source(block)}\n") }
   source
 }
@@ -54,6 +64,9 @@ fn statement_source(statement: Statement) -> Text {
     :unlock(which) => "unlock m{which}"
     :wait(which) => "wait s{which}"
     :signal(which) => "signal s{which}"
+    :wait_on(which, lock) | :asleep(which, lock) | :woken(which, lock) => "wait c{which}, m{lock}"
+    :notify(which) => "notify c{which}"
+    :notify_all(which) => "notify_all c{which}"
     :set(which, symbol, parts) => "n{which} {symbol} {sum_source(parts)}"
     :wait_until(clauses) => "await {clauses_source(clauses)}"
     :work => "work"
@@ -105,10 +118,22 @@ pub fn World.move(take self, thread: Int) -> Move {
   if @threads[thread].is_empty() { return :done }
   statement = @threads[thread].remove(0)
   match statement {
-    :lock(which) => if not @passes(thread, :try_lock(which)) { return :waits }
+    :lock(which) | :woken(_, which) => if not @passes(thread, :try_lock(which)) { return :waits }
     :unlock(which) => if replace(edit @holders[which], free) != thread { return :error }
     :wait(which) => if @permits[which] == 0 { return :waits } else { @permits[which] -= 1 }
     :signal(which) => if @permits[which] == 999 { return :error } else { @permits[which] += 1 }
+    :wait_on(which, lock) => {
+      if replace(edit @holders[lock], free) != thread { return :error }
+      @threads[thread].insert(0, :asleep(which, lock))
+    }
+    :asleep(which, lock) => {
+      oldest = @condvars[which].find_where(wakeup => wakeup.takers.has(thread)) else return :waits
+      @condvars[which].remove(oldest)
+      for edit wakeup in @condvars[which] { wakeup.takers.retain(taker => taker != thread) }
+      @threads[thread].insert(0, :woken(which, lock))
+    }
+    :notify(which) => _ = @notify(which)
+    :notify_all(which) => while @notify(which) {}
     :set(which, symbol, parts) => {
       total = @total(parts)
       match symbol {
@@ -139,6 +164,22 @@ pub fn World.move(take self, thread: Int) -> Move {
   }
 
   :moved(self)
+}
+
+// Returns false if it's lost.
+fn World.notify(edit self, condvar: Int) -> Bool {
+  takers = @sleepers(condvar)
+  if takers.size <= @condvars[condvar].size { return false }
+  @condvars[condvar].push(Wakeup { takers })
+  true
+}
+
+pub fn World.sleepers(self, condvar: Int) -> List<Int> {
+  @threads_where(thread => @threads[thread].first() is some(:asleep(which, _)) and which == condvar)
+}
+
+fn World.threads_where(self, is_wanted: fn(Int) -> Bool) -> List<Int> {
+  List.filled_by(@threads.size, thread => thread).filter(thread => is_wanted(thread))
 }
 
 fn World.passes(edit self, thread: Int, asked: Test) -> Bool {
@@ -203,7 +244,7 @@ fn World.is_stuck_for_good(self, thread: Int) -> Bool {
   var passed = List<Int>(), current = thread
   while not passed.has(current) {
     statement = @threads[current].first() else return current != thread
-    :lock(which) = first_step(statement) else return false
+    (:lock(which) | :woken(_, which)) = first_step(statement) else return false
     if @holders[which] == free { return false }
     passed.push(current)
     current = @holders[which]
@@ -213,7 +254,7 @@ fn World.is_stuck_for_good(self, thread: Int) -> Bool {
 }
 
 pub fn World.stuck_threads(self) -> List<Int> {
-  List.filled_by(@threads.size, thread => thread).filter(thread => @is_stuck_for_good(thread))
+  @threads_where(thread => @is_stuck_for_good(thread))
 }
 
 pub fn World.has_error(self) -> Bool { @moves().has(:error) }

@@ -23,6 +23,19 @@ pub fn tangled(seed: u64) -> World {
   World { threads, holders: [free, free, free], permits: [1, 0], counters: [0, 0] }
 }
 
+// Its threads wait on two condvars with either lock, and notify them. Several often sleep at once.
+pub fn monitors(seed: u64, thread_count: Size = 3) -> World {
+  var generator = Generator { rng: random.new(seed), loops_may_grow: false }
+  var threads = List.filled_by(thread_count - 1, _ => generator.monitor())
+  threads.push(match generator.rng.below(4) {
+    0 => [:repeat(none, [:work])]
+    1 => generator.monitor()
+    else => [:repeat(none, [generator.notify()])]
+  })
+
+  World { threads, holders: [free, free], permits: [1, 0], counters: [0, 0], condvars: [[], []] }
+}
+
 type Generator { rng: Rng, loops_may_grow: Bool }
 
 // There are two locks, two semaphores and two counters. The first semaphore and the first counter
@@ -105,6 +118,38 @@ fn Generator.locking(edit self, depth: Int) -> List<Statement> {
     else => around(:lock(which), inner, :unlock(which))
   }
 }
+
+// A thread that takes a lock, and waits or notifies, once or forever.
+fn Generator.monitor(edit self) -> List<Statement> {
+  lock = @one_of([0, 0, 1])
+  inner = List.filled_by(@few(), _ => @monitor_statement(lock))
+  var body = around(:lock(lock), inner, :unlock(lock))
+  match @rng.below(8) {
+    0 => body = around(:lock(1 - lock), body, :unlock(1 - lock))
+    1 => body = around(:wait(0), body, :signal(0))
+    2 | 3 => body.push(@notify())
+    else => {}
+  }
+
+  if @rng.below(2) == 0 { body } else { [:repeat(none, body)] }
+}
+
+// Now and then, it waits with the lock that its thread didn't take.
+fn Generator.monitor_statement(edit self, lock: Int) -> Statement {
+  wait = Statement.wait_on(@condvar(), if @rng.below(12) == 0 { 1 - lock } else { lock })
+  match @rng.below(8) {
+    0..=3 => wait
+    4 => :repeat(:holds([[@check()]]), [wait])
+    5 => :set(0, "=", [Part { sign: 1, atom: :number(@rng.below(2)) }])
+    else => @notify()
+  }
+}
+
+fn Generator.notify(edit self) -> Statement {
+  if @rng.below(3) == 0 { :notify_all(@condvar()) } else { :notify(@condvar()) }
+}
+
+fn Generator.condvar(edit self) -> Int { @one_of([0, 0, 0, 0, 1]) }
 
 fn around(first: Statement, middle: List<Statement>, last: Statement) -> List<Statement> {
   var block: List<Statement> = [first]

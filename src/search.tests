@@ -118,6 +118,17 @@ test "the random models have every kind of answer" {
   expect answers.count(answer => answer is :error(_)) >= 5
 }
 
+test "it agrees on models with condvars, whoever wakes" (seed: u64, slice: u8) {
+  _ = agrees_with_plain(random_models.monitors(seed), Int(slice) + 1)
+}
+
+test "the models with condvars have every kind of answer" {
+  answers = List.filled_by(200, seed => agrees_with_plain(random_models.monitors(u64(seed)), 7))
+  expect answers.count(answer => answer is :deadlock(steps) and steps > 5) >= 10
+  expect answers.count(answer => answer is :safe) >= 20
+  expect answers.count(answer => answer is :error(_)) >= 5
+}
+
 test "it never keeps more states than its limit, however many threads can move" {
   threads = List.filled_by(50, at => "thread t{at} \{ work }").join("\n")
   var search = Search(parse(threads), 10)
@@ -128,6 +139,9 @@ test "a model with large states gets a lower limit" {
   locks = List.filled_by(979, at => "mutex m{at}\n").join("")
   expect default_max_states(parse(`thread t {}`)) == 2_000_000
   expect default_max_states(parse(locks + `thread t {}`)) == 80_000
+
+  threads = List.filled_by(489, at => "thread t{at} \{}\n").join("")
+  expect default_max_states(parse("condvar c, d\n" + threads)) == 80_000
 }
 
 test "a search that hits its limit never gives a different answer" (seed: u64, limit: u8) {
