@@ -24,7 +24,7 @@ fn Parser.condition(edit self) -> Condition {
     var comparisons: List<Comparison> = [@comparison()]
     while @eat("and") { comparisons.push(@comparison()) }
     alternatives.push(comparisons)
-    if not @eat("or") { return Condition { alternatives } }
+    if not @eat("or") { return Condition(alternatives) }
   }
 }
 

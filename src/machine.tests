@@ -41,7 +41,7 @@ fn counter_plus(number: Value) -> Sum {
 
 fn counter_is(relation: Relation, number: Value) -> Condition {
   right = Sum { terms: [Term { operand: :number(number) }] }
-  Condition { alternatives: [[Comparison { left: counter_plus(0), relation, right }]] }
+  Condition([[Comparison { left: counter_plus(0), relation, right }]])
 }
 
 test "a lock blocks another thread until it's unlocked" {

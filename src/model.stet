@@ -2,6 +2,7 @@
 //
 // Everything is named by its position in one of the model's lists. Control flow has already been
 // turned into each instruction's `next`, so a jump is never a step of its own.
+part offers
 
 // Counters and semaphores are small, so that a model has few enough states to cover them all.
 pub const max_value = 999
@@ -18,6 +19,7 @@ pub type Model {
   pub readonly condvars: List<Text> = [],
   pub readonly counters: List<Counter> = [],
   pub readonly threads: List<Thread> = [],
+  pub readonly offers: List<List<Help>> = [],  // What each thread could do for one that's waiting.
 }
   // No model names something that it doesn't have, or jumps out of a thread.
   claim every thread in @threads {
@@ -29,6 +31,8 @@ pub type Model {
     })
   }
   claim @threads.size <= max_threads
+  claim @offers.size == @threads.size
+    and every thread, code in @threads { lists_offers(@offers[thread], thread, code) }
 
 pub fn Model.new() -> Model { Model {} }
 
@@ -40,6 +44,7 @@ pub fn Model.add_counter(edit self, take counter: Counter) { @counters.push(coun
 pub fn Model.add_thread(edit self, take thread: Thread) {
   proved require thread.is_in_range(@scope()) and @threads.size < max_threads
 
+  @offers.push(offers_of(@threads.size, thread))
   @threads.push(thread)
 }
 
@@ -104,8 +109,15 @@ pub type Operation =
   | branch(Condition)
   | pass
 
-// This holds if all of the comparisons in any one alternative do.
-pub data Condition { alternatives: List<List<Comparison>> }
+// This holds if all of the comparisons in any one alternative do. `counters` has those that it
+// reads, each once.
+pub type Condition {
+  pub readonly alternatives: List<List<Comparison>>,
+  pub readonly counters: List<Size>,
+}
+  claim every counter: Size {
+    @counters.has(counter) == names_counter(@alternatives, counter)
+  }
 
 pub data Comparison { left: Sum, relation: Relation, right: Sum }
 
@@ -122,16 +134,17 @@ pub data Sum { terms: List<Term> }
 pub data Term { operand: Operand, is_negated: Bool = false }
 pub type Operand = number(Value) | counter(Size)
 
-// Returns the counters that the condition reads, each once.
-pub fn Condition.counters(self) -> List<Size> {
+pub fn Condition.new(take alternatives: List<List<Comparison>>) -> Condition {
+  claim result.alternatives == old alternatives
+
   var counters = Set<Size>()
-  for comparison in @alternatives.flat_map(comparisons => comparisons) {
+  for comparison in alternatives.flat_map(comparisons => comparisons) {
     for term in comparison.left.terms + comparison.right.terms {
       if term.operand is :counter(counter) { counters.add(counter) }
     }
   }
 
-  counters.into_list()
+  Condition { alternatives, counters: counters.into_list() }
 }
 
 pub fn Sum.value(self, counters: [Value]) -> Int {
@@ -194,6 +207,20 @@ spec fn is_true_comparison(comparison: Comparison, counters: [Value]) -> Bool {
   }
 
   comparison.relation is :equal | :at_most | :at_least
+}
+
+pub spec fn names_counter(alternatives: [List<Comparison>], counter: Size) -> Bool {
+  opaque
+
+  any comparisons in alternatives {
+    any comparison in comparisons {
+      reads(comparison.left, counter) or reads(comparison.right, counter)
+    }
+  }
+}
+
+spec fn reads(sum: Sum, counter: Size) -> Bool {
+  any term in sum.terms { term.operand == :counter(counter) }
 }
 
 pub spec fn Thread.is_in_range(self, scope: Scope) -> Bool {

@@ -98,6 +98,15 @@ test "a wait on a condvar is three instructions on one line" {
   expect instructions.map(each => each.listing_line) == [0, 0, 0, 1, 2]
 }
 
+test "a thread offers whatever it signals, notifies or sets, anywhere in its code" {
+  model = parse(
+    declarations
+      + `condvar c; thread t { wait s; await n == m }; `
+      + `thread u { if 1 == 0 { signal s; m += n }; notify c; notify_all c; m = 0 }`
+  )
+  expect model.offers == [[:unlock_by(0)], [:unlock_by(1), :permit(0), :change(1), :wakeup(0)]]
+}
+
 test "mistakes with condvars" {
   (code, report) = each(
     ("wait c", "m:4:27: expected `,` and the mutex that this wait frees, but found `}`"),

@@ -150,7 +150,7 @@ fn Scene.obstacle(self, thread: Size) -> Text {
       }
     }
     :wait_until(condition) => {
-      values = condition.counters().map(at => "{@model.counters[at].name} is {@state.counters[at]}")
+      values = condition.counters.map(at => "{@model.counters[at].name} is {@state.counters[at]}")
       if values.is_empty() { ", which is never true" } else { ", but {in_words(values)}" }
     }
     else => panic("nothing else blocks")
