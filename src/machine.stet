@@ -214,7 +214,7 @@ pub spec fn has_finished(model: Model, state: State, thread: Size) -> Bool {
 }
 
 // This says when a thread can't move without asking `status`, which it's a check on.
-spec fn has_to_wait(model: Model, state: State, thread: Size) -> Bool {
+pub spec fn has_to_wait(model: Model, state: State, thread: Size) -> Bool {
   instruction = upcoming(model, state, thread) else return false
   match instruction.operation {
     :lock(lock) | :relock(lock) => state.holders.get(lock) is some(holder) and holder is not none

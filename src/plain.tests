@@ -33,7 +33,9 @@ pub type Atom = number(Int) | counter(Int)
 pub data Wakeup { takers: List<Int> }
 
 // Each thread is what it has left to do, and each condvar is its untaken wakeups, oldest first.
+// `code` has the threads as they were at the start.
 pub data World {
+  code: List<List<Statement>>,
   threads: List<List<Statement>>,
   holders: List<Int>,
   permits: List<Int>,
@@ -239,22 +241,41 @@ pub fn World.is_deadlocked(self) -> Bool {
   moves.has(:waits) and moves.all(move => move is :waits | :done)
 }
 
-// Goes from each waiting thread to the holder of its lock, to a finished thread or round a cycle.
-fn World.is_stuck_for_good(self, thread: Int) -> Bool {
-  var passed = List<Int>(), current = thread
-  while not passed.has(current) {
-    statement = @threads[current].first() else return current != thread
-    (:lock(which) | :woken(_, which)) = first_step(statement) else return false
-    if @holders[which] == free { return false }
-    passed.push(current)
-    current = @holders[which]
+// Starts with all of the waiting threads, and drops any that has a helper outside the group who
+// hasn't finished, until there's none to drop.
+pub fn World.stuck_threads(self) -> List<Int> {
+  moves = @moves()
+  var group = @threads_where(thread => moves[thread] is :waits)
+  loop {
+    outside = @threads_where(other => moves[other] is not :done and not group.has(other))
+    kept = group.filter(thread => not outside.any(other => @is_helper(other, thread)))
+    if kept == group { return group }
+    group = kept
   }
-
-  true
 }
 
-pub fn World.stuck_threads(self) -> List<Int> {
-  @threads_where(thread => @is_stuck_for_good(thread))
+fn World.is_helper(self, helper: Int, thread: Int) -> Bool {
+  code = statements_in(@code[helper])
+  match first_step(@threads[thread][0]) {
+    :lock(which) | :woken(_, which) => @holders[which] == helper
+    :wait(which) => code.has(:signal(which))
+    :asleep(which, _) => code.has(:notify(which)) or code.has(:notify_all(which))
+    :wait_until(clauses) => {
+      parts = clauses.flat_map(checks => checks.flat_map(check => check.left + check.right))
+      code.any(
+        each => each is :set(which, _, _) and parts.any(part => part.atom == :counter(which))
+      )
+    }
+    else => panic("nothing else waits")
+  }
+}
+
+fn statements_in(block: [Statement]) -> List<Statement> {
+  block.flat_map(statement => match statement {
+    :branch(_, yes, no) => statements_in(yes + no)
+    :repeat(_, body) => statements_in(body)
+    else => [statement]
+  })
 }
 
 pub fn World.has_error(self) -> Bool { @moves().has(:error) }

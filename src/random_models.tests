@@ -20,7 +20,7 @@ pub fn tangled(seed: u64) -> World {
   var generator = Generator { rng: random.new(seed), loops_may_grow: false }
   var threads = List.filled_by(2 + generator.rng.below(3), _ => generator.locking(0))
   if generator.rng.below(4) > 0 { threads.push([:repeat(none, [:work])]) }
-  World { threads, holders: [free, free, free], permits: [1, 0], counters: [0, 0] }
+  World { code: threads, threads, holders: [free, free, free], permits: [1, 0], counters: [0, 0] }
 }
 
 // Its threads wait on two condvars with either lock, and notify them. Several often sleep at once.
@@ -33,7 +33,14 @@ pub fn monitors(seed: u64, thread_count: Size = 3) -> World {
     else => [:repeat(none, [generator.notify()])]
   })
 
-  World { threads, holders: [free, free], permits: [1, 0], counters: [0, 0], condvars: [[], []] }
+  World {
+    code: threads,
+    threads,
+    holders: [free, free],
+    permits: [1, 0],
+    counters: [0, 0],
+    condvars: [[], []],
+  }
 }
 
 type Generator { rng: Rng, loops_may_grow: Bool }
@@ -44,7 +51,7 @@ fn Generator.world(edit self) -> World {
   threads = List.filled_by(2 + @rng.below(2), _ => @block(0, false))
   permits: List<Int> = [@rng.below(3), @one_of([0, 1, 2, 998, 999])]
   counters: List<Int> = [@rng.below(2), @one_of([0, 0, 1, -1, 998, 999, -998, -999])]
-  World { threads, holders: [free, free], permits, counters }
+  World { code: threads, threads, holders: [free, free], permits, counters }
 }
 
 fn Generator.one_of(edit self, numbers: [Int]) -> Int { numbers[@rng.below(numbers.size)] }

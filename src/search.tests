@@ -27,6 +27,19 @@ test "the other examples are free of deadlock" {
   expect verdict_of(example.source) == :deadlock_free
 }
 
+test "a logger doesn't hide the examples that hang on a permit or a condition" {
+  (name, steps) = each(("buffer", 10), ("flags", 2))
+  example = examples.named(name) else panic("it's built in")
+  expect verdict_of(example.source + `thread logger { loop { work } }`) is :stuck(schedule)
+    and schedule.size == steps
+}
+
+test "a worker that's left idle once its producer has finished is stuck for good" {
+  threads =
+    `thread worker { loop { wait s } }; thread producer { signal s }; thread u { loop { work } }`
+  expect verdict_of("semaphore s = 0; {threads}") == :stuck([1, 0])
+}
+
 test "a model may be deadlocked before any step" {
   expect verdict_of(`semaphore s = 0; thread t { wait s }`, max_states: 1) == :deadlock([])
 }
@@ -125,6 +138,7 @@ test "it agrees on models with condvars, whoever wakes" (seed: u64, slice: u8) {
 test "the models with condvars have every kind of answer" {
   answers = List.filled_by(200, seed => agrees_with_plain(random_models.monitors(u64(seed)), 7))
   expect answers.count(answer => answer is :deadlock(steps) and steps > 5) >= 10
+  expect answers.count(answer => answer is :stuck(steps) and steps > 2) >= 10
   expect answers.count(answer => answer is :safe) >= 20
   expect answers.count(answer => answer is :error(_)) >= 5
 }

@@ -1,9 +1,10 @@
-// Finds the threads that are stuck for good: each waits for a lock, and going from each waiting
-// thread to the holder of its lock leads to a finished thread, or round a cycle.
+// Finds the threads that are stuck for good: the largest group of waiting threads in which every
+// helper of each has finished, or is in the group.
 part proofs/stuck
 
-import ./machine { State, has_finished, next_instruction, run, step, upcoming }
-import ./model { Model }
+import ./machine { State, has_finished, has_to_wait, next_instruction, run, status, step, upcoming }
+import ./model { Model, Operation, names_counter }
+import ./waiters { Waiters }
 
 // Returns none unless the thread is waiting for a lock.
 pub fn lock_holder_awaited_by(model: Model, state: State, thread: Size) -> Size? {
@@ -14,57 +15,56 @@ pub fn lock_holder_awaited_by(model: Model, state: State, thread: Size) -> Size?
   Size(try state.holders[lock])
 }
 
-// Returns them in the order of the threads. A search asks this of every state, so no wait is
-// followed twice: a walk that joins an earlier one ends as that one did.
+// Returns them in the order of the threads. Every waiting thread is a suspect until one of its
+// helpers turns out to be live, which is to say neither finished nor stuck. A search asks this of
+// every state, so no wait is followed twice.
 pub fn stuck_threads(model: Model, state: State) -> List<Size> {
   claim every thread: Size { result.has(thread) == is_stuck(model, state, thread) }
   claim result.is_empty() == not has_stuck_thread(model, state)
   claim every at in 1..result.size { result[at - 1] < result[at] }
   claim terminates
 
-  var passed_by = List<Size?>.filled(model.threads.size, none), stuck = List<Size>()
-  for first in 0..model.threads.size {
-    invariant every thread in stuck { thread < first and is_stuck(model, state, thread) }
-    invariant every thread in 0..first {
-      if is_stuck(model, state, thread) { stuck.has(thread) }
-    }
-
-    invariant every thread, mark in passed_by {
-      if mark is some(walker) { walker < first and ends_alike(model, state, thread, walker) }
-    }
-
-    var last = lock_holder_awaited_by(model, state, first) else continue
-    while passed_by[last] is none and lock_holder_awaited_by(model, state, last) is some(holder) {
-      invariant every thread, mark in passed_by {
-        if mark is some(walker) { walker <= first and ends_alike(model, state, thread, walker) }
+  var is_suspect = List.filled(model.threads.size, false), waiters = Waiters(), live = List<Size>()
+  for thread in 0..model.threads.size {
+    match status(model, state, thread) {
+      :blocked => {
+        is_suspect[thread] = true
+        add_waiter(model, state, thread, edit waiters)
       }
-
-      invariant is_dead_end(model, state, last) == is_dead_end(model, state, first)
-      invariant is_one_walk(model, state, passed_by, first, last)
-      decreases passed_by.count(mark => mark is none)
-
-      passed_by[last] = first
-      last = holder
+      :ready | :faulty(_) => live.push(thread)
+      :finished => {}
     }
+  }
 
-    proof follows_holder(model, state, last)
-    proof cycle_is_dead_end(model, state, passed_by, first, last)
-    is_for_good = match passed_by[last] {
-      some(walker) => walker == first or has_in_order(stuck, walker)
-      none => next_instruction(model, state, last) is none
+  while live.pop() is some(helper) {
+    for help in model.offers[helper] {
+      while waiters.pop(help) is some(thread) {
+        if replace(edit is_suspect[thread], false) { live.push(thread) }
+      }
     }
+  }
 
-    if is_for_good { stuck.push(first) }
+  var stuck = List<Size>()
+  for thread, is_left in is_suspect {
+    if is_left { stuck.push(thread) }
   }
 
   stuck
 }
 
-fn has_in_order(threads: [Size], wanted: Size) -> Bool {
-  proved require threads.is_sorted()
-  claim result == threads.has(wanted)
+fn add_waiter(model: Model, state: State, thread: Size, edit waiters: Waiters) {
+  if lock_holder_awaited_by(model, state, thread) is some(holder) {
+    return waiters.add(:unlock_by(holder), thread)
+  }
 
-  threads.get(threads.partition_point(thread => thread < wanted)) == wanted
+  match model.threads[thread].instructions[state.positions[thread]].operation {
+    :wait(semaphore) => waiters.add(:permit(semaphore), thread)
+    :wake(condvar) => waiters.add(:wakeup(condvar), thread)
+    :wait_until(condition) => for counter in condition.counters {
+      waiters.add(:change(counter), thread)
+    }
+    else => panic("nothing else blocks")
+  }
 }
 
 // The rest says what it is to be stuck without asking the code above, which it's a check on.
@@ -74,8 +74,32 @@ pub spec fn has_stuck_thread(model: Model, state: State) -> Bool {
   any thread in 0..model.threads.size { is_stuck(model, state, thread) }
 }
 
+// The largest group that's beyond help has the threads of every such group.
 pub spec fn is_stuck(model: Model, state: State, thread: Size) -> Bool {
-  blocker(model, state, thread) is not none and is_dead_end(model, state, thread)
+  opaque
+
+  any group: List<Size> { group.has(thread) and is_beyond_help(model, state, group) }
+}
+
+spec fn is_beyond_help(model: Model, state: State, group: [Size]) -> Bool {
+  opaque
+
+  every thread in group {
+    has_to_wait(model, state, thread) and every helper in 0..model.threads.size {
+      if is_helper(model, state, helper, thread) {
+        has_finished(model, state, helper) or group.has(helper)
+      }
+    }
+  }
+}
+
+spec fn is_helper(model: Model, state: State, helper: Size, thread: Size) -> Bool {
+  opaque
+
+  code = model.threads.get(helper) else return false
+  wait = upcoming(model, state, thread) else return false
+  blocker(model, state, thread) == helper
+    or any instruction in code.instructions { could_end(instruction.operation, wait.operation) }
 }
 
 spec fn blocker(model: Model, state: State, thread: Size) -> Size? {
@@ -83,21 +107,14 @@ spec fn blocker(model: Model, state: State, thread: Size) -> Size? {
   Size(try try state.holders.get(lock))
 }
 
-spec data Hops { count: Int }
-
-// However far the waits are followed, they only lead to a finished thread, or go round and round.
-spec fn is_dead_end(model: Model, state: State, thread: Size) -> Bool {
-  opaque
-
-  every hops: Hops { not leads_out(model, state, thread, hops.count) }
-}
-
-// Within that many hops, the waits lead to an unfinished thread that isn't waiting for a lock.
-spec fn leads_out(model: Model, state: State, thread: Size, hops: Int) -> Bool {
-  decreases hops
-
-  holder = blocker(model, state, thread) else return not has_finished(model, state, thread)
-  hops > 0 and leads_out(model, state, holder, hops - 1)
+spec fn could_end(operation: Operation, wait: Operation) -> Bool {
+  match operation {
+    :signal(semaphore) => wait == :wait(semaphore)
+    :notify(condvar) | :notify_all(condvar) => wait == :wake(condvar)
+    :assign(counter, _) =>
+      wait is :wait_until(condition) and names_counter(condition.alternatives, counter)
+    else => false
+  }
 }
 
 // A thread that's stuck for good takes no step in any schedule that goes on from there.

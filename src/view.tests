@@ -637,13 +637,17 @@ test "a deadlock keeps its own heading and explanation" {
 }
 
 test "an error and other waits follow the threads that are stuck, and aren't named with them" {
-  var driver = with_lines([`thread idle { await 0 == 1 }`, crossed, `thread bad { unlock a }`])
+  var driver = with_lines([
+    `counter n; thread idle { await n == 1 }`,
+    crossed,
+    `thread bad { unlock a; n = 1 }`,
+  ])
   expect explanation_on(driver.press("23"))[..5] == [
     "Stuck for good",
     "one and two can never step again.",
     "bad would unlock a, which it doesn't hold (line 5).",
     "Cycle: one → two → one",
-    "idle waits until 0 == 1, which is never true (line 1).",
+    "idle waits until n == 1, but n is 0 (line 1).",
   ]
 }
 
@@ -934,4 +938,40 @@ test "a thread that sleeps again can't take a wakeup from its last sleep" {
     `thread boss { notify_all c }`,
   ])
   expect summaries_on(driver.press("11223" + "111"))[..2] == ["waits for c", "ready to wake"]
+}
+
+fn taker_and_giver(declaration: Str, wait: Str, give: Str) -> Text {
+  [
+    "mutex m; {declaration}",
+    "thread taker \{ lock m; {wait}; unlock m }",
+    "thread giver \{ lock m; {give}; unlock m }",
+  ].join("\n")
+}
+
+test "a wait for a permit or a condition is stuck if its only helper waits for its lock" {
+  (declaration, wait, give) =
+    each(("semaphore s = 0", "wait s", "signal s"), ("counter s = 0", "await s == 1", "s = 1"))
+  var driver = with_lines([taker_and_giver(declaration, wait, give), logger])
+  screen = driver.search()
+  expect banner_on(screen, 1) == ["No deadlock, but a thread can be stuck for good after 1 step."]
+  expect driver.app.history.schedule == [0]
+  expect explanation_on(screen)[..2] == ["Stuck for good", "taker and giver can never step again."]
+}
+
+test "a helper that can still run counts as help, even if it never gives any" {
+  idler = `thread logger { loop { if 1 == 0 { signal s } } }`
+  var driver = with_lines([taker_and_giver("semaphore s = 0", "wait s", "signal s"), idler])
+  expect driver.search().contains("Free of deadlock: every reachable state was covered, 8 in all.")
+}
+
+test "a thread can be stuck for good from the start" {
+  var driver = with_lines([`thread idle { await 0 == 1 }`, logger])
+  expect explanation_on(driver.press(""))[..2] == ["Stuck for good", "idle can never step again."]
+  expect driver.search().contains("No deadlock, but a thread can be stuck for good after 0 steps.")
+}
+
+test "a sleeper that was met stuck before the limit is named" {
+  var driver = with_limit([`mutex m; condvar c; thread t { lock m; wait c, m }`, counting], 100)
+  expect banner_on(driver.search(), 1) == [also_stuck]
+  expect explanation_on(driver.press("a"))[..2] == ["Stuck for good", "t can never step again."]
 }
