@@ -115,7 +115,8 @@ spec fn has_flaw(model: Model, state: State, flaw: Flaw) -> Bool {
 }
 
 // How a state was first reached: by a step of `thread`, from the state at position `parent`.
-data Visit { parent: Size, thread: Size, depth: Size }
+// Those are narrow because a search keeps millions of states.
+data Visit { parent: u32, thread: u32, depth: Size }
 
 // `visits` is in the order that the states were found, so it's also the queue: the first `explored`
 // have had all of their steps tried, and the rest are waiting.
@@ -273,14 +274,17 @@ fn Search.explore_next(edit self) -> Bool {
       every tried in 0..thread { not would_err(@model, state, tried) }
     }
 
-    if step(@model, state, thread) is some(next) {
-      if @visits.has(next) { continue }
-      if @visits.size >= @max_states { return false }
-      spec before = @visits
-      @visits.put(next, Visit { parent, thread, depth })
-      proof stays_in_thread_order(@model, before, @visits, parent, thread)
-    } else if @first_faulty is none and status(@model, state, thread) is :faulty(_) {
-      @first_faulty = parent
+    match status(@model, state, thread) {
+      :ready => {
+        next = step(@model, state, thread) else panic("a thread that's ready can step")
+        if @visits.has(next) { continue }
+        if @visits.size >= @max_states { return false }
+        spec before = @visits
+        @visits.put(next, Visit { parent: u32(parent), thread: u32(thread), depth })
+        proof stays_in_thread_order(@model, before, @visits, parent, thread)
+      }
+      :faulty(_) => if @first_faulty is none { @first_faulty = parent }
+      :blocked | :finished => {}
     }
   }
 

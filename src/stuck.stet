@@ -24,11 +24,15 @@ pub fn stuck_threads(model: Model, state: State) -> List<Size> {
   claim every at in 1..result.size { result[at - 1] < result[at] }
   claim terminates
 
-  var is_suspect = List.filled(model.threads.size, false), waiters = Waiters(), live = List<Size>()
+  if not is_anyone_waiting(model, state) { return [] }
+  var is_suspect = List.filled(model.threads.size, false), suspects: Size = 0
+  var waiters = Waiters(model.threads.size), live = List<Size>()
+  live.reserve(model.threads.size)
   for thread in 0..model.threads.size {
     match status(model, state, thread) {
       :blocked => {
         is_suspect[thread] = true
+        suspects += 1
         add_waiter(model, state, thread, edit waiters)
       }
       :ready | :faulty(_) => live.push(thread)
@@ -36,20 +40,34 @@ pub fn stuck_threads(model: Model, state: State) -> List<Size> {
     }
   }
 
-  while live.pop() is some(helper) {
+  var asked: Size = 0
+  while suspects > 0 and live.get(asked) is some(helper) {
+    asked += 1
     for help in model.offers[helper] {
       while waiters.pop(help) is some(thread) {
-        if replace(edit is_suspect[thread], false) { live.push(thread) }
+        if not is_suspect[thread] { continue }
+        is_suspect[thread] = false
+        suspects -= 1
+        live.push(thread)
       }
     }
   }
 
   var stuck = List<Size>()
+  if suspects == 0 { return stuck }
   for thread, is_left in is_suspect {
     if is_left { stuck.push(thread) }
   }
 
   stuck
+}
+
+fn is_anyone_waiting(model: Model, state: State) -> Bool {
+  for thread in 0..model.threads.size {
+    if status(model, state, thread) is :blocked { return true }
+  }
+
+  false
 }
 
 fn add_waiter(model: Model, state: State, thread: Size, edit waiters: Waiters) {

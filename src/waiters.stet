@@ -8,7 +8,13 @@ pub type Waiters { newest: List<Size> = [], entries: List<Entry> = [] }
 
 data Entry { thread: Size, older: Size }
 
-pub fn Waiters.new() -> Waiters { Waiters {} }
+// It starts with room for each thread to wait once.
+pub fn Waiters.new(threads: Size) -> Waiters {
+  var waiters = Waiters {}
+  waiters.newest.reserve(4 * threads)
+  waiters.entries.reserve(threads)
+  waiters
+}
 
 pub fn Waiters.add(edit self, help: Help, thread: Size) {
   slot = slot_of(help)
@@ -37,7 +43,7 @@ fn slot_of(help: Help) -> Size {
 
 test "each waiter is given back once, and only for the help that it's waiting for" {
   kinds: List<Help> = [:unlock_by(1), :permit(1), :wakeup(1), :change(1), :change(0)]
-  var waiters = Waiters()
+  var waiters = Waiters(2)
   for thread in 0..10 { waiters.add(kinds[thread % 5], thread) }
   expect waiters.pop(:permit(each(0, 2))) is none
   for at, help in kinds {
