@@ -5,6 +5,7 @@ Step a small model of concurrent threads by hand, or search every ordering for t
     stet build                                 # writes tmp/main
     tmp/main                                   # the dining philosophers. Press s to search
     tmp/main --example transfers               # two bank transfers. Press 1, then 2
+    tmp/main --example lost-wakeup             # a condition variable. Press s
     tmp/main examples/buffer.threads           # a model in a file
     tmp/main --limit 100 -e philosophers-fixed # a search gives up at 100 states
 
@@ -53,6 +54,8 @@ Declare each name above the threads that use it. One declaration can list severa
 | `unlock m` | Frees it |
 | `wait s` | Waits for a permit, and takes it |
 | `signal s` | Adds a permit |
+| `wait c, m` | Frees the mutex, sleeps on the condvar until it's notified, and retakes the mutex |
+| `notify c`, `notify_all c` | Lets one of the condvar's sleepers wake, or all of them |
 | `n = a + 1 - b`, `n += 1`, `n -= 1` | Sets a counter, which stays between -999 and 999 |
 | `await CONDITION` | Waits until the condition holds |
 | `work`, `work eat` | Takes a step that does nothing |
@@ -61,15 +64,42 @@ Declare each name above the threads that use it. One declaration can list severa
 
 A condition compares sums with `==`, `!=`, `<`, `<=`, `>` or `>=`, and joins those with `and` and `or`, of which `and` binds more tightly. A test is a condition, or `trylock m`, which takes the mutex if it's free.
 
-Each statement, and each test, is one indivisible step. To model a race inside `n += 1`, write `copy = n` and then `n = copy + 1`.
+Apart from `wait c, m`, each statement, and each test, is one indivisible step. To model a race inside `n += 1`, write `copy = n` and then `n = copy + 1`.
 
 A deadlock is when some thread is unfinished and **none** can move. A thread that spins in a loop is moving, even if others are stuck for good, so write a busy wait as `await`.
 
+## Condition variables
+
+    mutex m
+    condvar c
+    counter n
+    thread waiter { lock m; while n == 0 { wait c, m }; unlock m }
+    thread sender { lock m; n = 1; notify c; unlock m }
+
+`wait c, m` takes three steps, which the history shows like this:
+
+1. **sleep c.** The thread frees m and falls asleep on c, indivisibly. It's an error unless it holds m.
+2. **wake c.** It waits for a wakeup that it may take, takes the oldest such, and is no longer asleep.
+3. **relock m.** It retakes m as `lock m` would, with no priority.
+
+`notify c` needs no lock. If c has more sleepers than untaken wakeups, it adds one, and otherwise it's lost. Any thread that's asleep on c at that moment may take that wakeup, but only during that same sleep. Each is shown as "ready to wake", so you choose who wakes by stepping it, and a search tries every choice. `notify_all c` adds such wakeups until there's one per sleeper, and is lost if it adds none.
+
+**Nobody wakes spuriously.** Real threads can, so real code needs a `while` around its wait, even if a model is fine with an `if`.
+
+`condvar`, `notify` and `notify_all` can also be used as names. The examples lost-wakeup, notify-one and nested-monitor each show a common mistake.
+
 ## What a search finds
 
-A thread is **stuck for good** when it waits for a lock, and going from each waiting thread to the holder of its lock leads to a finished thread, or round a cycle. Waiting for a lock that it holds is such a cycle. Unless that's a deadlock, the explanation is headed "Stuck for good", and names those threads.
+Every kind of wait is judged. A waiting thread's **helpers** are:
 
-Only waits for locks are judged. A wait for a permit or a condition isn't, and nor is a wait for a lock whose holder is at one. So a model that's "Free of deadlock" may still have a thread that waits forever while another runs.
+- for a lock, or to relock one, its holder
+- for a permit, the threads that signal that semaphore anywhere in their code
+- for a wakeup, those that notify that condvar anywhere, in either way
+- for an `await`, those that set any counter that it names, anywhere.
+
+The threads that are **stuck for good** are the largest group of waiting threads in which every helper of each has finished, or is in the group. That includes a thread that waits for a lock that it holds, and a worker left idle once its producers have finished. Unless that's a deadlock, the explanation is headed "Stuck for good", and names those threads.
+
+A helper that can still run counts as help, even if it never gives any. So a model that's "Free of deadlock" may still have a thread that waits forever while its helper runs.
 
 | The verdict begins | When |
 |-|-|

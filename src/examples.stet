@@ -13,6 +13,9 @@ const buffer: Str = embed "../examples/buffer.threads"
 const early_exit: Str = embed "../examples/early-exit.threads"
 const flags: Str = embed "../examples/flags.threads"
 const back_off: Str = embed "../examples/back-off.threads"
+const lost_wakeup: Str = embed "../examples/lost-wakeup.threads"
+const notify_one: Str = embed "../examples/notify-one.threads"
+const nested_monitor: Str = embed "../examples/nested-monitor.threads"
 
 pub const all = [
   Example { name: "philosophers", source: philosophers },
@@ -23,6 +26,9 @@ pub const all = [
   Example { name: "early-exit", source: early_exit },
   Example { name: "flags", source: flags },
   Example { name: "back-off", source: back_off },
+  Example { name: "lost-wakeup", source: lost_wakeup },
+  Example { name: "notify-one", source: notify_one },
+  Example { name: "nested-monitor", source: nested_monitor },
 ]
 
 pub fn named(name: Str) -> Example? { all.first_where(example => example.name == name) }

@@ -18,10 +18,13 @@ MARKS
 MODELS
   mutex a, b                   # declare locks
   semaphore seats = 4
+  condvar changed
   counter n = 0, turn          # from -999 to 999
   thread worker {              # each statement or test is one step
     lock a; unlock a
     wait seats; signal seats
+    lock a; wait changed, a; unlock a
+    notify changed; notify_all changed
     n = turn + 1; n += 2; n -= 1
     await n > 0 or turn == 1 and n != 5
     if trylock b { work eat } else if n < 3 { work } else { n = 0 }
@@ -31,3 +34,8 @@ MODELS
 
 A deadlock is when some thread is unfinished and none can move. A
 thread that spins in a loop is moving, so write await for a busy wait.
+
+wait c, m is three steps: free m and sleep, take a wakeup, relock m.
+notify c adds a wakeup that any one thread now asleep on c may take, so
+step the one that you want to wake. notify_all c leaves one for each.
+Both are lost unless c has more sleepers than untaken wakeups.

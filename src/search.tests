@@ -15,8 +15,15 @@ fn verdict_of(source: Str, max_states: Size = 100_000) -> Verdict {
 }
 
 test "the examples that deadlock do so in the fewest steps" {
-  (name, steps) =
-    each(("philosophers", 5), ("transfers", 2), ("buffer", 10), ("early-exit", 13), ("flags", 2))
+  (name, steps) = each(
+    ("philosophers", 5),
+    ("transfers", 2),
+    ("buffer", 10),
+    ("early-exit", 13),
+    ("flags", 2),
+    ("lost-wakeup", 7),
+    ("notify-one", 27),
+  )
   example = examples.named(name) else panic("it's built in")
   expect verdict_of(example.source) is :deadlock(schedule) and schedule.size == steps
 }

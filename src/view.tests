@@ -975,3 +975,20 @@ test "a sleeper that was met stuck before the limit is named" {
   expect banner_on(driver.search(), 1) == [also_stuck]
   expect explanation_on(driver.press("a"))[..2] == ["Stuck for good", "t can never step again."]
 }
+
+test "a nested monitor leaves the sleeper and its notifier stuck for good" {
+  var driver = with_example("nested-monitor")
+  screen = driver.search()
+  expect banner_on(screen, 1) == ["No deadlock, but a thread can be stuck for good after 4 steps."]
+  expect driver.app.history.schedule == [0, 0, 0, 0]
+  expect explanation_on(screen)[..2] == ["Stuck for good", "get and put can never step again."]
+}
+
+test "the help teaches condvars" {
+  var driver = with_example("lost-wakeup")
+  _ = driver.press("?")
+  screen = driver.press(end)
+  expect screen.contains("wait changed, a")
+    and screen.contains("notify changed; notify_all changed")
+  expect screen.contains("wait c, m is three steps")
+}
