@@ -33,30 +33,34 @@ fn condvar_slept_on(model: Model, state: State, thread: Size) -> Size? {
   condvar
 }
 
-// Adds up to `most`, but stops at one for each sleeper.
-fn add_wakeups(model: Model, state: State, condvar: Size, most: Size, edit wakeups: List<Wakeups>) {
+// Adds up to `most` wakeups, but stops at one for each sleeper.
+fn after_notify(model: Model, state: State, condvar: Size, most: Size) -> List<Wakeups> {
+  var wakeups = state.wakeups
   tally = tallies(model, state)[condvar]
-  if tally.asleep <= tally.wakeups { return }
+  if tally.asleep <= tally.wakeups { return wakeups }
   added = Wakeups(min(tally.asleep - tally.wakeups, most))
-  for thread, edit count in wakeups {
-    if condvar_slept_on(model, state, thread) == condvar { count += added }
+  for thread, count in state.wakeups {
+    if condvar_slept_on(model, state, thread) == condvar {
+      prove count == may_take(model, state, thread, condvar) <= tally.wakeups
+      prove count + added <= tally.asleep <= model.threads.size < 1 << 32
+      wakeups[thread] = count + added
+    }
   }
+
+  wakeups
 }
 
 // The waker takes the oldest that it may. A sleeper that may take fewer never had a right to that.
-fn take_wakeup(
-  model: Model,
-  state: State,
-  condvar: Size,
-  waker: Size,
-  edit wakeups: List<Wakeups>,
-) {
-  oldest = state.wakeups[waker]
-  for thread, edit count in wakeups {
-    if count >= oldest and condvar_slept_on(model, state, thread) == condvar { count -= 1 }
+fn after_wake(model: Model, state: State, condvar: Size, waker: Size) -> List<Wakeups> {
+  var wakeups = state.wakeups
+  for thread, count in state.wakeups {
+    if count >= state.wakeups[waker] and condvar_slept_on(model, state, thread) == condvar {
+      wakeups[thread] = count - 1
+    }
   }
 
   wakeups[waker] = 0  // Its right to the rest ends with this sleep.
+  wakeups
 }
 
 // The rest says what a step does to the wakeups without asking the code above.
@@ -75,6 +79,9 @@ spec fn sleepers(model: Model, state: State, condvar: Size, threads: Size) -> In
 
 spec fn untaken(model: Model, state: State, condvar: Size, threads: Size) -> Int {
   claim result >= 0
+    and every thread in 0..threads { may_take(model, state, thread, condvar) <= result }
+  claim result == 0
+    or any thread in 0..threads { may_take(model, state, thread, condvar) == result }
 
   if threads == 0 { return 0 }
   max(untaken(model, state, condvar, threads - 1), may_take(model, state, threads - 1, condvar))

@@ -149,10 +149,9 @@ pub fn step(model: Model, state: State, thread: Size) -> State? {
     :unlock(lock) | :sleep(_, lock) => after.holders[lock] = none
     :wait(semaphore) => after.permits[semaphore] -= 1
     :signal(semaphore) => after.permits[semaphore] += 1
-    :wake(condvar) => take_wakeup(model, state, condvar, thread, edit after.wakeups)
-    :notify(condvar) => add_wakeups(model, state, condvar, 1, edit after.wakeups)
-    :notify_all(condvar) =>
-      add_wakeups(model, state, condvar, model.threads.size, edit after.wakeups)
+    :wake(condvar) => after.wakeups = after_wake(model, state, condvar, thread)
+    :notify(condvar) => after.wakeups = after_notify(model, state, condvar, 1)
+    :notify_all(condvar) => after.wakeups = after_notify(model, state, condvar, model.threads.size)
     :assign(counter, sum) => after.counters[counter] = Value(sum.value(state.counters))
     :wait_until(_) | :branch(_) | :pass => {}
   }

@@ -2,7 +2,7 @@
 //
 // Everything is named by its position in one of the model's lists. Control flow has already been
 // turned into each instruction's `next`, so a jump is never a step of its own.
-part offers
+part offers, proofs/model
 
 // Counters and semaphores are small, so that a model has few enough states to cover them all.
 pub const max_value = 999
@@ -10,8 +10,8 @@ pub const max_value = 999
 pub type Value = i16 where -max_value <= it <= max_value
 pub type Permits = i16 where 0 <= it <= max_value
 
-// A state names the holder of a lock by a u32.
-const max_threads = 1 << 32
+// A state names the holder of a lock by a u32, and counts wakeups in one.
+const max_threads = (1 << 32) - 1
 
 pub type Model {
   pub readonly locks: List<Text> = [],
@@ -137,14 +137,23 @@ pub type Operand = number(Value) | counter(Size)
 pub fn Condition.new(take alternatives: List<List<Comparison>>) -> Condition {
   claim result.alternatives == old alternatives
 
-  var counters = Set<Size>()
-  for comparison in alternatives.flat_map(comparisons => comparisons) {
-    for term in comparison.left.terms + comparison.right.terms {
-      if term.operand is :counter(counter) { counters.add(counter) }
-    }
+  named = alternatives.flat_map(comparisons => counters_in(comparisons))
+  Condition { alternatives, counters: Set.of(named).into_list() }
+}
+
+fn counters_in(comparisons: [Comparison]) -> List<Size> {
+  claim every counter: Size {
+    result.has(counter)
+      == any each in comparisons { reads(each.left, counter) or reads(each.right, counter) }
   }
 
-  Condition { alternatives, counters: counters.into_list() }
+  comparisons.flat_map(comparison => comparison.left.counters() + comparison.right.counters())
+}
+
+fn Sum.counters(self) -> List<Size> {
+  claim every counter: Size { result.has(counter) == reads(self, counter) }
+
+  @terms.filter_map(term => if term.operand is :counter(counter) { counter } else { none })
 }
 
 pub fn Sum.value(self, counters: [Value]) -> Int {

@@ -13,16 +13,17 @@ fn offers_of(thread: Size, code: Thread) -> List<Help> {
   claim lists_offers(result, thread, code)
 
   var offers = Set.of([Help.unlock_by(thread)])
-  for instruction in code.instructions {
-    match instruction.operation {
-      :signal(semaphore) => offers.add(:permit(semaphore))
-      :notify(condvar) | :notify_all(condvar) => offers.add(:wakeup(condvar))
-      :assign(counter, _) => offers.add(:change(counter))
-      else => {}
-    }
-  }
-
+  offers.extend(code.instructions.filter_map(instruction => help_from(instruction.operation)))
   offers.into_list()
+}
+
+pub fn help_from(operation: Operation) -> Help? {
+  match operation {
+    :signal(semaphore) => :permit(semaphore)
+    :notify(condvar) | :notify_all(condvar) => :wakeup(condvar)
+    :assign(counter, _) => :change(counter)
+    else => none
+  }
 }
 
 pub spec fn lists_offers(offers: [Help], thread: Size, code: Thread) -> Bool {
@@ -31,15 +32,6 @@ pub spec fn lists_offers(offers: [Help], thread: Size, code: Thread) -> Bool {
   every help: Help {
     offers.has(help)
       == (help == :unlock_by(thread)
-        or any instruction in code.instructions { gives(instruction.operation, help) })
-  }
-}
-
-pub spec fn gives(operation: Operation, help: Help) -> Bool {
-  match help {
-    :unlock_by(_) => false
-    :permit(semaphore) => operation == :signal(semaphore)
-    :wakeup(condvar) => operation == :notify(condvar) or operation == :notify_all(condvar)
-    :change(counter) => operation is :assign(named, _) and named == counter
+        or any instruction in code.instructions { help_from(instruction.operation) == help })
   }
 }

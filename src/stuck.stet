@@ -3,7 +3,9 @@
 part proofs/stuck
 
 import ./machine { State, has_finished, has_to_wait, next_instruction, run, status, step, upcoming }
-import ./model { Model, Operation, names_counter }
+import ./model {
+  Help, Model, Operation, help_from, ignores_other_counters, lists_offers, names_counter,
+}
 import ./waiters { Waiters }
 
 // Returns none unless the thread is waiting for a lock.
@@ -24,11 +26,57 @@ pub fn stuck_threads(model: Model, state: State) -> List<Size> {
   claim every at in 1..result.size { result[at - 1] < result[at] }
   claim terminates
 
+  proof stuck_threads_wait(model, state)
   if not is_anyone_waiting(model, state) { return [] }
+  var inquiry = Inquiry(model, state), asked: Size = 0
+  while inquiry.suspects > 0 and inquiry.live.get(asked) is some(helper) {
+    invariant inquiry.is_true_of(model, state) and asked <= inquiry.live.size
+    invariant every at in 0..asked { inquiry.is_done_with(model, state, inquiry.live[at]) }
+    decreases inquiry.suspects + inquiry.live.size - asked
+
+    spec before = inquiry
+    inquiry.clear_suspects(model.offers[helper])
+    proof clears_rightly(model, state, before, helper, inquiry)
+    asked += 1
+  }
+
+  stuck = inquiry.suspects_left()
+  proof suspects_are_stuck(model, state, inquiry, stuck)
+  stuck
+}
+
+fn is_anyone_waiting(model: Model, state: State) -> Bool {
+  claim result or every thread in 0..model.threads.size { not has_to_wait(model, state, thread) }
+
+  for thread in 0..model.threads.size {
+    if status(model, state, thread) is :blocked { return true }
+  }
+
+  false
+}
+
+// What's known so far about the threads of one state.
+type Inquiry { is_suspect: List<Bool>, suspects: Size, waiters: Waiters, live: List<Size> }
+  claim @suspects == @is_suspect.count(is_suspect => is_suspect)
+
+fn Inquiry.new(model: Model, state: State) -> Inquiry {
+  claim result.is_true_of(model, state)
+
   var is_suspect = List.filled(model.threads.size, false), suspects: Size = 0
   var waiters = Waiters(model.threads.size), live = List<Size>()
   live.reserve(model.threads.size)
   for thread in 0..model.threads.size {
+    invariant suspects == is_suspect.count(each => each)
+    invariant every other, each in is_suspect {
+      each == (other < thread and has_to_wait(model, state, other))
+    }
+
+    invariant every other: Size {
+      live.has(other) == (other < thread and is_running(model, state, other))
+    }
+
+    invariant lists_needs(model, state, waiters, thread)
+
     match status(model, state, thread) {
       :blocked => {
         is_suspect[thread] = true
@@ -40,37 +88,19 @@ pub fn stuck_threads(model: Model, state: State) -> List<Size> {
     }
   }
 
-  var asked: Size = 0
-  while suspects > 0 and live.get(asked) is some(helper) {
-    asked += 1
-    for help in model.offers[helper] {
-      while waiters.pop(help) is some(thread) {
-        if not is_suspect[thread] { continue }
-        is_suspect[thread] = false
-        suspects -= 1
-        live.push(thread)
-      }
-    }
-  }
-
-  var stuck = List<Size>()
-  if suspects == 0 { return stuck }
-  for thread, is_left in is_suspect {
-    if is_left { stuck.push(thread) }
-  }
-
-  stuck
-}
-
-fn is_anyone_waiting(model: Model, state: State) -> Bool {
-  for thread in 0..model.threads.size {
-    if status(model, state, thread) is :blocked { return true }
-  }
-
-  false
+  proof stuck_threads_wait(model, state)
+  Inquiry { is_suspect, suspects, waiters, live }
 }
 
 fn add_waiter(model: Model, state: State, thread: Size, edit waiters: Waiters) {
+  claim every help: Help {
+    every other: Size {
+      waiters.has(help, other)
+        == ((old waiters).has(help, other)
+          or (other == thread and needs(model, state, thread, help)))
+    }
+  }
+
   if lock_holder_awaited_by(model, state, thread) is some(holder) {
     return waiters.add(:unlock_by(holder), thread)
   }
@@ -78,11 +108,61 @@ fn add_waiter(model: Model, state: State, thread: Size, edit waiters: Waiters) {
   match model.threads[thread].instructions[state.positions[thread]].operation {
     :wait(semaphore) => waiters.add(:permit(semaphore), thread)
     :wake(condvar) => waiters.add(:wakeup(condvar), thread)
-    :wait_until(condition) => for counter in condition.counters {
+    :wait_until(condition) => for at, counter in condition.counters {
+      invariant every help: Help {
+        every other: Size {
+          waiters.has(help, other)
+            == ((old waiters).has(help, other)
+              or (other == thread
+                and help is :change(named)
+                and condition.counters[..at].has(named)))
+        }
+      }
+
       waiters.add(:change(counter), thread)
     }
     else => panic("nothing else blocks")
   }
+}
+
+// A live thread offers this help, so each suspect that's waiting for any of it is live too.
+fn Inquiry.clear_suspects(edit self, offers: [Help]) {
+  claim @follows(old self, offers)
+  claim every help in offers { @waiters.count(help) == 0 }
+  claim terminates
+
+  for at, help in offers {
+    invariant @suspects == @is_suspect.count(each => each)
+    invariant @follows(old self, offers)
+      and every done in offers[..at] { @waiters.count(done) == 0 }
+
+    while @waiters.pop(help) is some(thread) {
+      invariant @suspects == @is_suspect.count(each => each)
+      invariant @follows(old self, offers)
+        and every done in offers[..at] { @waiters.count(done) == 0 }
+      decreases @waiters.count(help)
+
+      if not @is_suspect[thread] { continue }
+      @is_suspect[thread] = false
+      @suspects -= 1
+      @live.push(thread)
+    }
+  }
+}
+
+fn Inquiry.suspects_left(self) -> List<Size> {
+  claim every thread: Size { result.has(thread) == (@is_suspect.get(thread) == true) }
+  claim every at in 1..result.size { result[at - 1] < result[at] }
+
+  if @suspects == 0 { return [] }
+  var left = List<Size>()
+  for thread, is_suspect in @is_suspect {
+    invariant every other: Size { left.has(other) == (other < thread and @is_suspect[other]) }
+
+    if is_suspect { left.push(thread) }
+  }
+
+  left
 }
 
 // The rest says what it is to be stuck without asking the code above, which it's a check on.
