@@ -71,6 +71,7 @@ pub spec fn is_asleep(model: Model, state: State, thread: Size, condvar: Size) -
 // This and `untaken` look at the first `threads` threads.
 spec fn sleepers(model: Model, state: State, condvar: Size, threads: Size) -> Int {
   claim 0 <= result <= threads
+  claim result == 0 or any thread in 0..threads { is_asleep(model, state, thread, condvar) }
 
   if threads == 0 { return 0 }
   others = sleepers(model, state, condvar, threads - 1)
@@ -120,4 +121,100 @@ spec fn changes_wakeups(
 spec fn shortfall(model: Model, state: State, condvar: Size) -> Int {
   threads = model.threads.size
   max(sleepers(model, state, condvar, threads) - untaken(model, state, condvar, threads), 0)
+}
+
+// A sleeper wakes only by a notify given during that sleep.
+pub proof fn wakes_only_if_notified(model: Model, schedule: [Size], thread: Size, condvar: Size) {
+  require run(model, schedule) is some(state) and is_asleep(model, state, thread, condvar)
+  claim if run(model, schedule + [thread]) is not none {
+    was_notified(model, schedule, thread, condvar)
+  }
+
+  wakeups_come_from_notifies(model, schedule, thread)
+}
+
+// Since the thread's own last step, another has notified the condvar while it was asleep there.
+spec fn was_notified(model: Model, schedule: [Size], thread: Size, condvar: Size) -> Bool {
+  mover = schedule.last() else return false
+  earlier = schedule[..schedule.size - 1]
+  before = run(model, earlier) else return false
+  taken = upcoming(model, before, mover) else return false
+  mover != thread
+    and is_asleep(model, before, thread, condvar)
+    and (taken.operation == :notify(condvar)
+      or taken.operation == :notify_all(condvar)
+      or was_notified(model, earlier, thread, condvar))
+}
+
+// One `notify` wakes at most one thread: it adds at most one wakeup, each thread that wakes uses
+// one up, and only a notify adds any.
+pub proof fn one_notify_wakes_one(model: Model, schedule: [Size], mover: Size, condvar: Size) {
+  claim if run(model, schedule) is some(before)
+      and run(model, schedule + [mover]) is some(after)
+      and upcoming(model, before, mover) is some(taken) {
+    counts_wakeups(model, taken.operation, before, after, condvar)
+  }
+
+  wakeups_come_from_notifies(model, schedule, mover)
+  if run(model, schedule) is some(before) and run(model, schedule + [mover]) is some(after) {
+    step_counts_wakeups(model, before, mover, after, condvar)
+  }
+}
+
+spec fn counts_wakeups(
+  model: Model,
+  operation: Operation,
+  before: State,
+  after: State,
+  condvar: Size,
+) -> Bool {
+  threads = model.threads.size
+  added = untaken(model, after, condvar, threads) - untaken(model, before, condvar, threads)
+  match operation {
+    :notify(named) if named == condvar => added == min(shortfall(model, before, condvar), 1)
+    :notify_all(named) if named == condvar => added == shortfall(model, before, condvar)
+    :wake(named) if named == condvar => added < 0
+    else => added == 0
+  }
+}
+
+// After a notify that isn't lost, there's a schedule in which any one of the sleepers wakes.
+pub proof fn any_sleeper_may_wake(
+  model: Model,
+  schedule: [Size],
+  sender: Size,
+  sleeper: Size,
+  condvar: Size,
+) {
+  require run(model, schedule) is some(state)
+    and upcoming(model, state, sender) is some(next)
+    and (next.operation == :notify(condvar) or next.operation == :notify_all(condvar))
+    and is_asleep(model, state, sleeper, condvar)
+    and shortfall(model, state, condvar) > 0
+  claim run(model, schedule + [sender] + [sleeper]) is not none
+
+  every_move_is_run(model, schedule, sender)
+  every_move_is_run(model, schedule + [sender], sleeper)
+}
+
+// A thread holds m once it has taken the three steps of `wait c, m`, whatever the others do.
+pub proof fn holds_lock_after_wait(
+  model: Model,
+  schedule: [Size],
+  rest: [Size],
+  thread: Size,
+  condvar: Size,
+  lock: Size,
+) {
+  require run(model, schedule) is some(state)
+    and upcoming(model, state, thread) is some(next)
+    and next.operation == :sleep(condvar, lock)
+  require rest.count(mover => mover == thread) == 3
+  claim if run(model, schedule + rest) is some(later) {
+    later.holders.get(lock) is some(some(holder)) and holder == thread
+  }
+
+  if run(model, schedule) is some(state) {
+    goes_through_wait(model, schedule, rest, thread, state.positions[thread], condvar, lock)
+  }
 }

@@ -101,7 +101,8 @@ test "a step that's an error is never taken, and isn't a deadlock" {
     (Operation.signal(0), Fault.too_many_permits(0)),
     (Operation.assign(0, counter_plus(1)), Fault.out_of_range(0, 1000)),
   )
-  model = two_threads([operation], [:lock(0), :lock(0)], initial: 999)
+  rest: List<Operation> = if operation is :sleep(_, lock) { [:wake(0), :relock(lock)] } else { [] }
+  model = two_threads([operation] + rest, [:lock(0), :lock(0)], initial: 999)
   state = after_steps(model, [1])
   expect status(model, state, 0) == :faulty(fault)
   expect step(model, state, 0) is none and not is_deadlocked(model, state)

@@ -30,6 +30,7 @@ pub type Model {
       counters: @counters.size,
     })
   }
+  claim every thread in @threads { thread.has_whole_waits() }
   claim @threads.size <= max_threads
   claim @offers.size == @threads.size
     and every thread, code in @threads { lists_offers(@offers[thread], thread, code) }
@@ -44,6 +45,7 @@ pub fn Model.add_counter(edit self, take counter: Counter) { @counters.push(coun
 pub fn Model.add_thread(edit self, take thread: Thread) {
   proved require thread.is_in_range(@scope()) and @threads.size < max_threads
 
+  thread.check_waits()
   @offers.push(offers_of(@threads.size, thread))
   @threads.push(thread)
 }
@@ -76,6 +78,33 @@ pub fn Thread.has(self, operation: Operation) -> Bool {
 
 pub fn Thread.notifies(self, condvar: Size) -> Bool {
   @has(:notify(condvar)) or @has(:notify_all(condvar))
+}
+
+// Each `sleep` leads to the other two steps of its wait.
+spec fn Thread.has_whole_waits(self) -> Bool {
+  every at, instruction in @instructions {
+    if instruction.operation is :sleep(condvar, lock) {
+      is_wait_at(@instructions, at, condvar, lock)
+    }
+  }
+}
+
+fn Thread.check_waits(self) {
+  claim @has_whole_waits()
+
+  for at, instruction in @instructions {
+    :sleep(condvar, lock) = instruction.operation else continue
+    if not is_wait_at(@instructions, at, condvar, lock) { panic("a wait is read as three steps") }
+  }
+}
+
+pub fn is_wait_at(code: [Instruction], at: Size, condvar: Size, lock: Size) -> Bool {
+  at + 2 < code.size
+    and code[at].operation == :sleep(condvar, lock)
+    and code[at].next == at + 1
+    and code[at + 1].operation == :wake(condvar)
+    and code[at + 1].next == at + 2
+    and code[at + 2].operation == :relock(lock)
 }
 
 pub data Line { depth: Size, text: Text }
