@@ -80,6 +80,26 @@ fn search_a_crowd_of_stuck_threads() {
   ])
 }
 
+// Each of the crowd is a helper of all the others, and only the last thread can run.
+fn search_a_crowd_of_helpers() {
+  crowd = List.filled_by(100_000, at => "thread t{at} \{ await n < 0; n = 0 }\n").join("")
+  io.save("helpers.threads", "counter n\n" + crowd + `thread last { loop { n += 1 } }`)
+  play(start("helpers.threads"), [
+    ("", "Who is waiting"),
+    ("s", "Inconclusive: stopped at the limit of 799 states."),
+  ])
+}
+
+// A state with condvars is larger, so the default limit is lower.
+fn search_a_crowd_of_sleepers() {
+  crowd = List.filled_by(1000, at => "thread t{at} \{ lock m; wait c, m; unlock m }\n").join("")
+  io.save("sleepers.threads", `mutex m; condvar c; thread boss { loop { notify c } }; ` + crowd)
+  play(start("sleepers.threads"), [
+    ("22331", "c: 2 asleep, 1 wakeup"),
+    ("s", "Inconclusive: stopped at the limit of 39,525 states."),
+  ])
+}
+
 // Nothing writes to the pipe a second time, so the reload has to give up.
 fn reload_from_a_named_pipe() {
   io.save("small.threads", "thread t \{ work }")
@@ -92,5 +112,7 @@ fn reload_from_a_named_pipe() {
 fn main() {
   search_a_huge_model()
   search_a_crowd_of_stuck_threads()
+  search_a_crowd_of_helpers()
+  search_a_crowd_of_sleepers()
   reload_from_a_named_pipe()
 }
