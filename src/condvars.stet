@@ -41,6 +41,7 @@ fn after_notify(model: Model, state: State, condvar: Size, most: Size) -> List<W
   added = Wakeups(min(tally.asleep - tally.wakeups, most))
   for thread, count in state.wakeups {
     if condvar_slept_on(model, state, thread) == condvar {
+      // So the sum fits, as `step_returns` needs.
       prove count == may_take(model, state, thread, condvar) <= tally.wakeups
       prove count + added <= tally.asleep <= model.threads.size < 1 << 32
       wakeups[thread] = count + added

@@ -30,6 +30,7 @@ pub fn stuck_threads(model: Model, state: State) -> List<Size> {
   if not is_anyone_waiting(model, state) { return [] }
   var inquiry = Inquiry(model, state), asked: Size = 0
   while inquiry.suspects > 0 and inquiry.live.get(asked) is some(helper) {
+    // No thread that has been asked is the helper of one that's still a suspect.
     invariant inquiry.is_true_of(model, state) and asked <= inquiry.live.size
     invariant every at in 0..asked { inquiry.is_done_with(model, state, inquiry.live[at]) }
     decreases inquiry.suspects + inquiry.live.size - asked
@@ -66,11 +67,6 @@ fn Inquiry.new(model: Model, state: State) -> Inquiry {
   var waiters = Waiters(model.threads.size), live = List<Size>()
   live.reserve(model.threads.size)
   for thread in 0..model.threads.size {
-    invariant suspects == is_suspect.count(each => each)
-    invariant every other, each in is_suspect {
-      each == (other < thread and has_to_wait(model, state, other))
-    }
-
     invariant every other: Size {
       live.has(other) == (other < thread and is_running(model, state, other))
     }
@@ -132,12 +128,7 @@ fn Inquiry.clear_suspects(edit self, offers: [Help]) {
   claim terminates
 
   for at, help in offers {
-    invariant @suspects == @is_suspect.count(each => each)
-    invariant @follows(old self, offers)
-      and every done in offers[..at] { @waiters.count(done) == 0 }
-
     while @waiters.pop(help) is some(thread) {
-      invariant @suspects == @is_suspect.count(each => each)
       invariant @follows(old self, offers)
         and every done in offers[..at] { @waiters.count(done) == 0 }
       decreases @waiters.count(help)
@@ -157,8 +148,6 @@ fn Inquiry.suspects_left(self) -> List<Size> {
   if @suspects == 0 { return [] }
   var left = List<Size>()
   for thread, is_suspect in @is_suspect {
-    invariant every other: Size { left.has(other) == (other < thread and @is_suspect[other]) }
-
     if is_suspect { left.push(thread) }
   }
 

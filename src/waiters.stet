@@ -33,12 +33,6 @@ pub fn Waiters.add(edit self, help: Help, thread: Size) {
   @newest.grow_to(slot + 1, 0)
   @entries.push(Entry { thread, older: @newest[slot] })
   @newest[slot] = @entries.size
-  prove every link in 0..@entries.size { chain(@entries, link) == chain(old @entries, link) } by {
-    keeps_chain(old @entries, @entries, link)
-  }
-
-  prove @of(help) == (old self).of(help) + [thread]
-  prove every other: Help { other == help or @of(other) == (old self).of(other) }
 }
 
 // Removes and returns a thread that's waiting for this help.
@@ -108,16 +102,6 @@ spec fn chain(entries: [Entry], link: Size) -> [Size] {
 
   if not 0 < link <= entries.size or entries[link - 1].older >= link { return [] }
   chain(entries, entries[link - 1].older) + [entries[link - 1].thread]
-}
-
-proof fn keeps_chain(before: [Entry], after: [Entry], link: Size) {
-  require link <= before.size <= after.size and after[..before.size] == before
-  claim chain(after, link) == chain(before, link)
-  decreases link
-
-  if link > 0 and before[link - 1].older < link {
-    keeps_chain(before, after, before[link - 1].older)
-  }
 }
 
 test "each waiter is given back once, and only for the help that it's waiting for" {

@@ -31,12 +31,6 @@ proof fn step_counts_wakeups(
     and counts_wakeups(model, taken.operation, before, after, condvar)
 
   threads = model.threads.size
-  prove every thread in 0..threads {
-    thread == mover
-      or is_asleep(model, after, thread, condvar) == is_asleep(model, before, thread, condvar)
-  }
-
-  prove may_take(model, after, mover, condvar) == 0
   if upcoming(model, before, mover) is some(taken) {
     if taken.operation == :wake(condvar) {
       prove every thread in 0..threads {
@@ -45,7 +39,6 @@ proof fn step_counts_wakeups(
     } else if taken.operation == :notify(condvar) or taken.operation == :notify_all(condvar) {
       missing = shortfall(model, before, condvar)
       added = if taken.operation == :notify(condvar) { min(missing, 1) } else { missing }
-      prove before.wakeups.size == threads
       prove every thread in 0..threads {
         may_take(model, after, thread, condvar) - may_take(model, before, thread, condvar)
           == if is_asleep(model, before, thread, condvar) { added } else { 0 }
@@ -79,20 +72,6 @@ proof fn goes_through_wait(
   if rest.last() is some(mover) {
     earlier = rest[..rest.size - 1]
     goes_through_wait(model, schedule, earlier, thread, at, condvar, lock)
-    if run(model, schedule + earlier) is some(before)
-        and run(model, schedule + rest) is some(after) {
-      steps_into_wait(
-        model,
-        before,
-        mover,
-        after,
-        thread,
-        at,
-        condvar,
-        lock,
-        earlier.count(each => each == thread),
-      )
-    }
   }
 }
 
@@ -103,22 +82,4 @@ spec fn is_into_wait(state: State, thread: Size, at: Size, lock: Size, steps: In
   }
 
   steps > 3 or (state.holders.get(lock) is some(some(holder)) and holder == thread)
-}
-
-proof fn steps_into_wait(
-  model: Model,
-  before: State,
-  mover: Size,
-  after: State,
-  thread: Size,
-  at: Size,
-  condvar: Size,
-  lock: Size,
-  steps: Int,
-) {
-  require thread < model.threads.size
-    and is_wait_at(model.threads[thread].instructions, at, condvar, lock)
-  require fits(model, before) and mover < model.threads.size and step(model, before, mover) == after
-  require steps >= 0 and is_into_wait(before, thread, at, lock, steps)
-  claim is_into_wait(after, thread, at, lock, if mover == thread { steps + 1 } else { steps })
 }

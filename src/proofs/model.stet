@@ -13,6 +13,7 @@ pub proof fn ignores_other_counters(condition: Condition, before: [Value], after
       is_true_comparison(comparison, after) == is_true_comparison(comparison, before)
     }
   } by {
+    // Neither side changes.
     keeps_its_value(comparison.left, before, after)
     keeps_its_value(comparison.right, before, after)
   }

@@ -122,7 +122,6 @@ proof fn helps_by_offers(model: Model, state: State, helper: Size, thread: Size)
 
   offers = model.offers[helper]
   code = model.threads[helper]
-  prove lists_offers(offers, helper, code)
   prove offers.has(:unlock_by(helper))
   if upcoming(model, state, thread) is some(wait) {
     prove every instruction in code.instructions {
@@ -161,7 +160,6 @@ proof fn suspects_are_stuck(model: Model, state: State, inquiry: Inquiry, group:
 
   claim every thread: Size { group.has(thread) == is_stuck(model, state, thread) }
 
-  stuck_threads_wait(model, state)
   group_is_stuck(model, state, group)
 }
 
@@ -170,7 +168,6 @@ proof fn stays_stuck(model: Model, before: State, mover: Size, after: State, thr
   require is_stuck(model, before, thread)
   claim mover != thread and is_stuck(model, after, thread)
 
-  stuck_threads_wait(model, before)
   prove every group: List<Size> {
     if is_beyond_help(model, before, group) { is_beyond_help(model, after, group) }
   } by {
@@ -183,7 +180,6 @@ proof fn stays_beyond_help(model: Model, before: State, mover: Size, after: Stat
   require is_beyond_help(model, before, group)
   claim is_beyond_help(model, after, group)
 
-  prove is_running(model, before, mover) and not group.has(mover)
   prove every thread in group { waits_alike(model, before, after, thread) } by {
     keeps_its_wait(model, before, mover, after, thread)
   }
@@ -201,14 +197,7 @@ proof fn keeps_its_wait(model: Model, before: State, mover: Size, after: State, 
   require has_to_wait(model, before, thread) and not is_helper(model, before, mover, thread)
   claim waits_alike(model, before, after, thread)
 
-  prove upcoming(model, after, thread) == upcoming(model, before, thread)
-  prove blocker(model, after, thread) == blocker(model, before, thread)
-
-  if upcoming(model, before, thread) is some(wait)
-      and upcoming(model, before, mover) is some(taken) {
-    prove not could_end(taken.operation, wait.operation)
-    if wait.operation is :wait_until(condition) {
-      ignores_other_counters(condition, before.counters, after.counters)
-    }
+  if upcoming(model, before, thread) is some(wait) and wait.operation is :wait_until(condition) {
+    ignores_other_counters(condition, before.counters, after.counters)
   }
 }
