@@ -18,6 +18,7 @@ pub fn tallies(model: Model, state: State) -> List<Tally> {
       and tally.wakeups == untaken(model, state, condvar, model.threads.size)
   }
 
+  if model.condvars.is_empty() { return [] }
   var all = List.filled(model.condvars.size, Tally {})
   for thread in 0..model.threads.size {
     condvar = condvar_slept_on(model, state, thread) else continue

@@ -83,10 +83,10 @@ fn search_a_crowd_of_stuck_threads() {
 // Each of the crowd is a helper of all the others, and only the last thread can run.
 fn search_a_crowd_of_helpers() {
   crowd = List.filled_by(100_000, at => "thread t{at} \{ await n < 0; n = 0 }\n").join("")
-  io.save("helpers.threads", "counter n\n" + crowd + `thread last { loop { n += 1 } }`)
+  io.save("helpers.threads", "counter n\n" + crowd + `thread last { loop { n = 1 - n } }`)
   play(start("helpers.threads"), [
     ("", "Who is waiting"),
-    ("s", "Inconclusive: stopped at the limit of 799 states."),
+    ("s", "Free of deadlock: every reachable state was covered, 2 in all."),
   ])
 }
 
