@@ -127,15 +127,21 @@ Permits are shown as held only where every thread that signals the semaphore als
 These hold for every model. They're about its instructions once it has been read, and say nothing about a run that crashes or runs out of memory. A step that's an error, such as unlocking a lock that the thread doesn't hold, is never taken, so they say nothing about what would come after one.
 
 **Models and steps**
-- No model, whatever it was read from, names a lock, semaphore or counter that it doesn't have, or jumps out of a thread. Working out a step never crashes in any state that can be reached, so the claims below leave out no schedule.
+- No model, whatever it was read from, names a lock, semaphore, condvar or counter that it doesn't have, or jumps out of a thread. Working out a step never crashes in any state that can be reached, so the claims below leave out no schedule.
 - A run starts with every thread at its first instruction, every lock free, and the model's starting numbers.
 - A thread can step exactly when it's unfinished, doesn't have to wait, and wouldn't make an error. Sums, comparisons, `and` and `or` are worked out correctly.
-- A step does what the table of statements says, and moves its thread to that instruction's next one, or to its other one if a test fails. It leaves every other thread, lock, semaphore and counter alone.
-- No step takes or frees a lock that another thread holds. A thread gets past `lock` only by taking a free lock, and past `wait` only by taking a permit. Only `signal` makes a permit, and only `wait` uses one up.
+- A step does what the table of statements says, and moves its thread to that instruction's next one, or to its other one if a test fails. It moves no other thread, and leaves every other lock, semaphore and counter, and every other condvar's wakeups, alone.
+- No step takes or frees a lock that another thread holds. A thread gets past `lock` or a relock only by taking a free lock, and past `wait s` only by taking a permit. Only `signal` makes a permit, and only `wait s` uses one up.
+
+**Condition variables**
+- In every schedule, a sleeper wakes only if another thread has notified its condvar during that sleep.
+- A `notify` adds one wakeup if there are more sleepers than untaken wakeups, and otherwise none. `notify_all` adds the difference, and nothing else adds any. Each thread that wakes leaves fewer, so one `notify` wakes at most one thread.
+- After a notify that isn't lost, any one of that condvar's sleepers can wake next. So the schedules that the search's claims are about have every choice of who wakes.
+- A thread holds m once it has taken the three steps of `wait c, m`, whatever the others do meanwhile. That relies on the check of each wait, below.
 
 **Threads that are stuck for good**
 - The threads that it finds stuck for good in a state are exactly those that fit the definition above, in the order of the threads.
-- Such a thread stays stuck, and takes no step, in every schedule that goes on from there.
+- Such a thread stays stuck, whatever it waits for, and takes no step, in every schedule that goes on from there.
 
 **The search**
 - A deadlock's schedule runs from the start to a state in which some thread is unfinished and every unfinished one has to wait. No shorter schedule reaches such a state, and nor does one of the same length that comes earlier in the order of the threads.
@@ -156,11 +162,14 @@ These hold for every model. They're about its instructions once it has been read
 ## What's checked as it runs
 
 - A schedule is stepped through again each time that it's loaded, and the program stops if a step can't be taken.
+- As a model is read, the first step of each `wait c, m` is checked to lead to its other two.
 - Indexes and sums that the compiler couldn't prove safe are checked too.
 
 ## What's only tested
 
 - That a model is read as it was written: which instruction each statement becomes, which of the jumps that are in range it gets, and the error messages. Random models that use every statement and operator, with values at the limits, are compared with a separate, plain interpreter, both step by step and by their verdicts.
+- That a thread which wakes takes just one wakeup, the oldest that it may, and leaves the rest to those who may take them. A state only keeps how many each sleeper may take, and the plain interpreter keeps a list of each wakeup's takers.
+- That Shared shows the sleepers and wakeups that were counted, and which notify is said to have woken nobody.
 - The words that describe an error, and that the explanation names the stuck threads that were found.
 - The words of the "Also" line, that it's drawn, and that `a` and `l` load their schedules.
 - That the keys start, continue and cancel a search, that it gets the limit that was asked for, and that the verdict's text is drawn where it can be read.
