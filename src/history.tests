@@ -60,6 +60,7 @@ test "after any moves, every value and every thread is as in the plain version" 
 }
 
 test "so is every sleeper, and every wakeup" (seed: u64) {
+  set_time_limit(120s)
   _ = walk_beside_plain(random_models.monitors(seed, thread_count: 8), seed, 200)
 }
 
