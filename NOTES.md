@@ -1,7 +1,7 @@
 # Notes
 
 ## Open questions
-None.
+- What should `r` keep after an edit that changes what the model does? The ticket asks for the steps and the verdict, but the steps may no longer run, and the old verdict could break rules 1 to 3 and 10. For now, it keeps the steps that still run and searches again, as "Other rules" says.
 
 ## Rules that must always hold
 1. A deadlock that I'm shown is real: its schedule runs from the start, and ends with some thread unfinished and none able to move.
@@ -16,9 +16,11 @@ None.
 10. "No deadlock, but…" is said only after every reachable state has been covered.
 11. A sleeper wakes only by a notify given during that sleep, one `notify` wakes at most one thread, and a thread that gets past `wait c, m` holds m.
 12. A search covers every choice of who wakes.
+13. Reading the open file again, unchanged, never loses a step, my place or the verdict.
+14. After a reload, every name and line number on the screen is the new file's.
 
 ## Other rules
-- A search always begins at the start, whatever has been stepped by hand. Stepping still works while it runs, and its verdict's schedule replaces those steps.
+- A search always begins at the start, whatever has been stepped by hand. Stepping still works while it runs. If `s` asked for it, its verdict's schedule replaces those steps, even if the file was reloaded meanwhile.
 - Every schedule that it reports is a shortest one, and of several, the first in the order of the threads.
 - A deadlock decides the verdict, or else an error, or else a thread stuck for good, however many steps lead to each.
 - An error that a search met is named in an "Also" line below a deadlock, the limit or a cancel. If it met none, a thread stuck for good is named there, but never below a deadlock.
@@ -42,5 +44,11 @@ None.
 - A thread's name that's cut in the history comes after the thread's number, as in "#6 philosop…".
 - Blocks can nest about 1,000 deep.
 - A mistake's report quotes at most 70 columns of its line, around the mistake.
-- Opening an example or reloading the file drops the steps, the search and its verdict. A reload that fails changes nothing, and one that has waited 2 seconds for a pipe fails.
+- A reload takes the steps again by their threads' numbers, even if they now run other instructions. The first that can't be taken is dropped, with all that follow it. If the step that was shown is gone, the last that's left is shown.
+- The bottom line then adds how many were dropped, as in "Reloaded, at step 0 of 0. Dropped 3 steps, since step 1 can't be taken now."
+- If a reload leaves no thread with the chosen one's number, the last thread is chosen.
+- A reload keeps the verdict, or the running search, if only names, `work` labels, comments or layout changed. Any edit to the instructions, the starting values or the number of things declared starts a new search in its place, even after a cancel.
+- That new search leaves the history and the chosen thread alone, unless it replaces a running one that `s` asked for, or `s` is pressed while it runs.
+- Opening an example drops the steps, the search and its verdict, and so does a reload while an example is shown.
+- A reload that fails changes nothing, and one that has waited 2 seconds for a pipe fails.
 - The program exits with 1 if it can't use the model or the terminal, 2 for a wrong command line, and 130 after Ctrl-C.
