@@ -16,10 +16,14 @@ pub fn Progress.side_finding(self) -> read Finding? {
 
 pub type Dialog = closed | help | examples(selected: Size) | problem(report: Text)
 
+// Where the model came from. Its name can't tell, since a file may have an example's name.
+pub type Origin = file | example
+
 // `notice` answers the last key, if that needs an answer. `moment` goes up whenever another state
 // is shown, even one with the same step number.
 pub type App {
   pub readonly name: Text,
+  pub readonly origin: Origin,
   pub readonly history: History,
   pub readonly moment: Int = 0,
   pub readonly selected: Size = 0,
@@ -37,13 +41,43 @@ pub type App {
   }
   claim if @progress is :running(current) { current.model == @history.model }
 
-pub fn App.new(name: Str, take model: Model, max_states: Size? = none) -> App {
-  App { name, history: History(model), max_states }
+pub fn App.new(
+  name: Str,
+  take model: Model,
+  max_states: Size? = none,
+  origin: Origin = :file,
+) -> App {
+  App { name, origin, history: History(model), max_states }
 }
 
 // Starts afresh with another model, so no steps, search or verdict carry over.
-pub fn App.open(edit self, name: Str, take model: Model) {
-  self = App { name, history: History(model), moment: @moment + 1, max_states: @max_states }
+pub fn App.open(edit self, name: Str, take model: Model, origin: Origin) {
+  self = App { name, origin, history: History(model), moment: @moment + 1, max_states: @max_states }
+}
+
+// Shows the file's model as it now is, and keeps what it can of the work that was done on the file.
+pub fn App.reload(edit self, name: Str, take model: Model) {
+  if @origin is :example {
+    @open(name, model, :file)
+    @notice = "Reloaded."
+    return
+  }
+
+  steps_before = @history.schedule.size
+  @history.replay_in(model)
+  @selected = min(@selected, @thread_count() - 1)
+  @begin_moment()
+  @progress = :not_started
+  @notice = reload_notice(@history, steps_before)
+}
+
+fn reload_notice(history: History, steps_before: Size) -> Text {
+  if steps_before == 0 { return "Reloaded." }
+  kept = history.schedule.size
+  place = "Reloaded, at step {history.at} of {kept}."
+  if kept == steps_before { return place }
+  dropped = (steps_before - kept).with_noun("step", "steps")
+  "{place} Dropped {dropped}, since step {kept + 1} can't be taken now."
 }
 
 pub fn App.thread_count(self) -> Size { @history.model.threads.size }

@@ -38,7 +38,7 @@ fn examples_dialog(edit app: App, selected: Size) {
     if chosen != selected { app.dialog = :examples(chosen) }
     ui.label("↑ ↓ choose  Enter open  Esc close", style: faint)
     if ui.is_pressed(:enter) {
-      app.open(examples.all[chosen].name, examples.all[chosen].model())
+      app.open(examples.all[chosen].name, examples.all[chosen].model(), :example)
     }
 
     if is_closing() { app.dialog = :closed }

@@ -88,6 +88,18 @@ pub fn History.load(edit self, schedule: [Size]) {
   }
 }
 
+// Takes the same threads' steps in another model, up to the first that can't be taken, and goes
+// back to the same place if that's left.
+pub fn History.replay_in(edit self, take model: Model) {
+  (schedule, place) = (copy @schedule, @at)
+  self = History(model)
+  for thread in schedule {
+    if thread >= @model.threads.size or not @step(thread) { break }
+  }
+
+  @at = min(place, @schedule.size)
+}
+
 // Whatever has happened before, a step and then a step back leave the state as it was.
 pub fn back_undoes_step(take history: History, thread: Size) -> Bool {
   require thread < history.model.threads.size

@@ -120,3 +120,26 @@ fn expect_same(history: History, world: World) {
     }
   }
 }
+
+test "a replay in another model keeps just the steps that the plain version takes" (seed: u64) {
+  var rng = random.new(seed), history = History(parse(random_models.unrestricted(seed).source()))
+  for _ in 0..30 { _ = history.step(rng.below(history.model.threads.size)) }
+  history.move_by(-rng.below(10))
+  (schedule, place) = (copy history.schedule, history.at)
+
+  var worlds: List<World> = [
+    each(random_models.unrestricted(seed +% 1), random_models.monitors(seed)),
+  ]
+  for at, thread in schedule {
+    some(:moved(next)) = worlds[at].moves().get(thread) else break
+    worlds.push(next)
+  }
+
+  history.replay_in(parse(worlds[0].source()))
+  kept = worlds.size - 1
+  expect history.schedule == schedule[..kept] and history.at == min(place, kept)
+  for at, world in worlds {
+    history.move_by(at - history.at)
+    expect_same(history, world)
+  }
+}

@@ -52,7 +52,7 @@ fn open(options: Options) -> App {
     fail Unusable { message: "there's no example called {name}. The examples are: {names}" }
   }
 
-  App(example.name, example.model(), options.limit)
+  App(example.name, example.model(), options.limit, :example)
 }
 
 // The model on the screen stays as it is if the file can't be used.
@@ -67,8 +67,13 @@ fn reload(edit app: App, file: cli.File?) {
     return
   }
 
-  app.open(path.display(), reloaded)
-  app.notice = "Reloaded."
+  app.reload(path.display(), reloaded)
+}
+
+// The view, and the one key that reads a file.
+fn show(edit app: App, file: cli.File?) {
+  if ui.is_pressed(:char('r')) { reload(edit app, file) }
+  view.show(edit app)
 }
 
 // Takes over the terminal, runs the view until it ends, and then puts the terminal back.
@@ -76,10 +81,7 @@ fn run_on_screen(edit app: App, file: cli.File?) -> ui.Ending {
   (ending, received) = terminal.full_screen(time_to_stop, screen => with ScreenIo = screen.io() {
     // `ui.run` would copy the state at every key, and that can be millions of a model's states.
     ui.run_without_undo(ui.Options { uses_mouse: false, uses_alt: false }, (edit provider) => {
-      with ui.View = edit provider {
-        if ui.is_pressed(:char('r')) { reload(edit app, file) }
-        view.show(edit app)
-      }
+      with ui.View = edit provider { show(edit app, file) }
     })
   })
 

@@ -125,3 +125,119 @@ test "r says so if there's no file" {
   Stdin.after(2s, "q")
   expect main() == 0 and Stdout.out.contains("no file to reload")
 }
+
+// Runs main's view on a file, with no terminal, so that a test can edit the file between keys.
+type Driver { app: App, file: cli.File?, session: ui.Session }
+
+fn with_file(source: Str, arguments: List<Text> = ["m.threads"]) -> Driver {
+  run_as_written()
+  Env.arguments = arguments
+  Fs.files[arguments[0]] = copy source.bytes
+  options = cli.read<Options>("deadlock")
+  Driver { app: open(options), file: options.file, session: ui.Session.new((160, 30)) }
+}
+
+// Returns the text on the screen after these keys are typed.
+fn Driver.press(edit self, keys: Str) -> Text {
+  @session.send_keys(keys, uses_alt: false)
+  @session.render((edit provider) => with ui.View = edit provider { show(edit @app, @file) }).text()
+}
+
+fn Driver.wait(edit self, time: Duration) -> Text {
+  @session.advance(time)
+  @press("")
+}
+
+fn Driver.reload_as(edit self, source: Str) -> Text {
+  give_file(source)
+  @press("r")
+}
+
+fn bottom_line(screen: Str) -> Str { screen.trim_end().cut_last('\n').1 else screen }
+
+const handoff = """
+  mutex m
+  condvar c
+  counter n
+  thread waiter \{ if n == 0 \{ lock m; wait c, m; unlock m } }
+  thread sender \{ lock m; n = 1; notify c; unlock m }
+  """
+
+test "r keeps the steps, with those that lie ahead, and the chosen thread" {
+  var driver = with_file(handoff)
+  screen = driver.press("122br")
+  expect bottom_line(screen) == "Reloaded, at step 2 of 3."
+  expect screen.contains("│holds m") and screen.contains("Not searched yet")
+
+  next = driver.press("\r")
+  expect next.contains("step 3 of 3") and next.contains("n=1")
+}
+
+test "the chosen thread stays chosen, or else the last one is" {
+  var driver = with_file(handoff + `; thread third { work }`)
+  expect bottom_line(driver.press("1\x1b[Dr")) == "Reloaded, at step 1 of 1."
+  expect driver.app.selected == 2
+
+  _ = driver.reload_as(handoff)
+  expect driver.press("\r").contains("2 sender lock m")
+}
+
+test "r names a place only if there were steps" {
+  var driver = with_file(handoff)
+  expect bottom_line(driver.press("r")) == "Reloaded."
+  expect bottom_line(driver.press("1br")) == "Reloaded, at step 0 of 1."
+}
+
+test "r drops the steps from the first whose thread is gone, finished, waiting or in error" {
+  first = `mutex m; thread t { lock m; work; work }; `
+  var driver = with_file(first + `thread u { work }`)
+  (keys, place) = each(("1121", 2), ("1121bbb", 1))
+  _ = driver.press(keys)
+  second = each("", `thread u {}`, `thread u { lock m }`, `thread u { unlock m }`)
+  expect bottom_line(driver.reload_as(first + second))
+    == "Reloaded, at step {place} of 2. Dropped 2 steps, since step 3 can't be taken now."
+}
+
+test "r says so if no step is left" {
+  var driver = with_file(`thread t { work }`)
+  _ = driver.press("1")
+  expect bottom_line(driver.reload_as(`thread t {}`))
+    == "Reloaded, at step 0 of 0. Dropped 1 step, since step 1 can't be taken now."
+}
+
+test "the steps that are kept do what the new file says" {
+  var driver = with_file(handoff)
+  _ = driver.press("22")
+  screen = driver.reload_as(handoff.replace("n = 1", "n = 7"))
+  expect screen.contains("2 sender n = 7") and screen.contains("n=7")
+}
+
+test "r pauses a replay" {
+  var driver = with_file(handoff)
+  _ = driver.press("122p")
+  expect driver.wait(600ms).contains("step 1 of 3")
+  expect bottom_line(driver.press("r")) == "Reloaded, at step 1 of 3."
+  expect not driver.wait(600ms).contains("step 2 of 3")
+}
+
+// Returns the text on the screen once the search that's running, if any, has ended.
+fn Driver.finish_search(edit self) -> Text {
+  while @app.progress is :running(_) { _ = @wait(1ms) }
+  @press("")
+}
+
+fn Driver.search(edit self) -> Text {
+  _ = @press("s")
+  @finish_search()
+}
+
+test "r starts afresh from an example, even one with the file's name" {
+  var driver = with_file(handoff, [each("m.threads", "transfers")])
+  _ = driver.press("e\x1b[B\x1b[B\r")
+  expect driver.search().contains("Deadlock in 2 steps") and driver.app.name == "transfers"
+
+  screen = driver.press("r")
+  expect screen.contains("1 waiter") and screen.contains("step 0 of 0")
+  expect screen.contains("Not searched yet") and bottom_line(screen) == "Reloaded."
+  expect bottom_line(driver.press("1r")) == "Reloaded, at step 1 of 1."
+}

@@ -547,7 +547,7 @@ test "what's loaded or opened looks the same, whatever came before" (presses: Pr
   for press in presses { _ = used.press(keys_of(press)) }
 
   if each(true, false) {
-    used.app.open("model", parse(source))
+    used.app.open("model", parse(source), :example)
     expect used.press("") == opened
   } else {
     used.app.start_search()
@@ -739,7 +739,7 @@ test "an error that was met before the limit is named, and is only loaded by a" 
   screen = driver.press("a")
   expect driver.app.history.schedule == [0] and screen.contains("bad would unlock m")
 
-  driver.app.open("model", parse(early_error))
+  driver.app.open("model", parse(early_error), :example)
   screen = driver.press("")
   expect screen.contains("Not searched yet") and not screen.contains("Also")
 }
