@@ -4,7 +4,10 @@ import ./model { Model }
 import ./scene { Scene }
 import ./search { Finding, Search, Verdict, has_no_deadlock_under, is_true_beside, is_true_of }
 
-pub type Progress = not_started | running(Search) | ended(Outcome)
+pub type Progress = not_started | running(Search, Sequel) | ended(Outcome)
+
+// What becomes of the history when a search ends. One that a reload started leaves it alone.
+pub type Sequel = load_schedule | keep_place
 
 // No schedule of fewer than `depth` steps reaches a deadlock. `also` was met on the way.
 pub data Outcome { verdict: Verdict, also: Finding?, state_count: Size, depth: Size }
@@ -39,7 +42,7 @@ pub type App {
       and has_no_deadlock_under(@history.model, outcome.depth)
       and is_true_beside(@history.model, outcome.verdict, outcome.depth, outcome.also)
   }
-  claim if @progress is :running(current) { current.model == @history.model }
+  claim if @progress is :running(current, _) { current.model == @history.model }
 
 pub fn App.new(
   name: Str,
@@ -63,11 +66,17 @@ pub fn App.reload(edit self, name: Str, take model: Model) {
     return
   }
 
+  // What was found in the old model may be false of this one.
+  match @progress {
+    :not_started => {}
+    :running(_, sequel) => @progress = :running(@new_search(model), sequel)
+    :ended(_) => @progress = :running(@new_search(model), :keep_place)
+  }
+
   steps_before = @history.schedule.size
   @history.replay_in(model)
   @selected = min(@selected, @thread_count() - 1)
   @begin_moment()
-  @progress = :not_started
   @notice = reload_notice(@history, steps_before)
 }
 
@@ -127,40 +136,50 @@ pub fn App.play_next(edit self) {
   if @history.is_at_end() { @is_playing = false }
 }
 
+// A search that's already running goes on, and loads its schedule even if a reload started it.
 pub fn App.start_search(edit self) {
-  if @progress is :running(_) { return }
-  model = @history.model
-  @progress = :running(Search(model, @max_states else search.default_max_states(model)))
+  if edit @progress is :running(_, sequel) {
+    sequel = :load_schedule
+  } else {
+    @progress = :running(@new_search(@history.model), :load_schedule)
+  }
 }
 
-// Does one slice of the search's work, and loads what it finds.
+fn App.new_search(self, model: Model) -> Search {
+  Search(model, @max_states else search.default_max_states(model))
+}
+
+// Does one slice of the search's work. If that ends it, its sequel follows.
 pub fn App.continue_search(edit self) {
   // A search that was canceled, or has ended, is never taken up again.
-  claim if old @progress is not :running(_) { identical(self, old self) }
+  claim if old @progress is not :running(_, _) { identical(self, old self) }
 
   // One that's running ends, or gets nearer to its end.
-  claim if old @progress is :running(before) {
+  claim if old @progress is :running(before, _) {
     @progress is :ended(_)
-      or (@progress is :running(after) and after.work_left() < before.work_left())
+      or (@progress is :running(after, _) and after.work_left() < before.work_left())
   }
 
-  // When a search's verdict has a schedule, that's the one on the screen.
-  claim if old @progress is :running(_)
+  // When a search that was asked for ends with a schedule, that's the one on the screen.
+  claim if old @progress is :running(_, :load_schedule)
       and @progress
         is :ended(Outcome { verdict: :deadlock(found) | :fault(found) | :stuck(found), .. }) {
     @history.schedule[..@history.at] == found
   }
 
-  :running(current) = edit @progress else return
+  :running(current, sequel) = edit @progress else return
+  should_load = sequel is :load_schedule
   verdict = current.advance(current.slice_size()) else return
   @progress = :ended(outcome_of(current, verdict))
-  _ = @load_finding()
+  if should_load { _ = @load_finding() }
 }
 
 pub fn App.cancel_search(edit self) {
-  claim if old @progress is :running(_) { @progress is :ended(Outcome { verdict: :canceled, .. }) }
+  claim if old @progress is :running(_, _) {
+    @progress is :ended(Outcome { verdict: :canceled, .. })
+  }
 
-  if @progress is :running(current) { @progress = :ended(outcome_of(current, :canceled)) }
+  if @progress is :running(current, _) { @progress = :ended(outcome_of(current, :canceled)) }
 }
 
 fn outcome_of(ended: Search, take verdict: Verdict) -> Outcome {

@@ -37,7 +37,7 @@ fn line(message: Str, color: Color) {
 spec fn is_worded_truly(message: [u8], progress: Progress) -> Bool {
   match progress {
     :not_started => message.starts_with("Not searched")
-    :running(_) => message.starts_with("Searching")
+    :running(_, _) => message.starts_with("Searching")
     :ended(outcome) => match outcome.verdict {
       :deadlock([]) => message.starts_with("Deadlock at the start")
       :deadlock(schedule) => message.starts_with("Deadlock in " + counted_steps(schedule.size))
@@ -68,7 +68,7 @@ fn wording(progress: Progress) -> (Text, Color) {
 
   match progress {
     :not_started => ("Not searched yet. Press s to try every ordering.", :usual)
-    :running(search) => {
+    :running(search, _) => {
       so_far = "{states(search.state_count())}, {steps(search.depth())} deep"
       ("Searching: {so_far}. Esc cancels.", :cyan)
     }

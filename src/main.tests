@@ -102,11 +102,11 @@ test "a reload drops the verdict on the old model, and a failed one changes noth
 
   give_file(`mutex a; thread new_one { lock a }`)
   reload(edit app, file)
-  expect app.history.model.threads[0].name == "new_one" and app.progress is :not_started
+  expect app.history.model.threads[0].name == "new_one" and app.progress is :running(_, _)
   expect app.max_states == 50
 }
 
-test "a reload drops the line below a verdict" {
+test "a reload of another model drops the line below a verdict" {
   run_as_written()
   source = `mutex m; thread bad { unlock m }; thread t { work; work; work }`
   var app = App("m.threads", parser.parse(source), max_states: 3)
@@ -114,9 +114,9 @@ test "a reload drops the line below a verdict" {
   app.continue_search()
   expect app.progress.side_finding() is not none
 
-  give_file(source)
+  give_file(source.replace("unlock", "lock"))
   reload(edit app, cli.read<Options>("deadlock").file)
-  expect app.progress is :not_started and not app.load_side_finding()
+  expect app.progress is :running(_, _) and not app.load_side_finding()
 }
 
 test "r says so if there's no file" {
@@ -222,7 +222,7 @@ test "r pauses a replay" {
 
 // Returns the text on the screen once the search that's running, if any, has ended.
 fn Driver.finish_search(edit self) -> Text {
-  while @app.progress is :running(_) { _ = @wait(1ms) }
+  while @app.progress is :running(_, _) { _ = @wait(1ms) }
   @press("")
 }
 
@@ -240,4 +240,64 @@ test "r starts afresh from an example, even one with the file's name" {
   expect screen.contains("1 waiter") and screen.contains("step 0 of 0")
   expect screen.contains("Not searched yet") and bottom_line(screen) == "Reloaded."
   expect bottom_line(driver.press("1r")) == "Reloaded, at step 1 of 1."
+}
+
+const seven_steps = "Deadlock in 7 steps, and no shorter schedule has one."
+
+test "an edit that mends the model gets a new verdict, and never shows the old one" {
+  var driver = with_file(handoff)
+  expect driver.search().contains(seven_steps)
+
+  mended = handoff.replace(
+    `if n == 0 { lock m; wait c, m; unlock m }`,
+    `lock m; if n == 0 { wait c, m }; unlock m`,
+  )
+  screen = driver.reload_as(mended)
+  expect screen.contains("Searching") and not screen.contains("Deadlock")
+  expect driver.finish_search().contains("Free of deadlock")
+  expect not driver.reload_as(handoff).contains("Free of deadlock")
+  expect driver.finish_search().contains(seven_steps)
+}
+
+fn slower_handoff() -> Text { handoff.replace("n = 1", "work; n = 1") }
+
+test "the search that a reload starts leaves my steps, my place and my thread alone" {
+  var driver = with_file(handoff)
+  _ = driver.search()
+  _ = driver.press("\x1b[H222b\x1b[D")
+  _ = driver.reload_as(handoff.replace("n = 1", "n = 2"))
+  _ = driver.reload_as(slower_handoff())
+  screen = driver.finish_search()
+  expect screen.contains("Deadlock in 8 steps")
+    and bottom_line(screen) == "Reloaded, at step 2 of 3."
+  expect driver.app.history.schedule == [1, 1, 1] and driver.app.selected == 0
+  expect driver.press("l").contains("step 8 of 8")
+}
+
+test "a search that s asked for loads its schedule, whether r came before or after" {
+  var driver = with_file(handoff)
+  _ = driver.search()
+  give_file(slower_handoff())
+  _ = driver.press(each("sr", "rs"))
+  screen = driver.finish_search()
+  expect screen.contains("Deadlock in 8 steps") and screen.contains("step 8 of 8")
+}
+
+test "Esc cancels the search that a reload starts" {
+  var driver = with_file(handoff)
+  _ = driver.search()
+  _ = driver.reload_as(slower_handoff())
+  expect driver.press("\x1b").contains("Inconclusive: canceled")
+}
+
+test "the search that a reload starts has the same limit" {
+  var driver = with_file(handoff, ["m.threads", "--limit", "5"])
+  _ = driver.search()
+  _ = driver.reload_as(slower_handoff())
+  expect driver.finish_search().contains("stopped at the limit of 5 states")
+}
+
+test "an edit starts no search if there hadn't been one" {
+  var driver = with_file(handoff)
+  expect driver.reload_as(slower_handoff()).contains("Not searched yet")
 }

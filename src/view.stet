@@ -63,7 +63,7 @@ fn search_keys(edit app: App) {
   }
 
   // Keys are handled between the slices.
-  if app.progress is :running(_) and ui.every("search", 1ms) { app.continue_search() }
+  if app.progress is :running(_, _) and ui.every("search", 1ms) { app.continue_search() }
 }
 
 fn screen(app: App, width: Size, height: Size) {

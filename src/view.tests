@@ -149,7 +149,7 @@ fn Driver.wait(edit self, time: Duration) -> Text {
 
 fn Driver.search(edit self) -> Text {
   var screen = @press("s")
-  while @app.progress is :running(_) { screen = @wait(1ms) }
+  while @app.progress is :running(_, _) { screen = @wait(1ms) }
   screen
 }
 
@@ -517,7 +517,7 @@ test "an error that a search loads isn't scrolled out of view" {
 test "a deadlock that a search loads isn't shown with a notice about the steps that it replaced" {
   var driver = with_example("transfers")
   expect driver.press("s2221").contains("to_savings waits for checking, held by to_checking")
-  while driver.app.progress is :running(_) { _ = driver.wait(1ms) }
+  while driver.app.progress is :running(_, _) { _ = driver.wait(1ms) }
   screen = driver.press("")
   expect screen.contains("Deadlock in 2 steps")
     and not screen.contains("to_savings waits for checking")
