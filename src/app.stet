@@ -66,17 +66,20 @@ pub fn App.reload(edit self, name: Str, take model: Model) {
     return
   }
 
-  // What was found in the old model may be false of this one.
-  match @progress {
-    :not_started => {}
-    :running(_, sequel) => @progress = :running(@new_search(model), sequel)
-    :ended(_) => @progress = :running(@new_search(model), :keep_place)
+  if not @history.model.runs_like(model) {
+    @begin_moment()
+
+    // What was found in the old model may be false of this one.
+    match @progress {
+      :not_started => {}
+      :running(_, sequel) => @progress = :running(@new_search(model), sequel)
+      :ended(_) => @progress = :running(@new_search(model), :keep_place)
+    }
   }
 
   steps_before = @history.schedule.size
   @history.replay_in(model)
   @selected = min(@selected, @thread_count() - 1)
-  @begin_moment()
   @notice = reload_notice(@history, steps_before)
 }
 

@@ -1,7 +1,9 @@
 // These tests run the real main on a fake terminal. Time is simulated, so waiting takes no time.
+import random
 import sockets { FakeSignals }
 import system { FakeDisk, FakeEnv, FakeLog, FakeStdin, FakeStdout }
 import unix { FakeStderr, FakeTerminal }
+import ./random_models
 
 with Env = FakeEnv.new(),
   Fs, Disk = FakeDisk.new(),
@@ -300,4 +302,129 @@ test "the search that a reload starts has the same limit" {
 test "an edit starts no search if there hadn't been one" {
   var driver = with_file(handoff)
   expect driver.reload_as(slower_handoff()).contains("Not searched yet")
+}
+
+fn with_note(source: Str) -> Text { "# a note\n" + source }
+
+test "a note keeps the verdict, and moves the line numbers" {
+  var driver = with_file(handoff)
+  _ = driver.search()
+  screen = driver.reload_as(with_note(handoff))
+  expect screen.contains("step 7 of 7") and screen.contains(seven_steps)
+  expect screen.contains(
+    "waiter waits for c, which only sender can notify (line 5). The notify at step 4 woke nobody."
+  )
+}
+
+test "a thread that's renamed keeps its steps" {
+  var driver = with_file(handoff)
+  _ = driver.search()
+  _ = driver.press("bbb")
+  screen = driver.reload_as(handoff.replace("sender", "boss"))
+  expect screen.contains("step 4 of 7") and screen.contains("▶ 4 boss notify c")
+  expect screen.contains("waiter waits for m, held by boss (line 4).")
+  expect screen.contains(seven_steps) and not screen.contains("sender")
+  expect driver.wait(5s) == screen
+  expect driver.press("l").contains("step 7 of 7")
+}
+
+test "r keeps the Also line, and a and l still load their schedules" {
+  source = """
+    mutex a, b
+    thread one \{ lock a; lock b; unlock b; unlock a }
+    thread two \{ lock b; if trylock a \{ unlock a; unlock a } else \{ work; work; lock a } }
+    """
+  var driver = with_file(source)
+  _ = driver.search()
+  screen = driver.reload_as(with_note(source))
+  expect screen.contains("Deadlock in 5 steps, and no shorter schedule has one.")
+  expect screen.contains("Also an error after 3 steps. Press a to load it.")
+  expect driver.press("a").contains("two would unlock a, which it doesn't hold (line 4).")
+  expect driver.app.history.schedule == [1, 1, 1]
+  expect driver.press("l").contains("step 5 of 5")
+}
+
+test "r keeps a verdict at the limit, and a step that was taken after it" {
+  var driver = with_file(handoff, ["m.threads", "--limit", "5"])
+  _ = driver.search()
+  _ = driver.press("2")
+  screen = driver.reload_as(with_note(handoff))
+  expect screen.contains("step 1 of 1") and screen.contains("│holds m")
+  expect screen.contains(
+    "Inconclusive: stopped at the limit of 5 states. No deadlock in under 1 step."
+  )
+}
+
+test "a reload that fails loses nothing" {
+  var driver = with_file(handoff)
+  _ = driver.search()
+  before = driver.press("bb")
+  report = driver.reload_as(handoff + "\n}")
+  expect report.contains("Not reloaded") and report.contains("m.threads:6:1:")
+  expect driver.press("\x1b") == before
+
+  screen = driver.reload_as(handoff)
+  expect screen.contains("step 5 of 7") and screen.contains(seven_steps)
+}
+
+test "a note doesn't restart a search that's running or canceled, but a new thread does" {
+  source = List.filled_by(30, at => "thread t{at} \{ work }\n").join("")
+  var driver = with_file(source)
+  _ = driver.press("s")
+  _ = driver.wait(1ms)
+  banner = driver.press(each("", "\x1b")).lines().filter(line => line.contains(" states")).join("")
+  expect banner.contains("Searching") or banner.contains("canceled")
+  expect driver.reload_as(with_note(source)).contains(banner)
+  expect driver.reload_as(source + `thread last {}`).contains("Searching: 1 state,")
+}
+
+test "a search that's running when a note is added gives its verdict in the new file's words" {
+  var driver = with_file(handoff)
+  _ = driver.press("s")
+  expect driver.reload_as(with_note(handoff.replace("sender", "boss"))).contains("Searching")
+  screen = driver.finish_search()
+  expect screen.contains(seven_steps) and screen.contains("only boss can notify (line 5).")
+}
+
+test "r leaves the explanation scrolled as it was" {
+  var driver = with_file(List.filled_by(40, at => "thread t{at} \{ await 0 == 1 }\n").join(""))
+  expect driver.press("").contains("(line 1)")
+  expect not driver.press("\x1b[6~").contains("(line 1)")
+  expect not driver.press("r").contains("(line 1)")
+}
+
+fn random_source(seed: u64) -> Text {
+  (if seed % 2 == 0 {
+    random_models.searchable(seed)
+  } else {
+    random_models.monitors(seed)
+  }).source()
+}
+
+fn after_random_work(source: Str, seed: u64) -> Driver {
+  var rng = random.new(seed), driver = with_file(source, ["m.threads", "--limit", "200"])
+  keys = ["1", "1", "2", "2", "3", "b", "a", "s", "\x1b", "\x1b[C"]
+  for _ in 0..15 {
+    _ = driver.press(keys[rng.below(keys.size)])
+    if rng.below(3) == 0 { _ = driver.finish_search() }
+  }
+
+  driver
+}
+
+// Pressing x clears the bottom line.
+test "after a reload, it's as if the file had always had its new names and lines" (seed: u64) {
+  set_time_limit(120s)
+  source = random_source(seed)
+  var renamed = with_note(source)
+  for name in "t0 t1 m0 m1 s0 s1 c0 c1 n0 n1".words() { renamed = renamed.replace(name, "{name}x") }
+
+  var driver = after_random_work(source, seed), expected = after_random_work(renamed, seed)
+  before = driver.press("x")
+  _ = driver.reload_as(source)
+  expect driver.press("x") == before
+
+  _ = driver.reload_as(renamed)
+  expect driver.press("x") == expected.press("x")
+  expect driver.finish_search() == expected.finish_search()
 }

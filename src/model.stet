@@ -2,7 +2,7 @@
 //
 // Everything is named by its position in one of the model's lists. Control flow has already been
 // turned into each instruction's `next`, so a jump is never a step of its own.
-part offers, proofs/model
+part likeness, offers, proofs/model
 
 // Counters and semaphores are small, so that a model has few enough states to cover them all.
 pub const max_value = 999
