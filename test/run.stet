@@ -30,12 +30,17 @@ fn start(file: Str) -> exec.Child {
   child
 }
 
-// Types each run of keys and waits for the text that goes with it, and then quits.
 fn play(take child: exec.Child, turns: [(Str, Str)]) {
+  play_with(child, turns, _ => {})
+}
+
+// Types each run of keys and waits for the text that goes with it, and then quits.
+fn play_with(take child: exec.Child, turns: [(Str, Str)], before_keys: fn(Str) fails io.Error) {
   terminal = Exec.stream(child, :input) else panic("it has no terminal")
   var screen = tui.Pane.new(80, 24, 0)
   wait_for(terminal, edit screen, "step 0 of 0")
   for (keys, expected) in turns {
+    before_keys(keys)
     terminal.add(keys.bytes)
     wait_for(terminal, edit screen, expected)
   }
@@ -100,6 +105,28 @@ fn search_a_crowd_of_sleepers() {
   ])
 }
 
+// The first edit only renames the threads. The second makes the third's step an error.
+fn reload_a_crowd() {
+  crowd = List.filled_by(100_000, at => "thread t{at} \{ work }\n").join("")
+  var edits: List<Text> = [
+    crowd.replace("thread t", "thread u"),
+    "mutex m\n" + crowd.replace(`t2 { work }`, `t2 { unlock m }`),
+  ]
+  turns = [
+    ("s", "stopped at the limit of 799 states."),
+    ("1234b", "step 3 of 4"),
+    ("r", "Reloaded, at step 3 of 4."),
+    ("", "3 u2 work"),
+    ("", "stopped at the limit of 799 states."),
+    ("r", "Reloaded, at step 2 of 2. Dropped 2 steps"),
+    ("", "Also an error after 0 steps."),
+  ]
+  io.save("edited.threads", crowd)
+  play_with(start("edited.threads"), turns, keys => {
+    if keys == "r" { io.save("edited.threads", edits.remove(0)) }
+  })
+}
+
 // Nothing writes to the pipe a second time, so the reload has to give up.
 fn reload_from_a_named_pipe() {
   io.save("small.threads", "thread t \{ work }")
@@ -114,5 +141,6 @@ fn main() {
   search_a_crowd_of_stuck_threads()
   search_a_crowd_of_helpers()
   search_a_crowd_of_sleepers()
+  reload_a_crowd()
   reload_from_a_named_pipe()
 }
