@@ -1,8 +1,10 @@
 // The state of the interface, and what the user can do to it. It knows nothing about the screen.
 import ./history { History }
-import ./model { Model }
+import ./model { Model, are_alike }
 import ./scene { Scene }
-import ./search { Finding, Search, Verdict, has_no_deadlock_under, is_true_beside, is_true_of }
+import ./search {
+  Finding, Search, Verdict, carries_over, has_no_deadlock_under, is_true_beside, is_true_of,
+}
 
 pub type Progress = not_started | running(Search, Sequel) | ended(Outcome)
 
@@ -15,6 +17,13 @@ pub data Outcome { verdict: Verdict, also: Finding?, state_count: Size, depth: S
 pub fn Progress.side_finding(self) -> read Finding? {
   :ended(outcome) = self else return none
   outcome.also
+}
+
+pub spec fn Progress.is_true_of(self, model: Model) -> Bool {
+  :ended(outcome) = self else return true
+  is_true_of(model, outcome.verdict)
+    and has_no_deadlock_under(model, outcome.depth)
+    and is_true_beside(model, outcome.verdict, outcome.depth, outcome.also)
 }
 
 pub type Dialog = closed | help | examples(selected: Size) | problem(report: Text)
@@ -37,12 +46,10 @@ pub type App {
   pub notice: Text = "",
 }
   // A verdict, and the finding beside it, are always true of the model that's on the screen.
-  claim if @progress is :ended(outcome) {
-    is_true_of(@history.model, outcome.verdict)
-      and has_no_deadlock_under(@history.model, outcome.depth)
-      and is_true_beside(@history.model, outcome.verdict, outcome.depth, outcome.also)
-  }
-  claim if @progress is :running(current, _) { current.model == @history.model }
+  claim @progress.is_true_of(@history.model)
+
+  // A search that's running may still have the names and lines from before a reload.
+  claim if @progress is :running(current, _) { are_alike(current.model, @history.model) }
 
 pub fn App.new(
   name: Str,
@@ -60,13 +67,36 @@ pub fn App.open(edit self, name: Str, take model: Model, origin: Origin) {
 
 // Shows the file's model as it now is, and keeps what it can of the work that was done on the file.
 pub fn App.reload(edit self, name: Str, take model: Model) {
+  claim @history.model == old model and @origin is :file
+
+  // An example's steps and verdict aren't the file's.
+  claim if old @origin is :example { @history.schedule.is_empty() and @progress is :not_started }
+
+  // Nothing is lost if the file is unchanged, or has only new names and lines.
+  claim if old @origin is :file
+      and (old @history.model == old model or are_alike(old @history.model, old model)) {
+    @history.schedule == old @history.schedule
+      and @history.at == old @history.at
+      and identical(@progress, old @progress)
+  }
+
+  // After any edit, there's a search or a verdict exactly if there was one.
+  claim if old @origin is :file {
+    (@progress is :not_started) == (old @progress is :not_started)
+  }
+
+  // The chosen thread stays chosen, if it's still there.
+  claim if old @origin is :file and old @selected < @thread_count() { @selected == old @selected }
+
   if @origin is :example {
     @open(name, model, :file)
     @notice = "Reloaded."
     return
   }
 
-  if not @history.model.runs_like(model) {
+  if @history.model.runs_like(model) {
+    proof stays_true(@history.model, model, @progress)
+  } else {
     @begin_moment()
 
     // What was found in the old model may be false of this one.
@@ -81,6 +111,15 @@ pub fn App.reload(edit self, name: Str, take model: Model) {
   @history.replay_in(model)
   @selected = min(@selected, @thread_count() - 1)
   @notice = reload_notice(@history, steps_before)
+}
+
+proof fn stays_true(before: Model, after: Model, progress: Progress) {
+  require are_alike(before, after) and progress.is_true_of(before)
+  claim progress.is_true_of(after)
+
+  if progress is :ended(outcome) {
+    carries_over(before, after, outcome.verdict, outcome.depth, outcome.also)
+  }
 }
 
 fn reload_notice(history: History, steps_before: Size) -> Text {
@@ -170,10 +209,17 @@ pub fn App.continue_search(edit self) {
     @history.schedule[..@history.at] == found
   }
 
+  // One that a reload started loses no step, and doesn't move the user.
+  claim if old @progress is :running(_, :keep_place) {
+    @history == old @history and @selected == old @selected
+  }
+
   :running(current, sequel) = edit @progress else return
   should_load = sequel is :load_schedule
   verdict = current.advance(current.slice_size()) else return
+  spec searched = current.model
   @progress = :ended(outcome_of(current, verdict))
+  proof stays_true(searched, @history.model, @progress)
   if should_load { _ = @load_finding() }
 }
 
@@ -182,7 +228,10 @@ pub fn App.cancel_search(edit self) {
     @progress is :ended(Outcome { verdict: :canceled, .. })
   }
 
-  if @progress is :running(current, _) { @progress = :ended(outcome_of(current, :canceled)) }
+  :running(current, _) = @progress else return
+  spec searched = current.model
+  @progress = :ended(outcome_of(current, :canceled))
+  proof stays_true(searched, @history.model, @progress)
 }
 
 fn outcome_of(ended: Search, take verdict: Verdict) -> Outcome {

@@ -1,6 +1,6 @@
 // The steps that have been taken, and a place among them that can move backward and forward.
-import ./machine { State, run }
-import ./model { Instruction, Model }
+import ./machine { State, run, runs_alike }
+import ./model { Instruction, Model, are_alike }
 
 // `at` steps of the schedule have been taken, and the rest can be replayed. Every state is kept, so
 // going back undoes nothing, and can't undo it wrongly.
@@ -91,9 +91,26 @@ pub fn History.load(edit self, schedule: [Size]) {
 // Takes the same threads' steps in another model, up to the first that can't be taken, and goes
 // back to the same place if that's left.
 pub fn History.replay_in(edit self, take model: Model) {
+  claim @model == old model and @at == min(old @at, @schedule.size)
+  claim @schedule.size <= old @schedule.size and @schedule == (old @schedule)[..@schedule.size]
+
+  // It stops early only at a step that can't be taken, and never if the models are alike.
+  claim if @schedule.size < old @schedule.size {
+    run(@model, (old @schedule)[..@schedule.size + 1]) is none
+  }
+
+  claim if are_alike(old @model, @model) { @schedule == old @schedule }
+
   (schedule, place) = (copy @schedule, @at)
   self = History(model)
-  for thread in schedule {
+  for taken, thread in schedule {
+    invariant @model == old model and @at == taken and @schedule == schedule[..taken]
+
+    prove run(old @model, schedule[..taken + 1]) == (old @states)[taken + 1]
+    prove if are_alike(old @model, @model) { run(@model, schedule[..taken + 1]) is not none } by {
+      runs_alike(old @model, @model, schedule[..taken + 1])
+    }
+
     if thread >= @model.threads.size or not @step(thread) { break }
   }
 

@@ -1,9 +1,9 @@
 // The rules by which a model runs. Stepping by hand and the search both go through `step`.
-part condvars, proofs/condvars, proofs/machine
+part condvars, proofs/alike_runs, proofs/condvars, proofs/machine
 
 import ./model {
-  Condition, Sum, Instruction, Model, Operation, Permits, Position, Value, is_true, is_wait_at,
-  max_value, value_of,
+  Condition, Sum, Instruction, Model, Operation, Permits, Position, Value, are_alike, is_true,
+  is_wait_at, max_value, value_of,
 }
 
 // All that changes as a model runs. Each list matches one of the model's.

@@ -1,12 +1,13 @@
 // Searches every ordering of a model's threads, breadth first, for the shortest route to deadlock.
 // It works a slice at a time, so that the screen can show its progress and take keys.
-part proofs/search
+part proofs/alike_verdicts, proofs/search
 
 import ./machine {
-  State, has_error, would_err, is_deadlock, is_deadlocked, run, start, status, step,
+  State, has_error, would_err, is_deadlock, is_deadlocked, run, runs_alike, stands_alike, start,
+  status, step,
 }
-import ./model { Model }
-import ./stuck { has_stuck_thread, stuck_threads }
+import ./model { Model, are_alike }
+import ./stuck { has_stuck_thread, is_stuck_alike, stuck_threads }
 
 // A schedule is the threads that take each step from the start, in order.
 pub type Verdict =

@@ -2,9 +2,11 @@
 // helper of each has finished, or is in the group.
 part proofs/stuck
 
-import ./machine { State, has_finished, has_to_wait, next_instruction, run, status, step, upcoming }
+import ./machine {
+  State, has_finished, has_to_wait, next_instruction, run, stands_alike, status, step, upcoming,
+}
 import ./model {
-  Help, Model, Operation, help_from, ignores_other_counters, lists_offers, names_counter,
+  Help, Model, Operation, are_alike, help_from, ignores_other_counters, lists_offers, names_counter,
 }
 import ./waiters { Waiters }
 
