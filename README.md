@@ -21,8 +21,18 @@ It's best in a terminal of 80 by 24 or more.
 | l | Loads the search's schedule again |
 | a | Loads the schedule of the "Also" line below the verdict |
 | Page Up, Page Down | Scrolls the explanation |
-| e, r | Opens an example, or reads the file again |
+| e | Opens an example, and starts afresh |
+| r | Reads the file again, and keeps your steps, your place and the verdict |
 | ?, q | Shows help, or quits |
+
+## Reading the file again
+
+Press `r` after an edit. It keeps the history, with the steps that lie ahead, the step that's shown and the chosen thread. Each step belongs to the thread with the same number, so you can rename a thread. The screen uses the new names and line numbers, and the bottom line says where you are.
+
+- **If only names, comments or layout changed,** the verdict and its "Also" line stay too, and a search that's running goes on.
+- **If the model itself changed,** the steps are kept up to the first that can't be taken now. The old verdict may no longer be true, so a new search starts by itself. It leaves you where you are, and `l` and `a` load what it finds. If you were still waiting for a search that you started with `s`, that starts over, and loads its schedule as usual.
+
+If you hadn't searched, `r` starts no search. A reload that fails changes nothing. If an example is on the screen, `r` opens your file afresh.
 
 ## Writing a model
 
@@ -152,7 +162,12 @@ These hold for every model. They're about its instructions once it has been read
 - The schedule of an error or a stuck thread, in a verdict or beside it, does lead to one. It's a shortest, and of several, the first in the order of the threads.
 - It stops at its limit only when it has that many states, and never keeps more. If it's given time and isn't canceled, it ends.
 - A canceled search ends with no finding, and isn't taken up again. When it, or one that hits its limit, rules out deadlock in under some number of steps, that's true.
-- The verdict that the program keeps, and the finding beside it, are always about the model that's open. A verdict's own schedule is loaded as soon as the search ends.
+- The verdict that the program keeps, and the finding beside it, are always true of the model that's open, even if they were found before a reload. A search that's to load its verdict's schedule does so as soon as it ends, and one that's to keep your place leaves the history and the chosen thread alone. Which of those a search is to do is only tested.
+
+**Reading the file again**
+- If the model that's read is the same, or differs only in its names, listings and line numbers, then every step, your place and the verdict or the running search are kept.
+- After any edit, the steps are kept up to the first that the new model can't take. Your place and the chosen thread stay, if they're still there, and there's a search or a verdict exactly if there was one.
+- The model that's open afterward is the one that was read. If the last was opened as an example, no step or verdict is kept.
 
 **The history and the screen**
 - At every point in the history, the locks, permits, counters and threads' positions are exactly what the steps up to there lead to. A step and then a step back leave them as they were.
@@ -175,4 +190,5 @@ These hold for every model. They're about its instructions once it has been read
 - That the keys start, continue and cancel a search, that it gets the limit that was asked for, and that the verdict's text is drawn where it can be read.
 - That a search which reached an answer is never reported as canceled or at its limit, and the number of states that's shown.
 - Which semaphores' permits are shown as held, who holds each one, and that the columns show all that were counted, or end in "…". Random models are stepped backward and forward, and compared with a plain list of holders.
+- That after a reload the screen has only the new file's names and line numbers, what the bottom line says, and that a reload that fails changes nothing. Random models are renamed and reloaded, and compared with the same keys on a file that always had those names.
 - Everything else on the screen: the other keys, the columns, the list of steps and the explanations.

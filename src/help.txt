@@ -8,7 +8,10 @@ KEYS
   a            load the error or stuck thread that it also met
   PgUp PgDn    scroll the explanation
   e            open an example
-  r            read the file again, after you have edited it
+  r            read the file again. It keeps your steps, your place,
+               the chosen thread and the verdict. If the model runs
+               differently, it keeps the steps that still run, and
+               repeats your search. From an example, it starts afresh
   q            quit
 
 MARKS

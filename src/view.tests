@@ -992,3 +992,8 @@ test "the help teaches condvars" {
     and screen.contains("notify changed; notify_all changed")
   expect screen.contains("wait c, m is three steps")
 }
+
+test "the help says what r keeps" {
+  var driver = with_example("transfers")
+  expect driver.press("?").contains("read the file again. It keeps your steps, your place,")
+}
