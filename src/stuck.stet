@@ -2,9 +2,7 @@
 // helper of each has finished, or is in the group.
 part proofs/stuck
 
-import ./machine {
-  State, has_finished, has_to_wait, next_instruction, run, stands_alike, status, step, upcoming,
-}
+import ./machine { State, has_finished, has_to_wait, next_instruction, run, status, step, upcoming }
 import ./model {
   Help, Model, Operation, are_alike, help_from, ignores_other_counters, lists_offers, names_counter,
 }
@@ -32,8 +30,9 @@ pub fn stuck_threads(model: Model, state: State) -> List<Size> {
   if not is_anyone_waiting(model, state) { return [] }
   var inquiry = Inquiry(model, state), asked: Size = 0
   while inquiry.suspects > 0 and inquiry.live.get(asked) is some(helper) {
-    // No thread that has been asked is the helper of one that's still a suspect.
     invariant inquiry.is_true_of(model, state) and asked <= inquiry.live.size
+
+    // No thread that has been asked is the helper of one that's still a suspect.
     invariant every at in 0..asked { inquiry.is_done_with(model, state, inquiry.live[at]) }
     decreases inquiry.suspects + inquiry.live.size - asked
 

@@ -207,7 +207,6 @@ pub proof fn is_stuck_alike(one: Model, other: Model, state: State) {
   require are_alike(one, other)
   claim has_stuck_thread(one, state) == has_stuck_thread(other, state)
 
-  stands_alike(one, other, state)
   prove every helper: Size {
     every thread: Size {
       is_helper(one, state, helper, thread) == is_helper(other, state, helper, thread)
@@ -216,9 +215,5 @@ pub proof fn is_stuck_alike(one: Model, other: Model, state: State) {
 
   prove every group: List<Size> {
     is_beyond_help(one, state, group) == is_beyond_help(other, state, group)
-  }
-
-  prove every thread: Size {
-    is_stuck(one, state, thread) == is_stuck(other, state, thread)
   }
 }
