@@ -80,9 +80,10 @@ pub fn App.reload(edit self, name: Str, take model: Model) {
       and identical(@progress, old @progress)
   }
 
-  // After any edit, there's a search or a verdict exactly if there was one.
+  // Any edit leaves the steps that still run, and a search or a verdict exactly if there was one.
   claim if old @origin is :file {
-    (@progress is :not_started) == (old @progress is :not_started)
+    @history.keeps_what_runs(old @history)
+      and (@progress is :not_started) == (old @progress is :not_started)
   }
 
   // The chosen thread stays chosen, if it's still there.

@@ -91,14 +91,7 @@ pub fn History.load(edit self, schedule: [Size]) {
 // Takes the same threads' steps in another model, up to the first that can't be taken, and goes
 // back to the same place if that's left.
 pub fn History.replay_in(edit self, take model: Model) {
-  claim @model == old model and @at == min(old @at, @schedule.size)
-  claim @schedule.size <= old @schedule.size and @schedule == (old @schedule)[..@schedule.size]
-
-  // It stops early only at a step that can't be taken, and never if the models are alike.
-  claim if @schedule.size < old @schedule.size {
-    run(@model, (old @schedule)[..@schedule.size + 1]) is none
-  }
-
+  claim @model == old model and @keeps_what_runs(old self)
   claim if are_alike(old @model, @model) { @schedule == old @schedule }
 
   (schedule, place) = (copy @schedule, @at)
@@ -115,6 +108,15 @@ pub fn History.replay_in(edit self, take model: Model) {
   }
 
   @at = min(place, @schedule.size)
+}
+
+// It has the earlier history's steps and place, and stops short only at a step that can't be taken.
+pub spec fn History.keeps_what_runs(self, before: History) -> Bool {
+  kept = @schedule.size
+  kept <= before.schedule.size
+    and @schedule == before.schedule[..kept]
+    and @at == min(before.at, kept)
+    and (kept == before.schedule.size or run(@model, before.schedule[..kept + 1]) is none)
 }
 
 // Whatever has happened before, a step and then a step back leave the state as it was.
