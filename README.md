@@ -134,7 +134,7 @@ Permits are shown as held only where every thread that signals the semaphore als
 
 ## What's proved
 
-These hold for every model. They're about its instructions once it has been read, and say nothing about a run that crashes or runs out of memory. A step that's an error, such as unlocking a lock that the thread doesn't hold, is never taken, so they say nothing about what would come after one.
+These hold for every model. They're about its instructions once it has been read, and say nothing about a run that crashes or runs out of memory. A step that's an error, such as unlocking a lock that the thread doesn't hold, is never taken, so they say nothing about what would come after one. That each key asks for the right thing, and that the result is drawn, is only tested.
 
 **Models and steps**
 - No model, whatever it was read from, names a lock, semaphore, condvar or counter that it doesn't have, or jumps out of a thread. Working out a step never crashes in any state that can be reached, so the claims below leave out no schedule.
@@ -158,20 +158,23 @@ These hold for every model. They're about its instructions once it has been read
 - It calls a model free of deadlock only when it has found every reachable state, and none is a deadlock, or has a thread that's stuck for good or whose next step is an error.
 - An error's schedule runs from the start to a state in which some thread's next step is an error. It's the verdict only if no schedule reaches a deadlock.
 - A thread stuck for good is the verdict only when it has found every reachable state, and none has a deadlock or an error. Its schedule runs from the start to a state that has such a thread.
-- An error is kept for the "Also" line whenever fewer steps reach one than the number in a verdict of deadlock, the limit or a cancel. If fewer reach a thread stuck for good, the last two keep that or an error. A deadlock never keeps a stuck thread, and the other verdicts keep nothing.
+- When a verdict says "Deadlock in N steps" or "No deadlock in under N steps", and fewer than N steps reach an error, an error is kept for the "Also" line. After the limit or a cancel, the same goes for a thread stuck for good, unless an error is kept instead. A deadlock never keeps a stuck thread, and the other verdicts keep nothing.
 - The schedule of an error or a stuck thread, in a verdict or beside it, does lead to one. It's a shortest, and of several, the first in the order of the threads.
 - It stops at its limit only when it has that many states, and never keeps more. If it's given time and isn't canceled, it ends.
-- A canceled search ends with no finding, and isn't taken up again. When it, or one that hits its limit, rules out deadlock in under some number of steps, that's true.
-- The verdict that the program keeps, and the finding beside it, are always true of the model that's open, even if they were found before a reload. A search that's to load its verdict's schedule does so as soon as it ends, and one that's to keep your place leaves the history and the chosen thread alone. Which of those a search is to do is only tested.
+- A canceled search is inconclusive, though it may have an "Also" line, and it never goes on from where it stopped. "No deadlock in under N steps" is true, after a cancel or the limit.
+- The verdict, and what's kept for its "Also" line, are always true of the model that's open, even if they were found before a reload.
+- A search either loads its verdict's schedule as soon as it ends, or leaves the history and the chosen thread alone. It's only tested that `s` asks for the first, and a reload for the second.
 
 **Reading the file again**
-- If the model that's read is the same, or differs only in its names, listings and line numbers, then every step, your place and the verdict or the running search are kept.
-- After any edit, the steps are kept up to the first that the new model can't take. Your place and the chosen thread stay, if they're still there, and there's a search or a verdict exactly if there was one.
-- The model that's open afterward is the one that was read. If the last was opened as an example, no step or verdict is kept.
+- If the model that's read is the same, apart from its names, line numbers and the text in its columns, then every step, your place and the verdict or the running search are kept. It's only tested that a file with new names, comments or layout is read as such a model.
+- After any edit, the steps are kept up to the first that the new model can't take. They're kept by their threads' numbers, so they may now run other instructions, and needn't be the verdict's schedule.
+- Your place and the chosen thread stay, if they're still there, and there's a search or a verdict exactly if there was one.
+- The model that's open afterward is the one that was read. If an example was on the screen, no step or verdict is kept.
 
 **The history and the screen**
 - At every point in the history, the locks, permits, counters and threads' positions are exactly what the steps up to there lead to. A step and then a step back leave them as they were.
-- The verdict's line opens with "Inconclusive" after a cancel, the limit or an error, and with "Deadlock" and the schedule's length, or "at the start", after a deadlock. It says "Free of deadlock" for that verdict, and for no other. For a stuck thread it opens with "No deadlock, but", and ends with the schedule's length. The explanation is headed "Deadlock" only at a deadlock, and "Stuck for good" only in another state that has such a thread. These proofs stop at the text that's handed to the terminal library.
+- The verdict's line opens with "Inconclusive" after a cancel, the limit or an error, and with "Deadlock" and the schedule's length, or "at the start", after a deadlock. It says "Free of deadlock" for that verdict, and for no other. For a stuck thread it opens with "No deadlock, but", and ends with the schedule's length.
+- The explanation is headed "Deadlock" only at a deadlock, and "Stuck for good" only in another state that has a thread stuck for good.
 - Where a semaphore's permits are shown as held, the number counted as held and the number that are free add up to its starting number, plus one for each signal given while none was held. That's so at every point in the history.
 
 ## What's checked as it runs
