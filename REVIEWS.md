@@ -60,3 +60,38 @@ All of it was typed into the built program, on a pseudo-terminal.
 - CRLF, a byte order mark, code and escape codes in comments, and an empty thread. Text that isn't UTF-8, a huge number, 5,000 nested blocks and a model on standard input are refused with a message. So is `x - -1`, which README.md doesn't promise.
 - 2,500 random keys while resizing between 1 and 300 columns, and 1 and 100 rows. Scrolling through the explanation of 40 philosophers.
 - Searches up to the default limit, and schedules of up to 2 million steps.
+
+## 2027-01-06, a second review, of cfd1c21
+
+I found no new bug. The code is as it was for the review above, so its bug and its questions still stand.
+
+Whoever fixes that bug should also try stepping. In its model, with one worker, each `b` at step 1,400,001 takes 0.1 s, and 100 of them typed together took 11.5 s.
+
+### For the owner to decide
+
+No rule forbids any of these, but each could hurt a user. The first two use this file:
+
+    mutex a, b
+    thread one { lock a; lock b; unlock b; unlock a }
+    # the other order
+    thread two { lock b; lock a; unlock a; unlock b }
+
+1. **Should a lone carriage return end a comment, or be refused?** If the comment's line ends in CR alone, thread two is read as part of the comment. `s` then says "Free of deadlock", in place of "Deadlock in 2 steps", and the only sign is the missing column. Such files are rare.
+2. **Should `r` work while "Not reloaded" is shown?** Add a last line `}`, and press `r`. Mend the file, and press `r` again. The key is ignored and the old mistake stays on the screen, so it looks as if the mended file was refused. Esc has to come first.
+3. **Should canceling a second search bring back the first one's verdict?** In a model whose search lasts long enough to cancel, press `s`, wait for the verdict, and press `s` and Esc. "Deadlock in 14 steps" became "Inconclusive: canceled", though the model hadn't changed and its deadlock was still shown.
+4. **Do models with hundreds of threads have to be quick?** In a ring of N threads and N semaphores, each thread waits on its own and signals the next, and one permit goes round 100 times. The first `s`, with no history, took 1 s for 100 threads (20,201 steps) and 8 s for 200 (40,201 steps). For 500, it took 95 s to reach the limit of 78,354 states. I didn't count that as a bug, since SPEC.md speaks of "a few short threads".
+5. **Should the menu of examples follow the choice in a short terminal?** At 80 by 12, press `e`, and ↓ ten times. nested-monitor is chosen, and Enter opens it, but it's out of sight. README.md recommends 24 rows.
+
+### What I tried
+
+All of it was typed into the built program, on a pseudo-terminal.
+
+- The words on the screen, for 1,000 random models without branches, with up to 80 random steps and moves through the history in each. After every key, I compared the whole explanation, Shared, the history's current line, and each column's next instruction, wait and holdings with an interpreter that I wrote. That covers stuck threads, cycles, errors, line numbers, who holds a permit, who may wake and which notify was lost. The only differences were six history lines that were rightly cut with "…", each of which ended its run.
+- Searching all 11 examples, and playing, pausing and resuming a replay.
+- Limits just below, at and above a model's number of states, and wrong command lines.
+- 26 likely slips and oddities, such as `x++`, `while true`, a `{` on its own line, and a file that ends inside a statement.
+- File names with an escape code, a newline, wide characters or bytes that aren't UTF-8.
+- Function keys, arrows with modifiers, other terminals' codes for Home and End, control keys and a paste.
+- `q`, Ctrl-C, four signals and closing the terminal, each during a search. All ended it at once.
+- Holdings and shared values that don't fit, and paging the explanation in small terminals.
+- Searches of up to 100 philosophers, of 300 locks, and in a terminal of 400 by 120. None took over 9 s, or much over 0.5 GB.
