@@ -428,3 +428,30 @@ test "after a reload, it's as if the file had always had its new names and lines
   expect driver.press("x") == expected.press("x")
   expect driver.finish_search() == expected.finish_search()
 }
+
+const pair = """
+  mutex a, b
+  thread one \{ lock a; lock b; unlock b; unlock a }
+  thread two \{ lock b; lock a; unlock a; unlock b }
+  """
+
+const two_steps = "Deadlock in 2 steps, and no shorter schedule has one."
+
+fn pair_with_comment(ending: Str) -> Text {
+  pair.replace("thread two", "# the other order{ending}thread two")
+}
+
+test "a comment that would hide a thread is refused, at the start and by r" {
+  source = pair_with_comment(each("\r", "\u{2028}", "\u{85}", "\x0c"))
+  report = "m.threads:3:18: only a line feed can end a comment"
+  var driver = with_file(pair)
+  screen = driver.reload_as(source)
+  expect screen.contains("Not reloaded") and screen.contains(report)
+  expect main() == 1 and Stderr.bytes.starts_with(report)
+}
+
+test "a comment's line can end in CR LF, or in CR CR LF" {
+  var driver = with_file((pair_with_comment("\n") + "\n").replace("\n", each("\r\n", "\r\r\n")))
+  screen = driver.search()
+  expect screen.contains(two_steps) and screen.contains("two waits for a, held by one (line 4).")
+}
