@@ -29,3 +29,31 @@ test "a long line is quoted around its mistake, and the column still counts from
     "  {" ".repeat(35)}^",
   ]
 }
+
+// An editor may start a new line at any of these.
+const line_enders: [Str; _] = ["\r", "\x0b", "\x0c", "\u{85}", "\u{2028}", "\u{2029}"]
+
+// Returns every text of up to `most` of the pieces.
+fn all_texts(pieces: [Str], most: Size) -> List<Text> {
+  if most == 0 { return [""] }
+  var all: List<Text> = [""]
+  for rest in all_texts(pieces, most - 1) { all.append(pieces.map(piece => "{piece}{rest}")) }
+  all
+}
+
+test "a comment is refused exactly if an editor may show some of it on a later line" {
+  pieces = line_enders[..] + [" ", "\t", "x", "#", "é", "\u{a0}", "\u{2027}"]
+  ending = each("", "\n")
+  for comment in all_texts(pieces, 4) {
+    var shown = copy comment
+    for ender in line_enders { shown = shown.replace(ender, "\n") }
+    (first_line, later_lines) = shown.cut('\n')
+    source = "a\nb #{comment}{ending}"
+    if (later_lines else "").trim_chars(ascii_set(" \t\n")).is_empty() {
+      expect texts(source) == texts("a\nb{ending}")
+    } else {
+      column = 4 + first_line.char_count()
+      expect report_of(source).starts_with("m:2:{column}: only a line feed can end a comment\n")
+    }
+  }
+}
