@@ -18,6 +18,7 @@
 12. A search covers every choice of who wakes.
 13. Reading the open file again, unchanged, never loses a step, my place or the verdict.
 14. After a reload, every name and line number on the screen is the new file's.
+15. Text that my editor may show on the line after a comment is never silently read as part of that comment.
 
 ## Other rules
 - A search always begins at the start, whatever has been stepped by hand. Stepping still works while it runs. If `s` asked for it, its verdict's schedule replaces those steps, even if the file was reloaded meanwhile.
@@ -43,6 +44,7 @@
 - Shared values and holdings that don't fit end in "…". A larger terminal shows them, and no key lists them.
 - A thread's name that's cut in the history comes after the thread's number, as in "#6 philosop…".
 - Blocks can nest about 1,000 deep.
+- The report on a comment that could hide a line points at the first character that may end it, and says "only a line feed can end a comment".
 - A mistake's report quotes at most 70 columns of its line, around the mistake.
 - A reload takes the steps again by their threads' numbers, even if they now run other instructions. The first that can't be taken is dropped, with all that follow it. If the step that was shown is gone, the last that's left is shown.
 - The bottom line then adds how many were dropped, as in "Reloaded, at step 0 of 0. Dropped 3 steps, since step 1 can't be taken now."

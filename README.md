@@ -58,6 +58,8 @@ If you hadn't searched, `r` starts no search. A reload that fails changes nothin
 
 Declare each name above the threads that use it. One declaration can list several, as in `mutex a, b`. A statement ends at the end of its line or at a `;`.
 
+A comment runs from `#` to the next line feed, so lines can end in LF or CR LF. Editors disagree on whether a carriage return, vertical tab, form feed, U+0085, U+2028 or U+2029 ends a line. So a file is refused if a comment has one of those, and then anything but spaces, tabs or more of those.
+
 | Statement | What it does |
 |-|-|
 | `lock m` | Waits until nobody holds the mutex, and takes it |
@@ -186,6 +188,7 @@ These hold for every model. They're about its instructions once it has been read
 ## What's only tested
 
 - That a model is read as it was written: which instruction each statement becomes, which of the jumps that are in range it gets, and the error messages. Random models that use every statement and operator, with values at the limits, are compared with a separate, plain interpreter, both step by step and by their verdicts.
+- That a comment which could hide a line is refused. Every mix of up to four line enders, blanks and other characters is tried.
 - That a thread which wakes takes just one wakeup, the oldest that it may, and leaves the rest to those who may take them. A state only keeps how many each sleeper may take, and the plain interpreter keeps a list of each wakeup's takers.
 - That Shared shows the sleepers and wakeups that were counted, and which notify is said to have woken nobody.
 - The words that describe an error, and that the explanation names the stuck threads that were found.

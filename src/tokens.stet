@@ -36,7 +36,7 @@ pub fn tokenize(source: Str) -> List<Token> {
   var tokens = List<Token>(), line: Size = 1, at: Size = source.skip(0, blanks)
   while at < source.size {
     if source[at] == '#' {
-      at += source[at..].find_or_end('\n')
+      at = comment_end(source, at)
       continue
     }
 
@@ -48,6 +48,26 @@ pub fn tokenize(source: Str) -> List<Token> {
 
   tokens.push(Token { kind: :end_of_file, text: "", start: at, end: at, line })
   tokens
+}
+
+// Editors disagree on whether these end a line.
+fn may_end_line(char: Char) -> Bool {
+  char is '\r' | '\x0b' | '\x0c' | '\u{85}' | '\u{2028}' | '\u{2029}'
+}
+
+// Fails if an editor may show some of the comment on a later line, where it would look like code.
+fn comment_end(source: Str, start: Size) -> Size {
+  comment = source[start..].cut('\n').0
+  var first_ender: Size? = none
+  for (at, char) in unicode.char_indices(comment) {
+    if may_end_line(char) {
+      if first_ender is none { first_ender = start + at }
+    } else if first_ender is some(offset) and char is not ' ' | '\t' {
+      fail Mistake { offset, message: "only a line feed can end a comment" }
+    }
+  }
+
+  start + comment.size
 }
 
 // Returns the token's kind, and where it ends.
