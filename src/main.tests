@@ -455,3 +455,62 @@ test "a comment's line can end in CR LF, or in CR CR LF" {
   screen = driver.search()
   expect screen.contains(two_steps) and screen.contains("two waits for a, held by one (line 4).")
 }
+
+fn mistype_one(source: Str) -> Text { source.replace("lock a; lock b", "lock a; lock a") }
+fn mistype_two(source: Str) -> Text { source.replace("lock b; lock a", "lock b; lock b") }
+
+fn pair_after_eight_steps() -> Driver {
+  var driver = with_file(pair)
+  _ = driver.press("11112222")
+  driver
+}
+
+test "mending a typo brings back the steps that it dropped" {
+  var driver = pair_after_eight_steps()
+  expect bottom_line(driver.reload_as(mistype_one(pair)))
+    == "Reloaded, at step 1 of 1. Dropped 7 steps, since step 2 can't be taken now."
+  expect bottom_line(driver.press("bfr")) == "Reloaded, at step 1 of 1."
+  expect bottom_line(driver.reload_as(pair)) == "Reloaded, at step 1 of 8. Brought back 7 steps."
+
+  screen = driver.press("\x1b[F")
+  expect screen.contains("step 8 of 8") and screen.contains("Every thread has finished.")
+}
+
+test "the steps that two typos dropped come back in order, as each is mended" {
+  var driver = pair_after_eight_steps()
+  expect bottom_line(driver.reload_as(mistype_two(pair)))
+    == "Reloaded, at step 5 of 5. Dropped 3 steps, since step 6 can't be taken now."
+  expect bottom_line(driver.reload_as(mistype_one(mistype_two(pair))))
+    == "Reloaded, at step 1 of 1. Dropped 4 steps, since step 2 can't be taken now."
+  expect bottom_line(driver.reload_as(mistype_two(pair)))
+    == "Reloaded, at step 1 of 5. Brought back 4 steps."
+  expect bottom_line(driver.reload_as(pair)) == "Reloaded, at step 1 of 8. Brought back 3 steps."
+}
+
+test "a step comes back even if none was left" {
+  var driver = with_file(`thread t { work }`)
+  _ = driver.press("1")
+  _ = driver.reload_as(`thread t {}`)
+  expect bottom_line(driver.press("r")) == "Reloaded."
+  expect bottom_line(driver.reload_as(`thread t { work }`))
+    == "Reloaded, at step 0 of 1. Brought back 1 step."
+}
+
+test "keys that change no step don't forget those that were dropped" {
+  var driver = pair_after_eight_steps()
+  _ = driver.reload_as(mistype_one(pair))
+  _ = driver.press(each("b1", "1", "9", "l", "a", "s\x1b", "e\x1b", "?\x1b", "pf"))
+  _ = driver.reload_as("}")
+  _ = driver.press("\x1b")
+  expect bottom_line(driver.reload_as(pair)) == "Reloaded, at step 1 of 8. Brought back 7 steps."
+}
+
+test "a new step, a search's schedule or an example forgets the steps that were dropped" {
+  var driver = pair_after_eight_steps()
+  _ = driver.reload_as(mistype_one(pair))
+  (keys, steps) = each(("2", 2), ("b2", 1), ("s", 2), ("e\r", 0))
+  _ = driver.press(keys)
+  _ = driver.finish_search()
+  expect not driver.reload_as(pair).contains("Brought back")
+  expect driver.app.history.schedule.size == steps
+}
