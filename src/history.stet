@@ -128,3 +128,13 @@ pub fn back_undoes_step(take history: History, thread: Size) -> Bool {
   if history.step(thread) { history.move_by(-1) }
   history.state() == before and history.at == at
 }
+
+// Whatever edits come between, going back to the same model restores every step.
+pub fn undoing_edits_restores_steps(take history: History, edits: [Model]) -> Bool {
+  claim result
+
+  (original, steps) = (copy history.model, copy history.schedule)
+  for edited in edits { history.replay_in(edited) }
+  history.replay_in(original)
+  history.schedule == steps
+}

@@ -3,6 +3,7 @@ import random
 import sockets { FakeSignals }
 import system { FakeDisk, FakeEnv, FakeLog, FakeStdin, FakeStdout }
 import unix { FakeStderr, FakeTerminal }
+import ./plain { World }
 import ./random_models
 
 with Env = FakeEnv.new(),
@@ -513,4 +514,99 @@ test "a new step, a search's schedule or an example forgets the steps that were 
   _ = driver.finish_search()
   expect not driver.reload_as(pair).contains("Brought back")
   expect driver.app.history.schedule.size == steps
+}
+
+// Returns a random model and three edits of it, no two of which run alike.
+fn random_versions(seed: u64) -> List<World> {
+  var versions = List.filled(4, random_models.searchable(seed))
+  versions[1].threads.pop()
+  versions[2].threads[0].insert(1, :unlock(0))
+  versions[3].permits[0] = (versions[3].permits[0] + 1) % 3
+  versions
+}
+
+// What a reload keeps, done plainly. `version` is the one that's open.
+type PlainHistory {
+  versions: List<World>,
+  version: Size = 0,
+  steps: List<Size> = [],
+  aside: List<Size> = [],
+  at: Size = 0,
+}
+
+fn PlainHistory.count_runnable(self, steps: [Size]) -> Size {
+  var world = copy @versions[@version]
+  for taken, thread in steps {
+    some(:moved(next)) = world.moves().get(thread) else return taken
+    world = next
+  }
+
+  steps.size
+}
+
+fn PlainHistory.step(edit self, thread: Size) {
+  steps = @steps[..@at] + [thread]
+  if @count_runnable(steps) < steps.size { return }
+  if @steps.get(@at) != thread { (@steps, @aside) = (steps, []) }
+  @at += 1
+}
+
+fn PlainHistory.load(edit self, schedule: [Size]) {
+  (@steps, @aside, @at) = (schedule, [], schedule.size)
+}
+
+// Returns the bottom line.
+fn PlainHistory.reload(edit self, version: Size) -> Text {
+  (all, before) = (@steps + @aside, @steps.size)
+  @version = version
+  now = @count_runnable(all)
+  (@steps, @aside, @at) = (all[..now], all[now..], min(@at, now))
+
+  place = "Reloaded, at step {@at} of {now}."
+  difference = (now - before).abs().with_noun("step", "steps")
+  if now > before { return "{place} Brought back {difference}." }
+  if now < before {
+    return "{place} Dropped {difference}, since step {now + 1} can't be taken now."
+  }
+
+  if now == 0 { "Reloaded." } else { place }
+}
+
+test "after any keys and edits, the steps and the bottom line are the plain version's" (seed: u64) {
+  set_time_limit(120s)
+  var rng = random.new(seed), expected = PlainHistory { versions: random_versions(seed) }
+  var driver = with_file(expected.versions[0].source(), ["m.threads", "--limit", "100"])
+  for _ in 0..60 {
+    match rng.below(20) {
+      0..=8 => {
+        thread = rng.below(3)
+        _ = driver.press("{thread + 1}")
+        expected.step(thread)
+      }
+      9 | 10 => {
+        _ = driver.press("b")
+        expected.at = max(expected.at - 1, 0)
+      }
+      11 => {
+        _ = if rng.below(2) == 0 { driver.search() } else { driver.press("l") }
+        if driver.app.progress is :ended(outcome)
+            and outcome.verdict is :deadlock(found) | :fault(found) | :stuck(found) {
+          expected.load(found)
+        }
+      }
+      12 => {
+        _ = driver.finish_search()
+        _ = driver.press("a")
+        if driver.app.progress.side_finding() is some(found) { expected.load(found.schedule) }
+      }
+      else => {
+        version = rng.below(expected.versions.size)
+        screen = driver.reload_as(expected.versions[version].source())
+        expect bottom_line(screen) == expected.reload(version)
+        _ = driver.finish_search()
+      }
+    }
+
+    expect driver.app.history.schedule == expected.steps and driver.app.history.at == expected.at
+  }
 }
