@@ -19,6 +19,7 @@
 13. Reading the open file again, unchanged, never loses a step, my place or the verdict.
 14. After a reload, every name and line number on the screen is the new file's.
 15. Text that my editor may show on the line after a comment is never silently read as part of that comment.
+16. Edits and reloads alone never lose a step: putting my file back and pressing `r` restores them all.
 
 ## Other rules
 - A search always begins at the start, whatever has been stepped by hand. Stepping still works while it runs. If `s` asked for it, its verdict's schedule replaces those steps, even if the file was reloaded meanwhile.
@@ -46,8 +47,9 @@
 - Blocks can nest about 1,000 deep.
 - The report on a comment that could hide a line points at the first character that may end it, and says "only a line feed can end a comment".
 - A mistake's report quotes at most 70 columns of its line, around the mistake.
-- A reload takes the steps again by their threads' numbers, even if they now run other instructions. The first that can't be taken is dropped, with all that follow it. If the step that was shown is gone, the last that's left is shown.
-- The bottom line then adds how many were dropped, as in "Reloaded, at step 0 of 0. Dropped 3 steps, since step 1 can't be taken now."
+- A reload takes the steps again by their threads' numbers, even if they now run other instructions. The first that can't be taken is set aside, with all that follow it. If the step that was shown is gone, the last that's left is shown.
+- If the history shrank, the bottom line adds how many steps it just lost, as in "Reloaded, at step 0 of 0. Dropped 3 steps, since step 1 can't be taken now." If it grew, it adds how many came back, as in "Reloaded, at step 1 of 8. Brought back 7 steps." It never counts those that stay aside.
+- Loading a schedule forgets the steps that were set aside, even if it's the one that was already shown. A step that's refused or repeated doesn't, and nor does a search that loads nothing.
 - If a reload leaves no thread with the chosen one's number, the last thread is chosen.
 - A reload keeps the verdict, or the running search, if only names, `work` labels, comments or layout changed. Any edit to the instructions, the starting values or the number of things declared starts a new search in its place, even after a cancel.
 - That new search leaves the history and the chosen thread alone, unless it replaces a running one that `s` asked for, or `s` is pressed while it runs.

@@ -32,6 +32,8 @@ Press `r` after an edit. It keeps the history, with the steps that lie ahead, th
 - **If only names, comments or layout changed,** the verdict and its "Also" line stay too, and a search that's running goes on.
 - **If the model itself changed,** the steps are kept up to the first that can't be taken now. The old verdict may no longer be true, so a new search starts by itself. It leaves you where you are, and `l` and `a` load what it finds. If you were still waiting for a search that you started with `s`, that starts over, and loads its schedule as usual.
 
+Steps that can't be taken now are set aside. Each later reload tries them again, in order, after the history's last step, so mending a typo brings them back. They then lie ahead, and your place doesn't move. They're forgotten only when you take a step that changes the history's steps, load a schedule by `s`, `l` or `a`, or open an example.
+
 If you hadn't searched, `r` starts no search. A reload that fails changes nothing. If an example is on the screen, `r` opens your file afresh.
 
 ## Writing a model

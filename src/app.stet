@@ -80,7 +80,8 @@ pub fn App.reload(edit self, name: Str, take model: Model) {
       and identical(@progress, old @progress)
   }
 
-  // Any edit leaves the steps that still run, and a search or a verdict exactly if there was one.
+  // Any edit leaves the steps that still run, and sets the rest aside. It leaves a search or a
+  // verdict exactly if there was one.
   claim if old @origin is :file {
     @history.keeps_what_runs(old @history)
       and (@progress is :not_started) == (old @progress is :not_started)
@@ -124,12 +125,15 @@ proof fn stays_true(before: Model, after: Model, progress: Progress) {
 }
 
 fn reload_notice(history: History, steps_before: Size) -> Text {
-  if steps_before == 0 { return "Reloaded." }
-  kept = history.schedule.size
-  place = "Reloaded, at step {history.at} of {kept}."
-  if kept == steps_before { return place }
-  dropped = (steps_before - kept).with_noun("step", "steps")
-  "{place} Dropped {dropped}, since step {kept + 1} can't be taken now."
+  steps = history.schedule.size
+  place = "Reloaded, at step {history.at} of {steps}."
+  difference = (steps - steps_before).abs().with_noun("step", "steps")
+  if steps > steps_before { return "{place} Brought back {difference}." }
+  if steps < steps_before {
+    return "{place} Dropped {difference}, since step {steps + 1} can't be taken now."
+  }
+
+  if steps == 0 { "Reloaded." } else { place }
 }
 
 pub fn App.thread_count(self) -> Size { @history.model.threads.size }

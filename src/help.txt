@@ -11,7 +11,9 @@ KEYS
   r            read the file again. It keeps your steps, your place,
                the chosen thread and the verdict. If the model runs
                differently, it keeps the steps that still run, and
-               repeats your search. From an example, it starts afresh
+               repeats your search. From an example, it starts afresh.
+               Steps that it drops come back once they run again,
+               unless you take a new step or load a schedule
   q            quit
 
 MARKS

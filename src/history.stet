@@ -3,17 +3,22 @@ import ./machine { State, run, runs_alike }
 import ./model { Instruction, Model, are_alike }
 
 // `at` steps of the schedule have been taken, and the rest can be replayed. Every state is kept, so
-// going back undoes nothing, and can't undo it wrongly.
+// going back undoes nothing, and can't undo it wrongly. `set_aside` has the steps that followed the
+// schedule until a reload dropped them.
 pub type History {
   pub readonly model: Model,
   pub readonly schedule: List<Size> = [],
   pub readonly states: List<State>,
   pub readonly at: Size = 0,
+  pub readonly set_aside: List<Size> = [],
 }
   claim @at <= @schedule.size and @states.size == @schedule.size + 1
 
   // Each state is exactly the one that the steps before it lead to from the start.
   claim every steps in 0..@states.size { run(@model, @schedule[..steps]) == @states[steps] }
+
+  // Steps stay aside only while the first of them can't be taken.
+  claim if @set_aside.first() is some(thread) { run(@model, @schedule + [thread]) is none }
 
 pub fn History.new(take model: Model) -> History {
   claim result.model == old model and result.schedule.is_empty()
@@ -44,12 +49,18 @@ pub fn History.lost_notify(self, condvar: Size) -> Size? {
 }
 
 // Returns false, and changes nothing, if the thread isn't ready. The steps that lay ahead are kept
-// if this is the first of them, and are otherwise dropped.
+// if this is the first of them, and are otherwise dropped, along with any that were set aside.
 pub fn History.step(edit self, thread: Size) -> Bool {
   require thread < @model.threads.size
   claim @model == old @model
   claim result == (machine.step(@model, (old self).state(), thread) is not none)
   claim if not result { self == old self }
+  claim if @schedule == old @schedule {
+    @set_aside == old @set_aside
+  } else {
+    @set_aside.is_empty()
+  }
+
   claim if result {
     @at == old @at + 1
       and @schedule[..@at] == (old @schedule)[..old @at] + [thread]
@@ -62,6 +73,7 @@ pub fn History.step(edit self, thread: Size) -> Bool {
     @states.truncate(@at + 1)
     @schedule.push(thread)
     @states.push(next)
+    @set_aside.clear()
   }
 
   @at += 1
@@ -71,6 +83,7 @@ pub fn History.step(edit self, thread: Size) -> Bool {
 // Moves by a number of steps, which is negative to go back, and stops at either end.
 pub fn History.move_by(edit self, steps: Int) {
   claim @model == old @model and @schedule == old @schedule and @states == old @states
+  claim @set_aside == old @set_aside
   claim @at == max(0, min(old @at + steps, @schedule.size))
 
   @at = (@at + steps).clamp(0, @schedule.size)
@@ -78,9 +91,10 @@ pub fn History.move_by(edit self, steps: Int) {
 
 // Replaces the steps with a schedule that a search found, and goes to its end.
 pub fn History.load(edit self, schedule: [Size]) {
-  claim @model == old @model and @schedule[..@at] == schedule
+  claim @model == old @model and @schedule[..@at] == schedule and @set_aside.is_empty()
 
   @schedule.clear()
+  @set_aside.clear()
   @states.truncate(1)
   @at = 0
   for thread in schedule {
@@ -88,35 +102,36 @@ pub fn History.load(edit self, schedule: [Size]) {
   }
 }
 
-// Takes the same threads' steps in another model, up to the first that can't be taken, and goes
-// back to the same place if that's left.
+// Takes the same threads' steps in another model, and then those that were set aside, up to the
+// first that can't be taken. It sets the rest aside, and goes back to the same place if that's
+// left.
 pub fn History.replay_in(edit self, take model: Model) {
   claim @model == old model and @keeps_what_runs(old self)
   claim if are_alike(old @model, @model) { @schedule == old @schedule }
 
-  (schedule, place) = (copy @schedule, @at)
+  (steps, place) = (@schedule + @set_aside, @at)
   self = History(model)
-  for taken, thread in schedule {
-    invariant @model == old model and @at == taken and @schedule == schedule[..taken]
+  for taken, thread in steps {
+    invariant @model == old model and @at == taken and @schedule == steps[..taken]
 
-    prove run(old @model, schedule[..taken + 1]) == (old @states)[taken + 1]
-    prove if are_alike(old @model, @model) { run(@model, schedule[..taken + 1]) is not none } by {
-      runs_alike(old @model, @model, schedule[..taken + 1])
+    prove if are_alike(old @model, @model) {
+      run(@model, steps[..taken + 1]) == run(old @model, steps[..taken + 1])
+    } by {
+      runs_alike(old @model, @model, steps[..taken + 1])
     }
 
     if thread >= @model.threads.size or not @step(thread) { break }
   }
 
+  @set_aside = steps[@schedule.size..]
   @at = min(place, @schedule.size)
 }
 
 // It has the earlier history's steps and place, and stops short only at a step that can't be taken.
 pub spec fn History.keeps_what_runs(self, before: History) -> Bool {
-  kept = @schedule.size
-  kept <= before.schedule.size
-    and @schedule == before.schedule[..kept]
-    and @at == min(before.at, kept)
-    and (kept == before.schedule.size or run(@model, before.schedule[..kept + 1]) is none)
+  @schedule + @set_aside == before.schedule + before.set_aside
+    and @at == min(before.at, @schedule.size)
+    and (@set_aside.is_empty() or run(@model, @schedule + [@set_aside[0]]) is none)
 }
 
 // Whatever has happened before, a step and then a step back leave the state as it was.
