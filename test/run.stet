@@ -31,18 +31,25 @@ fn start(file: Str) -> exec.Child {
 }
 
 fn play(take child: exec.Child, turns: [(Str, Str)]) {
-  play_with(child, turns, _ => {})
+  _ = play_with(child, turns, _ => {})
 }
 
-// Types each run of keys and waits for the text that goes with it, and then quits.
-fn play_with(take child: exec.Child, turns: [(Str, Str)], before_keys: fn(Str) fails io.Error) {
+// Types each run of keys and waits for the text that goes with it, and then quits. Returns how long
+// each turn took.
+fn play_with(
+  take child: exec.Child,
+  turns: [(Str, Str)],
+  before_keys: fn(Str) fails io.Error,
+) -> List<Duration> {
   terminal = Exec.stream(child, :input) else panic("it has no terminal")
-  var screen = tui.Pane.new(80, 24, 0)
+  var screen = tui.Pane.new(80, 24, 0), times = List<Duration>()
   wait_for(terminal, edit screen, "step 0 of 0")
   for (keys, expected) in turns {
     before_keys(keys)
+    started = Clock.monotonic()
     terminal.add(keys.bytes)
     wait_for(terminal, edit screen, expected)
+    times.push(Clock.monotonic() - started)
   }
 
   terminal.add("q".bytes)
@@ -50,6 +57,7 @@ fn play_with(take child: exec.Child, turns: [(Str, Str)], before_keys: fn(Str) f
   // Read to the end, since it can't end while the terminal's buffer is full.
   while tasks.limit_waits(10s, () => terminal.next()) is not none {}
   if not exec.wait_for_end(child) is :exited(0) { panic("it didn't end cleanly") }
+  times
 }
 
 // The model has a billion states, so this shows that a real search can be canceled, and that one
@@ -122,7 +130,7 @@ fn reload_a_crowd() {
     ("", "Also an error after 0 steps."),
   ]
   io.save("edited.threads", crowd)
-  play_with(start("edited.threads"), turns, keys => {
+  _ = play_with(start("edited.threads"), turns, keys => {
     if keys == "r" { io.save("edited.threads", edits.remove(0)) }
   })
 }
@@ -136,6 +144,43 @@ fn reload_from_a_named_pipe() {
   play(child, [("r", "Not reloaded"), ("\r1", "step 1 of 1")])
 }
 
+fn check_time(what: Str, time: Duration, limit: Duration) {
+  Console.print("{what}: {time.ms()} ms")
+  if time > limit { panic("{what} took {time}, and should take at most {limit}") }
+}
+
+// Its main thread goes round `body` 999 times for each round, and never lets the workers start.
+fn long_model(declarations: Str, rounds: Int, body: Str) -> Text {
+  inner = "while j < 999 \{ {body} }"
+  main = "thread main \{ while i < {rounds} \{ j = 0; {inner}; i += 1 } }\n"
+  workers = List.filled_by(30, at => "thread w{at + 1} \{ await done == 1 }\n")
+  "{declarations}\ncounter i, j, done\n{main}{workers.join("")}"
+}
+
+fn search_again_after_a_long_schedule() {
+  source = long_model("semaphore slot = 1", 350, "wait slot; j += 1; signal slot")
+  verdict = "Deadlock in 1,400,001 steps, and no shorter schedule has one."
+  back = "b".repeat(100)
+  turns: [(Str, Str); _] = [
+    ("s", verdict),
+    (back, "step 1399901 of"),
+    ("r", "Searching"),
+    ("", verdict),
+    ("s", "Searching"),
+    ("", verdict),
+  ]
+  io.save("long.threads", source)
+  times = play_with(start("long.threads"), turns, keys => {
+    if keys == "r" {
+      io.save("long.threads", source.replace_first("== 1", "== 1; work"))
+    }
+  })
+
+  check_time("100 steps back", times[1], 2s)
+  check_time("the search after r", times[2] + times[3], times[0] * 2)
+  check_time("the search after s", times[4] + times[5], times[0] * 2)
+}
+
 fn main() {
   search_a_huge_model()
   search_a_crowd_of_stuck_threads()
@@ -143,4 +188,5 @@ fn main() {
   search_a_crowd_of_sleepers()
   reload_a_crowd()
   reload_from_a_named_pipe()
+  search_again_after_a_long_schedule()
 }
