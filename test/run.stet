@@ -181,6 +181,46 @@ fn search_again_after_a_long_schedule() {
   check_time("the search after s", times[4] + times[5], times[0] * 2)
 }
 
+// Each has something that the screen could only tell by reading the earlier steps: nothing at all,
+// who holds a great many permits, or whether a sleeper's last notify was lost.
+fn long_models() -> List<(Text, Text)> {
+  hoarder = `thread hoarder { while n < 998 { wait s; n += 1 }; ready = 1 }`
+  sleeper = `thread sleeper { notify c; lock m; ready = 1; wait c, m }`
+  [
+    ("a lock", long_model("mutex m", 200, "lock m; j += 1; unlock m")),
+    ("permits", after_opening("semaphore s = 999; counter n", hoarder, "wait s; j += 1; signal s")),
+    ("a sleeper", after_opening("mutex m; condvar c, d", sleeper, "notify d; j += 1; work")),
+  ]
+}
+
+// Its main thread waits until the other is ready.
+fn after_opening(declarations: Str, other: Str, body: Str) -> Text {
+  source = long_model("{declarations}; counter ready\n{other}", 150, body)
+  source.replace(`thread main {`, `thread main { await ready == 1;`)
+}
+
+// Nothing may be slow at the end of a long history. The answer to `a` shows that the keys before it
+// have been handled.
+fn time_keys_in_long_histories() {
+  (back, forward, refused) = ("b".repeat(100) + "a", "f".repeat(100), "9".repeat(100) + "a")
+  turns: [(Str, Str); _] = [
+    ("s", "Deadlock in"),
+    ("s", "Searching"),
+    ("", "Deadlock in"),
+    (back, "nothing to load"),
+    (forward, "no thread can move"),
+    (refused, "nothing to load"),
+  ]
+  for (name, source) in long_models() {
+    io.save("long.threads", source)
+    times = play_with(start("long.threads"), turns, _ => {})
+    check_time("with {name}, the second search", times[1] + times[2], times[0] * 2)
+    check_time("with {name}, 100 steps back", times[3], 2s)
+    check_time("with {name}, 100 steps forward", times[4], 2s)
+    check_time("with {name}, 100 refused steps", times[5], 2s)
+  }
+}
+
 fn main() {
   search_a_huge_model()
   search_a_crowd_of_stuck_threads()
@@ -188,5 +228,6 @@ fn main() {
   search_a_crowd_of_sleepers()
   reload_a_crowd()
   reload_from_a_named_pipe()
+  time_keys_in_long_histories()
   search_again_after_a_long_schedule()
 }
