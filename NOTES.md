@@ -8,7 +8,7 @@
 2. No shorter schedule from the start reaches a deadlock.
 3. My model is called free of deadlock only after every reachable state has been covered, and only if none has a deadlock, an error or a thread stuck for good.
 4. A search that I cancel, or that hits its limit, says it's inconclusive.
-5. Stepping backward puts everything back exactly as it was.
+5. Stepping backward puts everything back exactly as it was, with who holds each permit, however long the history.
 6. Locks and semaphores work as mine do: no thread takes or frees a lock that another holds, or gets a permit that isn't there.
 7. Where a semaphore's permits are shown as held, its held and free permits add up to its starting number, plus one for each signal given while none was held.
 8. After stepping backward or forward, each thread is shown holding exactly what it held at that step.
@@ -23,7 +23,8 @@
 
 ## Other rules
 - A search always begins at the start, whatever has been stepped by hand. Stepping still works while it runs. If `s` asked for it, its verdict's schedule replaces those steps, even if the file was reloaded meanwhile.
-- Every schedule that it reports is a shortest one, and of several, the first in the order of the threads.
+- A search takes about as long whatever step is shown, and 100 steps either way take under 2 seconds, however long the history.
+- Every schedule that a search reports is a shortest one, and of several, the first in the order of the threads.
 - A deadlock decides the verdict, or else an error, or else a thread stuck for good, however many steps lead to each.
 - An error that a search met is named in an "Also" line below a deadlock, the limit or a cancel. If it met none, a thread stuck for good is named there, but never below a deadlock.
 - That line is always there if fewer steps reach its finding than the verdict's own number. With just as many steps, it depends on how far the search had got. It goes when its verdict does.

@@ -1,21 +1,36 @@
 // The steps that have been taken, and a place among them that can move backward and forward.
+import ./ledger { Ledger, ledger_after }
 import ./machine { State, run, runs_alike }
 import ./model { Instruction, Model, are_alike }
 
+// A ledger can hold 999 permits of each semaphore, so one for every step would take too much
+// memory. At this spacing they take less than the states, and a move enters few enough steps to be
+// instant.
+const steps_per_checkpoint = 4096
+
 // `at` steps of the schedule have been taken, and the rest can be replayed. Every state is kept, so
 // going back undoes nothing, and can't undo it wrongly. `set_aside` has the steps that followed the
-// schedule until a reload dropped them.
+// schedule until a reload dropped them. `ledger` is for the steps that have been taken.
 pub type History {
   pub readonly model: Model,
   pub readonly schedule: List<Size> = [],
   pub readonly states: List<State>,
   pub readonly at: Size = 0,
   pub readonly set_aside: List<Size> = [],
+  pub readonly ledger: Ledger,
+  checkpoints: List<Ledger>,
 }
   claim @at <= @schedule.size and @states.size == @schedule.size + 1
 
   // Each state is exactly the one that the steps before it lead to from the start.
   claim every steps in 0..@states.size { run(@model, @schedule[..steps]) == @states[steps] }
+
+  // So is each ledger, whichever way the user came to it.
+  claim identical(ledger_after(@model, @schedule[..@at]), some(@ledger))
+  claim @checkpoints.size == @schedule.size / steps_per_checkpoint + 1
+    and every index, saved in @checkpoints {
+      identical(ledger_after(@model, @schedule[..index * steps_per_checkpoint]), some(saved))
+    }
 
   // Steps stay aside only while the first of them can't be taken.
   claim if @set_aside.first() is some(thread) { run(@model, @schedule + [thread]) is none }
@@ -24,7 +39,8 @@ pub fn History.new(take model: Model) -> History {
   claim result.model == old model and result.schedule.is_empty()
 
   states: List<State> = [machine.start(model)]
-  History { model, states }
+  ledger = Ledger(model)
+  History { model, states, ledger, checkpoints: [ledger] }
 }
 
 pub fn History.state(self) -> read State { @states[@at] }
@@ -35,17 +51,6 @@ pub fn History.is_at_end(self) -> Bool { @at == @schedule.size }
 pub fn History.instruction(self, step: Size) -> read Instruction {
   thread = @schedule[step]
   @model.threads[thread].instructions[@states[step].positions[thread]]
-}
-
-// Returns the condvar's latest notify among the steps that have been taken, if that one was lost.
-pub fn History.lost_notify(self, condvar: Size) -> Size? {
-  for step in reverse 0..@at {
-    if @instruction(step).operation is :notify(named) | :notify_all(named) and named == condvar {
-      return if @states[step + 1].wakeups == @states[step].wakeups { step } else { none }
-    }
-  }
-
-  none
 }
 
 // Returns false, and changes nothing, if the thread isn't ready. The steps that lay ahead are kept
@@ -71,12 +76,15 @@ pub fn History.step(edit self, thread: Size) -> Bool {
   if @schedule.get(@at) != thread {
     @schedule.truncate(@at)
     @states.truncate(@at + 1)
+    @checkpoints.truncate(@at / steps_per_checkpoint + 1)
     @schedule.push(thread)
     @states.push(next)
     @set_aside.clear()
   }
 
+  @ledger = @ledger.with_step(@model, @at, thread, @states[@at], @states[@at + 1])
   @at += 1
+  if @at == @checkpoints.size * steps_per_checkpoint { @checkpoints.push(@ledger) }
   true
 }
 
@@ -86,17 +94,23 @@ pub fn History.move_by(edit self, steps: Int) {
   claim @set_aside == old @set_aside
   claim @at == max(0, min(old @at + steps, @schedule.size))
 
-  @at = (@at + steps).clamp(0, @schedule.size)
+  target = (@at + steps).clamp(0, @schedule.size)
+  index = target / steps_per_checkpoint
+  var ledger = @checkpoints[index]
+  for step in index * steps_per_checkpoint..target {
+    invariant identical(ledger_after(@model, @schedule[..step]), some(ledger))
+
+    ledger = ledger.with_step(@model, step, @schedule[step], @states[step], @states[step + 1])
+  }
+
+  (@at, @ledger) = (target, ledger)
 }
 
 // Replaces the steps with a schedule that a search found, and goes to its end.
 pub fn History.load(edit self, schedule: [Size]) {
   claim @model == old @model and @schedule[..@at] == schedule and @set_aside.is_empty()
 
-  @schedule.clear()
-  @set_aside.clear()
-  @states.truncate(1)
-  @at = 0
+  self = History(@model)
   for thread in schedule {
     if not @step(thread) { panic("a search only finds schedules that can be run") }
   }
@@ -124,7 +138,7 @@ pub fn History.replay_in(edit self, take model: Model) {
   }
 
   @set_aside = steps[@schedule.size..]
-  @at = min(place, @schedule.size)
+  @move_by(place - @at)
 }
 
 // It has the earlier history's steps and place, and stops short only at a step that can't be taken.

@@ -1,49 +1,31 @@
 // Puts one moment of a run into words: what each thread holds, and who is stuck on what.
 import ./history { History }
-import ./loans { Loans }
+import ./ledger { Ledger, lends_permits }
 import ./machine { Fault, Holder, State, Status }
 import ./model { Instruction, Model, max_value }
 import ./stuck { lock_holder_awaited_by }
 
-// `loans` has an item for each semaphore, which stays empty if its permits aren't shown as held.
+// One is made for each screen, so it has just the moment that's shown, and none of the steps.
 pub type Scene {
   pub readonly model: read Model,
   pub readonly state: read State,
-  history: read History,
-  loans: List<Loans>,
+  ledger: read Ledger,
 }
 
 pub fn Scene.new(history: History) -> Scene {
   claim result.model == history.model and result.state == history.state()
+  claim identical(result.ledger, history.ledger)
 
   // No permit is held twice or lost.
   claim every semaphore in 0..history.model.semaphores.size {
     if lends_permits(history.model, semaphore) {
-      result.loans[semaphore].total() + result.state.permits[semaphore]
-        == permit_count(history, semaphore, history.at)
+      result.ledger.loans[semaphore] is some(loans)
+        and loans.total() + result.state.permits[semaphore]
+          == permit_count(history, semaphore, history.at)
     }
   }
 
-  model = history.model
-  is_lent = List.filled_by(model.semaphores.size, semaphore => lends_permits(model, semaphore))
-  var loans = List.filled(model.semaphores.size, Loans())
-  for step, thread in history.schedule[..history.at] {
-    invariant loans.size == model.semaphores.size and every semaphore in 0..loans.size {
-      if is_lent[semaphore] {
-        loans[semaphore].total() + history.states[step].permits[semaphore]
-          == permit_count(history, semaphore, step)
-      }
-    }
-
-    prove machine.step(model, history.states[step], thread) == history.states[step + 1]
-    match history.instruction(step).operation {
-      :wait(semaphore) if is_lent[semaphore] => loans[semaphore].wait(thread)
-      :signal(semaphore) if is_lent[semaphore] => loans[semaphore].signal(thread)
-      else => {}
-    }
-  }
-
-  Scene { model: history.model, state: history.state(), history, loans }
+  Scene { model: history.model, state: history.state(), ledger: history.ledger }
 }
 
 // The semaphore's starting number, plus one for each signal given while all its permits were free.
@@ -57,12 +39,6 @@ spec fn permit_count(history: History, semaphore: Size, steps: Size) -> Int {
   if is_signal and was_none_held { before + 1 } else { before }
 }
 
-// A permit has no owner, but it reads as held if the threads that signal are those that wait. One
-// that a producer sends to a consumer doesn't.
-fn lends_permits(model: Model, semaphore: Size) -> Bool {
-  model.threads.all(thread => thread.has(:wait(semaphore)) or not thread.has(:signal(semaphore)))
-}
-
 pub fn Scene.status(self, thread: Size) -> Status { machine.status(@model, @state, thread) }
 
 pub fn Scene.name(self, thread: Size) -> Str { @model.threads[thread].name }
@@ -74,7 +50,7 @@ pub fn Scene.holdings(self, thread: Size) -> List<Text> {
   }
 
   for index, semaphore in @model.semaphores {
-    count = @loans[index].held_by(thread)
+    count = @ledger.permits_held(index, thread)
     if count > 0 {
       held.push(if count == 1 { semaphore.name } else { "{semaphore.name}×{count}" })
     }
@@ -112,7 +88,7 @@ pub fn Scene.trouble(self, thread: Size) -> Text? {
 
 fn Scene.lost_notify_note(self, thread: Size) -> Text? {
   :wake(condvar) = @next(thread).operation else return none
-  step = try @history.lost_notify(condvar)
+  step = try @ledger.lost_notifies[condvar]
   " The notify at step {step + 1} woke nobody."
 }
 
@@ -132,7 +108,7 @@ fn Scene.obstacle(self, thread: Size) -> Text {
       ", held by {@name(holder)}"
     }
     :wait(semaphore) => {
-      holders = @names_where(other => @loans[semaphore].held_by(other) > 0)
+      holders = @names_where(other => @ledger.permits_held(semaphore, other) > 0)
       if not holders.is_empty() { return ", held by {holders}" }
       senders = @names_where(other => @model.threads[other].has(:signal(semaphore)))
       if senders.is_empty() {

@@ -189,14 +189,14 @@ fn long_models() -> List<(Text, Text)> {
   [
     ("a lock", long_model("mutex m", 200, "lock m; j += 1; unlock m")),
     ("permits", after_opening("semaphore s = 999; counter n", hoarder, "wait s; j += 1; signal s")),
-    ("a sleeper", after_opening("mutex m; condvar c, d", sleeper, "notify d; j += 1; work")),
+    ("a sleeper", after_opening("condvar c, d", sleeper, "notify d; j += 1; work")),
   ]
 }
 
-// Its main thread waits until the other is ready.
+// Its main thread waits until the other is ready and has freed m, so there's only one way to go on.
 fn after_opening(declarations: Str, other: Str, body: Str) -> Text {
-  source = long_model("{declarations}; counter ready\n{other}", 150, body)
-  source.replace(`thread main {`, `thread main { await ready == 1;`)
+  source = long_model("{declarations}; mutex m; counter ready\n{other}", 150, body)
+  source.replace(`thread main {`, `thread main { await ready == 1; lock m;`)
 }
 
 // Nothing may be slow at the end of a long history. The answer to `a` shows that the keys before it

@@ -1,0 +1,61 @@
+// What the screen says of a moment that its state can't tell, since it depends on the way there.
+import ./loans { Loans }
+import ./machine { State, run }
+import ./model { Model }
+
+// `loans` has an item for each semaphore, which is none if its permits aren't shown as held.
+// `lost_notifies` has the step of each condvar's latest notify, if that one was lost.
+pub type Ledger { pub readonly loans: List<Loans?>, pub readonly lost_notifies: List<Size?> }
+
+pub fn Ledger.new(model: Model) -> Ledger {
+  loans: List<Loans?> = List.filled_by(model.semaphores.size, semaphore => {
+    if lends_permits(model, semaphore) { Loans() } else { none }
+  })
+
+  Ledger { loans, lost_notifies: List<Size?>.filled(model.condvars.size, none) }
+}
+
+// A permit has no owner, but it reads as held if the threads that signal are those that wait. One
+// that a producer sends to a consumer doesn't.
+pub fn lends_permits(model: Model, semaphore: Size) -> Bool {
+  model.threads.all(thread => thread.has(:wait(semaphore)) or not thread.has(:signal(semaphore)))
+}
+
+pub fn Ledger.permits_held(self, semaphore: Size, thread: Size) -> Size {
+  @loans[semaphore]?.held_by(thread) else 0
+}
+
+// Enters the step by which the thread went from one state to the other. The first step is 0.
+pub fn Ledger.with_step(
+  take self,
+  model: Model,
+  step: Size,
+  thread: Size,
+  before: State,
+  after: State,
+) -> Ledger {
+  match model.threads[thread].instructions[before.positions[thread]].operation {
+    :wait(semaphore) => if edit @loans[semaphore] is some(loans) { loans.wait(thread, step) }
+    :signal(semaphore) => if edit @loans[semaphore] is some(loans) { loans.signal(thread) }
+    :notify(condvar) | :notify_all(condvar) => @lost_notifies[condvar] = if after.wakeups
+        == before.wakeups {
+      step
+    } else {
+      none
+    }
+    else => {}
+  }
+
+  self
+}
+
+// Returns the ledger that comes of entering every step from the start, or none if one can't be
+// taken.
+pub spec fn ledger_after(model: Model, schedule: [Size]) -> Ledger? {
+  thread = schedule.last() else return Ledger(model)
+  earlier = schedule[..schedule.size - 1]
+  step = try Size.of(earlier.size)
+  before = try run(model, earlier)
+  after = try run(model, schedule)
+  (try ledger_after(model, earlier)).with_step(model, step, thread, before, after)
+}
