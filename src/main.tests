@@ -610,3 +610,23 @@ test "after any keys and edits, the steps and the bottom line are the plain vers
     expect driver.app.history.schedule == expected.steps and driver.app.history.at == expected.at
   }
 }
+
+test "r reads the file again while Not reloaded is shown" {
+  var driver = with_file(pair)
+  _ = driver.press("12")
+  first = driver.reload_as(pair + "\n}")
+  expect first.contains("Not reloaded") and first.contains("m.threads:4:1:")
+
+  second = driver.reload_as(with_note(pair + "\n}"))
+  expect second.contains("Not reloaded") and second.contains("m.threads:5:1:")
+  expect second.contains("↑ ↓ scroll  r reload  Esc close")
+
+  mended = driver.reload_as(with_note(pair))
+  expect not mended.contains("Not reloaded") and bottom_line(mended) == "Reloaded, at step 2 of 2."
+}
+
+test "the help and the menu of examples ignore r" {
+  var driver = with_file(pair)
+  before = driver.press(each("?", "e"))
+  expect driver.reload_as(each(handoff, "}")) == before and not before.contains("r reload")
+}
