@@ -630,3 +630,30 @@ test "the help and the menu of examples ignore r" {
   before = driver.press(each("?", "e"))
   expect driver.reload_as(each(handoff, "}")) == before and not before.contains("r reload")
 }
+
+// Returns whether the box is shown after the file is saved and r is pressed. If the file is none,
+// it's removed.
+fn Driver.is_refused(edit self, source: Str?) -> Bool {
+  if source is some(text) { give_file(text) } else { Fs.files.swap_remove("m.threads") }
+  @press("r").contains("Not reloaded")
+}
+
+// One report is long enough to scroll, and may come twice in a row.
+test "r in the box does just what Esc and then r do" (seed: u64) {
+  set_time_limit(120s)
+  too_long = "thread t \{ lock {"x".repeat(3000)} }"
+  sources: [Str?; _] = [pair, handoff, "}", too_long, too_long, none]
+  keys = ["", "1", "2", "s", "\x1b[B", "\x1b[F", "\x1b[6~", "e\r"]
+  var rng = random.new(seed), driver = with_file(pair), expected = with_file(pair), is_open = false
+  for _ in 0..12 {
+    typed = keys[rng.below(keys.size - if is_open { 1 } else { 0 })]
+    _ = driver.press(typed)
+    _ = expected.press(typed)
+    if is_open { _ = expected.press("\x1b") }
+
+    source = sources[rng.below(sources.size)]
+    is_open = expected.is_refused(source)
+    expect driver.is_refused(source) == is_open
+    expect driver.finish_search() == expected.finish_search()
+  }
+}
