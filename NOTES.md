@@ -56,4 +56,5 @@
 - That new search leaves the history and the chosen thread alone, unless it replaces a running one that `s` asked for, or `s` is pressed while it runs.
 - Opening an example drops the steps, the search and its verdict, and so does a reload while an example is shown.
 - A reload that fails changes nothing, and one that has waited 2 seconds for a pipe fails.
+- In the "Not reloaded" box, `r` closes it and reloads as usual. If that fails, the box shows the new report from its top, even if it's the same one. The help and the menu of examples ignore `r`.
 - The program exits with 1 if it can't use the model or the terminal, 2 for a wrong command line, and 130 after Ctrl-C.

@@ -34,7 +34,7 @@ Press `r` after an edit. It keeps the history, with the steps that lie ahead, th
 
 Steps that can't be taken now are set aside. Each later reload tries them again, in order, after the history's last step, so mending a typo brings them back. They then lie ahead, and your place doesn't move. They're forgotten only when you take a step that changes the history's steps, load a schedule by `s`, `l` or `a`, or open an example.
 
-If you hadn't searched, `r` starts no search. A reload that fails changes nothing. If an example is on the screen, `r` opens your file afresh.
+If you hadn't searched, `r` starts no search. A reload that fails changes nothing, and shows why under "Not reloaded", where `r` tries again. If an example is on the screen, `r` opens your file afresh.
 
 ## Writing a model
 

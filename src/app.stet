@@ -38,6 +38,7 @@ pub type App {
   pub readonly origin: Origin,
   pub readonly history: History,
   pub readonly moment: Int = 0,
+  pub readonly failed_reloads: Int = 0,
   pub readonly selected: Size = 0,
   pub readonly progress: Progress = :not_started,
   pub readonly max_states: Size? = none,
@@ -113,6 +114,11 @@ pub fn App.reload(edit self, name: Str, take model: Model) {
   @history.replay_in(model)
   @selected = min(@selected, @thread_count() - 1)
   @notice = reload_notice(@history, steps_before)
+}
+
+pub fn App.report_failed_reload(edit self, report: Str) {
+  @failed_reloads += 1
+  @dialog = :problem(report)
 }
 
 proof fn stays_true(before: Model, after: Model, progress: Progress) {

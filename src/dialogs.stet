@@ -9,21 +9,32 @@ import ./examples
 const help: Str = embed "help.txt"
 const width = ui.Length.fixed(78)
 
-pub fn show(edit app: App) {
+pub fn show(edit app: App, reload: fn(edit App)) {
   match copy app.dialog {
     :closed => {}
-    :help => text_dialog(edit app, "Help", help)
-    :problem(report) => text_dialog(edit app, "Not reloaded", report)
+    :help => ui.dialog("help", "Help", width: width, () => {
+      scrolling_text(edit app, help, "↑ ↓ scroll  Esc close")
+    })
+    :problem(report) => problem_dialog(edit app, report, reload)
     :examples(selected) => examples_dialog(edit app, selected)
   }
 }
 
-fn text_dialog(edit app: App, title: Str, text: Str) {
-  ui.dialog("text", title, width: width, () => {
-    ui.scroll("lines", height: :fit, () => ui.text(text.trim_end()))
-    ui.label("↑ ↓ scroll  Esc close", style: faint)
-    if is_closing() or ui.is_pressed(:enter) { app.dialog = :closed }
+// Each failure has its own dialog, so its report starts at the top, even if it's the same one.
+fn problem_dialog(edit app: App, report: Str, reload: fn(edit App)) {
+  ui.dialog("problem {app.failed_reloads}", "Not reloaded", width: width, () => {
+    scrolling_text(edit app, report, "↑ ↓ scroll  r reload  Esc close")
+    if ui.is_pressed(:char('r')) {
+      app.dialog = :closed
+      reload(edit app)
+    }
   })
+}
+
+fn scrolling_text(edit app: App, text: Str, keys: Str) {
+  ui.scroll("lines", height: :fit, () => ui.text(text.trim_end()))
+  ui.label(keys, style: faint)
+  if is_closing() or ui.is_pressed(:enter) { app.dialog = :closed }
 }
 
 fn examples_dialog(edit app: App, selected: Size) {

@@ -63,17 +63,15 @@ fn reload(edit app: App, file: cli.File?) {
   }
 
   reloaded = tasks.limit_waits(time_to_reload, () => read_model(path)) catch problem {
-    app.dialog = :problem(problem.message)
+    app.report_failed_reload(problem.message)
     return
   }
 
   app.reload(path.display(), reloaded)
 }
 
-// The view, and the one key that reads a file.
 fn show(edit app: App, file: cli.File?) {
-  if ui.is_pressed(:char('r')) { reload(edit app, file) }
-  view.show(edit app)
+  view.show(edit app, (edit current) => reload(edit current, file))
 }
 
 // Takes over the terminal, runs the view until it ends, and then puts the terminal back.

@@ -11,8 +11,9 @@ import ./scene { Scene }
 
 const replay_beat = 600ms
 
-// This runs again after every key or timer, so the state changes only inside a handler.
-pub fn show(edit app: App) {
+// This runs again after every key or timer, so the state changes only inside a handler. `reload`
+// reads the file again.
+pub fn show(edit app: App, reload: fn(edit App)) {
   // Any key clears a notice and pauses a replay. It then does its usual job, unless that's to play.
   ui.intercept_keys(event => {
     app.notice.clear()
@@ -22,11 +23,12 @@ pub fn show(edit app: App) {
   stepping_keys(edit app)
   history_keys(edit app)
   search_keys(edit app)
+  if ui.is_pressed(:char('r')) { reload(edit app) }
   if ui.is_pressed(:char('e')) { app.dialog = :examples(0) }
   if ui.is_pressed(:char('?')) { app.dialog = :help }
   if ui.is_pressed(:char('q')) { ui.quit() }
   ui.with_size((width, height) => screen(app, width, height))
-  dialogs.show(edit app)
+  dialogs.show(edit app, reload)
 }
 
 fn stepping_keys(edit app: App) {

@@ -31,7 +31,9 @@ fn Driver.press(edit self, keys: Str) -> Text {
 }
 
 fn Driver.frame(edit self) -> tui.Frame {
-  @session.render((edit provider) => with ui.View = edit provider { show(edit @app) })
+  @session.render((edit provider) => with ui.View = edit provider {
+    show(edit @app, (edit _app) => {})
+  })
 }
 
 fn many_threads(count: Size) -> Text {
