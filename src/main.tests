@@ -657,3 +657,29 @@ test "r in the box does just what Esc and then r do" (seed: u64) {
     expect driver.finish_search() == expected.finish_search()
   }
 }
+
+const may_differ = "Reloaded, at step 2 of 2. The model changed, so these steps may differ."
+
+test "r warns that steps which passed to other threads may differ" {
+  var driver = with_file(pair)
+  _ = driver.search()
+  logged = pair.replace("thread one", "thread logger \{ loop \{ work } }\nthread one")
+  expect bottom_line(driver.reload_as(logged)) == may_differ
+
+  screen = driver.finish_search()
+  expect screen.contains("1 logger work") and screen.contains("▶ 2 one lock a")
+  expect screen.contains("No deadlock, but a thread can be stuck for good after 2 steps.")
+  expect bottom_line(screen) == may_differ
+  expect bottom_line(driver.reload_as(logged.replace("logger", "clock")))
+    == "Reloaded, at step 2 of 2."
+
+  loaded = driver.press("l")
+  expect loaded.contains("1 one lock a") and loaded.contains("▶ 2 two lock b")
+}
+
+test "r warns when the file is put back after a new step, and no step comes back" {
+  var driver = pair_after_eight_steps()
+  _ = driver.reload_as(mistype_one(pair))
+  _ = driver.press("2")
+  expect bottom_line(driver.reload_as(pair)) == may_differ
+}
