@@ -525,6 +525,17 @@ fn random_versions(seed: u64) -> List<World> {
   versions
 }
 
+// Changes only names, labels, comments or layout, or nothing.
+fn reworded(source: Str, way: Int) -> Text {
+  match way {
+    0 => source.replace("t0", "first").replace("m0", "gate").replace("n1", "total")
+    1 => source.replace("work", "work hard")
+    2 => with_note(source)
+    3 => source.replace("; ", "\n  ")
+    else => source
+  }
+}
+
 // What a reload keeps, done plainly. `version` is the one that's open.
 type PlainHistory {
   versions: List<World>,
@@ -557,7 +568,7 @@ fn PlainHistory.load(edit self, schedule: [Size]) {
 
 // Returns the bottom line.
 fn PlainHistory.reload(edit self, version: Size) -> Text {
-  (all, before) = (@steps + @aside, @steps.size)
+  (all, before, is_changed) = (@steps + @aside, @steps.size, version != @version)
   @version = version
   now = @count_runnable(all)
   (@steps, @aside, @at) = (all[..now], all[now..], min(@at, now))
@@ -569,7 +580,8 @@ fn PlainHistory.reload(edit self, version: Size) -> Text {
     return "{place} Dropped {difference}, since step {now + 1} can't be taken now."
   }
 
-  if now == 0 { "Reloaded." } else { place }
+  if now == 0 { return "Reloaded." }
+  if is_changed { "{place} The model changed, so these steps may differ." } else { place }
 }
 
 test "after any keys and edits, the steps and the bottom line are the plain version's" (seed: u64) {
@@ -601,7 +613,7 @@ test "after any keys and edits, the steps and the bottom line are the plain vers
       }
       else => {
         version = rng.below(expected.versions.size)
-        screen = driver.reload_as(expected.versions[version].source())
+        screen = driver.reload_as(reworded(expected.versions[version].source(), rng.below(5)))
         expect bottom_line(screen) == expected.reload(version)
         _ = driver.finish_search()
       }
