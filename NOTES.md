@@ -1,7 +1,7 @@
 # Notes
 
 ## Open questions
-- What should `r` keep after an edit that changes what the model does? The ticket asks for the steps and the verdict, but the steps may no longer run, and the old verdict could break rules 1 to 3 and 10. For now, it keeps the steps that still run and searches again, as "Other rules" says.
+None.
 
 ## Rules that must always hold
 1. A deadlock that I'm shown is real: its schedule runs from the start, and ends with some thread unfinished and none able to move.
@@ -50,6 +50,7 @@
 - A mistake's report quotes at most 70 columns of its line, around the mistake.
 - A reload takes the steps again by their threads' numbers, even if they now run other instructions. The first that can't be taken is set aside, with all that follow it. If the step that was shown is gone, the last that's left is shown.
 - If the history shrank, the bottom line adds how many steps it just lost, as in "Reloaded, at step 0 of 0. Dropped 3 steps, since step 1 can't be taken now." If it grew, it adds how many came back, as in "Reloaded, at step 1 of 8. Brought back 7 steps." It never counts those that stay aside.
+- If the history has steps and did neither, it adds "The model changed, so these steps may differ." after just the edits that wouldn't keep a verdict. So reordering declarations can give that warning, and writing `n += 1` as `n = n + 1` doesn't.
 - Loading a schedule forgets the steps that were set aside, even if it's the one that was already shown. A step that's refused or repeated doesn't, and nor does a search that loads nothing.
 - If a reload leaves no thread with the chosen one's number, the last thread is chosen.
 - A reload keeps the verdict, or the running search, if only names, `work` labels, comments or layout changed. Any edit to the instructions, the starting values or the number of things declared starts a new search in its place, even after a cancel.

@@ -30,7 +30,7 @@ It's best in a terminal of 80 by 24 or more.
 Press `r` after an edit. It keeps the history, with the steps that lie ahead, the step that's shown and the chosen thread. Each step belongs to the thread with the same number, so you can rename a thread. The screen uses the new names and line numbers, and the bottom line says where you are.
 
 - **If only names, comments or layout changed,** the verdict and its "Also" line stay too, and a search that's running goes on.
-- **If the model itself changed,** the steps are kept up to the first that can't be taken now. The old verdict may no longer be true, so a new search starts by itself. It leaves you where you are, and `l` and `a` load what it finds. If you were still waiting for a search that you started with `s`, that starts over, and loads its schedule as usual.
+- **If the model itself changed,** the steps are kept up to the first that can't be taken now. They may now do something else, and the bottom line warns of that, unless it has steps to report as dropped or brought back. The old verdict may no longer be true, so a new search starts by itself. It leaves you where you are, and `l` and `a` load what it finds. If you were still waiting for a search that you started with `s`, that starts over, and loads its schedule as usual.
 
 Steps that can't be taken now are set aside. Each later reload tries them again, in order, after the history's last step, so mending a typo brings them back. They then lie ahead, and your place doesn't move. They're forgotten only when you take a step that changes the history's steps, load a schedule by `s`, `l` or `a`, or open an example.
 

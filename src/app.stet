@@ -97,7 +97,8 @@ pub fn App.reload(edit self, name: Str, take model: Model) {
     return
   }
 
-  if @history.model.runs_like(model) {
+  is_alike = @history.model.runs_like(model)
+  if is_alike {
     proof stays_true(@history.model, model, @progress)
   } else {
     @begin_moment()
@@ -113,7 +114,7 @@ pub fn App.reload(edit self, name: Str, take model: Model) {
   steps_before = @history.schedule.size
   @history.replay_in(model)
   @selected = min(@selected, @thread_count() - 1)
-  @notice = reload_notice(@history, steps_before)
+  @notice = reload_notice(@history, steps_before, is_alike)
 }
 
 pub fn App.report_failed_reload(edit self, report: Str) {
@@ -130,7 +131,7 @@ proof fn stays_true(before: Model, after: Model, progress: Progress) {
   }
 }
 
-fn reload_notice(history: History, steps_before: Size) -> Text {
+fn reload_notice(history: History, steps_before: Size, is_alike: Bool) -> Text {
   steps = history.schedule.size
   place = "Reloaded, at step {history.at} of {steps}."
   difference = (steps - steps_before).abs().with_noun("step", "steps")
@@ -139,7 +140,8 @@ fn reload_notice(history: History, steps_before: Size) -> Text {
     return "{place} Dropped {difference}, since step {steps + 1} can't be taken now."
   }
 
-  if steps == 0 { "Reloaded." } else { place }
+  if steps == 0 { return "Reloaded." }
+  if is_alike { place } else { "{place} The model changed, so these steps may differ." }
 }
 
 pub fn App.thread_count(self) -> Size { @history.model.threads.size }

@@ -272,7 +272,8 @@ test "the search that a reload starts leaves my steps, my place and my thread al
   _ = driver.reload_as(slower_handoff())
   screen = driver.finish_search()
   expect screen.contains("Deadlock in 8 steps")
-    and bottom_line(screen) == "Reloaded, at step 2 of 3."
+    and bottom_line(screen)
+      == "Reloaded, at step 2 of 3. The model changed, so these steps may differ."
   expect driver.app.history.schedule == [1, 1, 1] and driver.app.selected == 0
   expect driver.press("l").contains("step 8 of 8")
 }
