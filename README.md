@@ -138,7 +138,7 @@ Permits are shown as held only where every thread that signals the semaphore als
 
 ## What's proved
 
-These hold for every model. They're about its instructions once it has been read, and say nothing about a run that crashes or runs out of memory. A step that's an error, such as unlocking a lock that the thread doesn't hold, is never taken, so they say nothing about what would come after one. That each key asks for the right thing, and that the result is drawn, is only tested.
+These hold for every model. They're about its instructions once it has been read, and say nothing about a run that crashes or runs out of memory. A step that's an error, such as unlocking a lock that the thread doesn't hold, is never taken, so they say nothing about what would come after one. That each key but `s` asks for the right thing, and that the result is drawn, is only tested.
 
 **Models and steps**
 - No model, whatever it was read from, names a lock, semaphore, condvar or counter that it doesn't have, or jumps out of a thread. Working out a step never crashes in any state that can be reached, so the claims below leave out no schedule.
@@ -167,16 +167,19 @@ These hold for every model. They're about its instructions once it has been read
 - It stops at its limit only when it has that many states, and never keeps more. If it's given time and isn't canceled, it ends.
 - A canceled search is inconclusive, though it may have an "Also" line, and it never goes on from where it stopped. "No deadlock in under N steps" is true, after a cancel or the limit.
 - The verdict, and what's kept for its "Also" line, are always true of the model that's open, even if they were found before a reload.
-- A search either loads its verdict's schedule as soon as it ends, or leaves the history and the chosen thread alone. It's only tested that `s` asks for the first, and a reload for the second.
+- `s` starts a search, or takes over the one that's running. That search loads its verdict's schedule as soon as it ends, whatever steps and reloads came between. Any other search leaves the history and the chosen thread alone.
 
 **Reading the file again**
 - If the model that's read is the same, apart from its names, line numbers and the text in its columns, then every step, your place and the verdict or the running search are kept. It's only tested that a file with new names, comments or layout is read as such a model.
-- After any edit, the steps are kept up to the first that the new model can't take. They're kept by their threads' numbers, so they may now run other instructions, and needn't be the verdict's schedule.
+- After any edit, the steps and then those that were set aside are taken in order, up to the first that the new model can't take, and the rest are set aside. They're kept by their threads' numbers, so they may now run other instructions, and needn't be the verdict's schedule.
+- After any series of edits, going back to the same model restores exactly the steps that it had.
+- A step forgets those that were set aside exactly if it changes the history's steps. Loading a schedule forgets them, and moving through the history doesn't. It's only tested that the other keys leave them alone.
 - Your place and the chosen thread stay, if they're still there, and there's a search or a verdict exactly if there was one.
 - The model that's open afterward is the one that was read. If an example was on the screen, no step or verdict is kept.
 
 **The history and the screen**
 - At every point in the history, the locks, permits, counters and threads' positions are exactly what the steps up to there lead to. A step and then a step back leave them as they were.
+- At every point in the history, however it was reached, who holds each permit and which notifies were lost are just what comes of going through the steps up to there from the start. That each step's effect on them follows the conventions above is only tested.
 - The verdict's line opens with "Inconclusive" after a cancel, the limit or an error, and with "Deadlock" and the schedule's length, or "at the start", after a deadlock. It says "Free of deadlock" for that verdict, and for no other. For a stuck thread it opens with "No deadlock, but", and ends with the schedule's length.
 - The explanation is headed "Deadlock" only at a deadlock, and "Stuck for good" only in another state that has a thread stuck for good.
 - Where a semaphore's permits are shown as held, the number counted as held and the number that are free add up to its starting number, plus one for each signal given while none was held. That's so at every point in the history.
@@ -195,8 +198,10 @@ These hold for every model. They're about its instructions once it has been read
 - That Shared shows the sleepers and wakeups that were counted, and which notify is said to have woken nobody.
 - The words that describe an error, and that the explanation names the stuck threads that were found.
 - The words of the "Also" line, that it's drawn, and that `a` and `l` load their schedules.
-- That the keys start, continue and cancel a search, that it gets the limit that was asked for, and that the verdict's text is drawn where it can be read.
+- That a search goes on by itself, that Esc cancels it, that it gets the limit that was asked for, and that the verdict's text is drawn where it can be read.
 - That a search which reached an answer is never reported as canceled or at its limit, and the number of states that's shown.
-- Which semaphores' permits are shown as held, who holds each one, and that the columns show all that were counted, or end in "…". Random models are stepped backward and forward, and compared with a plain list of holders.
-- That after a reload the screen has only the new file's names and line numbers, what the bottom line says, and that a reload that fails changes nothing. Random models are renamed and reloaded, and compared with the same keys on a file that always had those names.
+- Which semaphores' permits are shown as held, who holds each one, and that the columns show all that were counted, or end in "…". Random models are stepped backward and forward, and compared with a plain list of holders, and so are histories of over 10,000 steps.
+- That after a reload the screen has only the new file's names and line numbers, what the bottom line says, and that a reload that fails changes nothing. Random models are renamed and reloaded, and compared with the same keys on a file that always had those names. Random keys and edits are compared with a plain list of steps.
+- That `r` under "Not reloaded" does just what Esc and then `r` do.
+- That a long history doesn't slow stepping or searching. The built program is timed with up to 1,400,001 steps.
 - Everything else on the screen: the other keys, the columns, the list of steps and the explanations.

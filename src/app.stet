@@ -52,6 +52,24 @@ pub type App {
   // A search that's running may still have the names and lines from before a reload.
   claim if @progress is :running(current, _) { are_alike(current.model, @history.model) }
 
+  // Whatever is done while a search that was asked for runs, it stays one that was asked for, and
+  // when it ends with a schedule, that's the one on the screen. An example drops the search.
+  claim every pub method {
+    if old @progress is :running(_, :load_schedule) {
+      match @progress {
+        :running(_, sequel) => sequel is :load_schedule
+        :ended(Outcome { verdict: :deadlock(found) | :fault(found) | :stuck(found), .. }) =>
+          @history.schedule[..@history.at] == found
+        :ended(_) | :not_started => true
+      }
+    }
+  }
+
+  // No other search will replace the user's steps.
+  claim every pub method except [start_search] {
+    if @progress is :running(_, :load_schedule) { old @progress is :running(_, :load_schedule) }
+  }
+
 pub fn App.new(
   name: Str,
   take model: Model,
@@ -193,6 +211,8 @@ pub fn App.play_next(edit self) {
 
 // A search that's already running goes on, and loads its schedule even if a reload started it.
 pub fn App.start_search(edit self) {
+  claim @progress is :running(_, :load_schedule)
+
   if edit @progress is :running(_, sequel) {
     sequel = :load_schedule
   } else {
@@ -213,13 +233,6 @@ pub fn App.continue_search(edit self) {
   claim if old @progress is :running(before, _) {
     @progress is :ended(_)
       or (@progress is :running(after, _) and after.work_left() < before.work_left())
-  }
-
-  // When a search that was asked for ends with a schedule, that's the one on the screen.
-  claim if old @progress is :running(_, :load_schedule)
-      and @progress
-        is :ended(Outcome { verdict: :deadlock(found) | :fault(found) | :stuck(found), .. }) {
-    @history.schedule[..@history.at] == found
   }
 
   // One that a reload started loses no step, and doesn't move the user.

@@ -59,7 +59,7 @@ pub fn History.step(edit self, thread: Size) -> Bool {
   require thread < @model.threads.size
   claim @model == old @model
   claim result == (machine.step(@model, (old self).state(), thread) is not none)
-  claim if not result { self == old self }
+  claim if not result { identical(self, old self) }
   claim if @schedule == old @schedule {
     @set_aside == old @set_aside
   } else {
@@ -127,6 +127,16 @@ pub fn History.replay_in(edit self, take model: Model) {
   self = History(model)
   for taken, thread in steps {
     invariant @model == old model and @at == taken and @schedule == steps[..taken]
+    invariant if are_alike(old @model, @model) { taken <= old @schedule.size }
+
+    prove if taken < old @schedule.size {
+      steps[..taken + 1] == (old @schedule)[..taken + 1]
+        and run(old @model, steps[..taken + 1]) == (old @states)[taken + 1]
+    }
+
+    prove if taken == old @schedule.size {
+      steps[..taken + 1] == old @schedule + [(old @set_aside)[0]]
+    }
 
     prove if are_alike(old @model, @model) {
       run(@model, steps[..taken + 1]) == run(old @model, steps[..taken + 1])
@@ -163,7 +173,28 @@ pub fn undoing_edits_restores_steps(take history: History, edits: [Model]) -> Bo
   claim result
 
   (original, steps) = (copy history.model, copy history.schedule)
-  for edited in edits { history.replay_in(edited) }
+  spec before = history
+  for edited in edits {
+    invariant history.schedule + history.set_aside == before.schedule + before.set_aside
+
+    history.replay_in(edited)
+  }
+
   history.replay_in(original)
+  proof stops_no_sooner(before, history)
+  proof stops_no_sooner(history, before)
   history.schedule == steps
+}
+
+// With the same model and the same steps to try, one history gets as far as another.
+proof fn stops_no_sooner(one: History, other: History) {
+  require one.model == other.model
+  require one.schedule + one.set_aside == other.schedule + other.set_aside
+  claim one.schedule.size >= other.schedule.size
+
+  kept = one.schedule.size
+  if kept < other.schedule.size {
+    prove one.schedule + [one.set_aside[0]] == other.schedule[..kept + 1]
+    prove run(other.model, other.schedule[..kept + 1]) == other.states[kept + 1]
+  }
 }

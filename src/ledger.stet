@@ -1,6 +1,6 @@
 // What the screen says of a moment that its state can't tell, since it depends on the way there.
 import ./loans { Loans }
-import ./machine { State, run }
+import ./machine { State, run, upcoming }
 import ./model { Model }
 
 // `loans` has an item for each semaphore, which is none if its permits aren't shown as held.
@@ -34,6 +34,18 @@ pub fn Ledger.with_step(
   before: State,
   after: State,
 ) -> Ledger {
+  // A wait lends one permit, a signal gives one back if any is held, and nothing else moves any.
+  claim result.loans.size == old @loans.size and every semaphore, earlier in old @loans {
+    if earlier is some(loans) {
+      result.loans[semaphore] is some(later)
+        and later.total() == match upcoming(model, before, thread)?.operation {
+          some(:wait(named)) if named == semaphore => loans.total() + 1
+          some(:signal(named)) if named == semaphore => max(loans.total() - 1, 0)
+          else => loans.total()
+        }
+    }
+  }
+
   match model.threads[thread].instructions[before.positions[thread]].operation {
     :wait(semaphore) => if edit @loans[semaphore] is some(loans) { loans.wait(thread, step) }
     :signal(semaphore) => if edit @loans[semaphore] is some(loans) { loans.signal(thread) }
@@ -57,5 +69,18 @@ pub spec fn ledger_after(model: Model, schedule: [Size]) -> Ledger? {
   step = try Size.of(earlier.size)
   before = try run(model, earlier)
   after = try run(model, schedule)
-  (try ledger_after(model, earlier)).with_step(model, step, thread, before, after)
+  entered(try ledger_after(model, earlier), model, step, thread, before, after)
+}
+
+// To a proof, this is none if the call would panic, so a ledger that's there was made by good
+// steps.
+fn entered(
+  ledger: Ledger,
+  model: Model,
+  step: Size,
+  thread: Size,
+  before: State,
+  after: State,
+) -> Ledger? {
+  ledger.with_step(model, step, thread, before, after)
 }

@@ -1,7 +1,7 @@
 // Puts one moment of a run into words: what each thread holds, and who is stuck on what.
 import ./history { History }
-import ./ledger { Ledger, lends_permits }
-import ./machine { Fault, Holder, State, Status }
+import ./ledger { Ledger, ledger_after, lends_permits }
+import ./machine { Fault, Holder, State, Status, run }
 import ./model { Instruction, Model, max_value }
 import ./stuck { lock_holder_awaited_by }
 
@@ -17,15 +17,42 @@ pub fn Scene.new(history: History) -> Scene {
   claim identical(result.ledger, history.ledger)
 
   // No permit is held twice or lost.
-  claim every semaphore in 0..history.model.semaphores.size {
+  claim permits_add_up(history, history.at, result.ledger)
+
+  proof steps_keep_permits(history, history.at)
+  Scene { model: history.model, state: history.state(), ledger: history.ledger }
+}
+
+spec fn permits_add_up(history: History, steps: Size, ledger: Ledger) -> Bool {
+  require steps <= history.schedule.size
+
+  ledger.loans.size == history.model.semaphores.size and every semaphore, shown in ledger.loans {
     if lends_permits(history.model, semaphore) {
-      result.ledger.loans[semaphore] is some(loans)
-        and loans.total() + result.state.permits[semaphore]
-          == permit_count(history, semaphore, history.at)
+      shown is some(loans)
+        and history.states[steps].permits.get(semaphore) is some(free)
+        and loans.total() + free == permit_count(history, semaphore, steps)
     }
   }
+}
 
-  Scene { model: history.model, state: history.state(), ledger: history.ledger }
+proof fn steps_keep_permits(history: History, steps: Size) {
+  require steps <= history.schedule.size
+  claim if ledger_after(history.model, history.schedule[..steps]) is some(ledger) {
+    permits_add_up(history, steps, ledger)
+  }
+
+  decreases steps
+
+  if steps > 0 {
+    last = steps - 1
+    steps_keep_permits(history, last)
+    (model, thread) = (history.model, history.schedule[last])
+    (before, after) = (history.states[last], history.states[steps])
+    prove history.schedule[..steps][..last] == history.schedule[..last]
+    prove run(model, history.schedule[..last]) == before
+    prove run(model, history.schedule[..steps]) == after
+    prove machine.step(model, before, thread) == after
+  }
 }
 
 // The semaphore's starting number, plus one for each signal given while all its permits were free.

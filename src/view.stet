@@ -14,6 +14,8 @@ const replay_beat = 600ms
 // This runs again after every key or timer, so the state changes only inside a handler. `reload`
 // reads the file again.
 pub fn show(edit app: App, reload: fn(edit App)) {
+  claim search_keys called
+
   // Any key clears a notice and pauses a replay. It then does its usual job, unless that's to play.
   ui.intercept_keys(event => {
     app.notice.clear()
@@ -54,6 +56,11 @@ fn history_keys(edit app: App) {
 }
 
 fn search_keys(edit app: App) {
+  claim ui.is_pressed(key: :char('s')) called
+  claim after ui.is_pressed(key) returned true {
+    if key == :char('s') { App.start_search called }
+  }
+
   if ui.is_pressed(:char('s')) { app.start_search() }
   if ui.is_pressed(:escape) { app.cancel_search() }
   if ui.is_pressed(:char('l')) and not app.load_finding() {
