@@ -134,10 +134,6 @@ pub fn History.replay_in(edit self, take model: Model) {
         and run(old @model, steps[..taken + 1]) == (old @states)[taken + 1]
     }
 
-    prove if taken == old @schedule.size {
-      steps[..taken + 1] == old @schedule + [(old @set_aside)[0]]
-    }
-
     prove if are_alike(old @model, @model) {
       run(@model, steps[..taken + 1]) == run(old @model, steps[..taken + 1])
     } by {
@@ -194,7 +190,6 @@ proof fn stops_no_sooner(one: History, other: History) {
 
   kept = one.schedule.size
   if kept < other.schedule.size {
-    prove one.schedule + [one.set_aside[0]] == other.schedule[..kept + 1]
     prove run(other.model, other.schedule[..kept + 1]) == other.states[kept + 1]
   }
 }

@@ -44,14 +44,8 @@ proof fn steps_keep_permits(history: History, steps: Size) {
   decreases steps
 
   if steps > 0 {
-    last = steps - 1
-    steps_keep_permits(history, last)
-    (model, thread) = (history.model, history.schedule[last])
-    (before, after) = (history.states[last], history.states[steps])
-    prove history.schedule[..steps][..last] == history.schedule[..last]
-    prove run(model, history.schedule[..last]) == before
-    prove run(model, history.schedule[..steps]) == after
-    prove machine.step(model, before, thread) == after
+    steps_keep_permits(history, steps - 1)
+    prove run(history.model, history.schedule[..steps]) == history.states[steps]
   }
 }
 
