@@ -179,7 +179,7 @@ These hold for every model. They're about its instructions once it has been read
 
 **The history and the screen**
 - At every point in the history, the locks, permits, counters and threads' positions are exactly what the steps up to there lead to. A step and then a step back leave them as they were.
-- At every point in the history, however it was reached, who holds each permit and which notifies were lost are just what comes of going through the steps up to there from the start. That each step's effect on them follows the conventions above is only tested.
+- At every point in the history, however it was reached, who holds each permit and which notify was the latest are just what comes of going through the steps up to there from the start. Whose permit a signal gives back is only tested.
 - The verdict's line opens with "Inconclusive" after a cancel, the limit or an error, and with "Deadlock" and the schedule's length, or "at the start", after a deadlock. It says "Free of deadlock" for that verdict, and for no other. For a stuck thread it opens with "No deadlock, but", and ends with the schedule's length.
 - The explanation is headed "Deadlock" only at a deadlock, and "Stuck for good" only in another state that has a thread stuck for good.
 - Where a semaphore's permits are shown as held, the number counted as held and the number that are free add up to its starting number, plus one for each signal given while none was held. That's so at every point in the history.

@@ -3,14 +3,14 @@ import ./ledger { Ledger, ledger_after }
 import ./machine { State, run, runs_alike }
 import ./model { Instruction, Model, are_alike }
 
-// A ledger can hold 999 permits of each semaphore, so one for every step would take too much
-// memory. At this spacing they take less than the states, and a move enters few enough steps to be
-// instant.
+// A ledger can hold 999 permits of each semaphore, which is too much to keep for every step. At
+// this spacing, the copies take less memory than the states, and a move is still instant.
 const steps_per_checkpoint = 4096
 
 // `at` steps of the schedule have been taken, and the rest can be replayed. Every state is kept, so
 // going back undoes nothing, and can't undo it wrongly. `set_aside` has the steps that followed the
-// schedule until a reload dropped them. `ledger` is for the steps that have been taken.
+// schedule until a reload dropped them. `ledger` is for the steps that have been taken, and a move
+// makes it again from the last checkpoint, which is a copy from earlier on.
 pub type History {
   pub readonly model: Model,
   pub readonly schedule: List<Size> = [],
@@ -53,6 +53,12 @@ pub fn History.instruction(self, step: Size) -> read Instruction {
   @model.threads[thread].instructions[@states[step].positions[thread]]
 }
 
+// Returns the condvar's latest notify among the steps that have been taken, if that one was lost.
+pub fn History.lost_notify(self, condvar: Size) -> Size? {
+  step = try @ledger.latest_notifies[condvar]
+  if @states[step + 1].wakeups == @states[step].wakeups { step } else { none }
+}
+
 // Returns false, and changes nothing, if the thread isn't ready. The steps that lay ahead are kept
 // if this is the first of them, and are otherwise dropped, along with any that were set aside.
 pub fn History.step(edit self, thread: Size) -> Bool {
@@ -82,7 +88,7 @@ pub fn History.step(edit self, thread: Size) -> Bool {
     @set_aside.clear()
   }
 
-  @ledger = @ledger.with_step(@model, @at, thread, @states[@at], @states[@at + 1])
+  @ledger = @ledger.with_step(@model, @at, thread, @states[@at])
   @at += 1
   if @at == @checkpoints.size * steps_per_checkpoint { @checkpoints.push(@ledger) }
   true
@@ -100,7 +106,7 @@ pub fn History.move_by(edit self, steps: Int) {
   for step in index * steps_per_checkpoint..target {
     invariant identical(ledger_after(@model, @schedule[..step]), some(ledger))
 
-    ledger = ledger.with_step(@model, step, @schedule[step], @states[step], @states[step + 1])
+    ledger = ledger.with_step(@model, step, @schedule[step], @states[step])
   }
 
   (@at, @ledger) = (target, ledger)
@@ -117,8 +123,7 @@ pub fn History.load(edit self, schedule: [Size]) {
 }
 
 // Takes the same threads' steps in another model, and then those that were set aside, up to the
-// first that can't be taken. It sets the rest aside, and goes back to the same place if that's
-// left.
+// first that can't be taken. It sets the rest aside, and keeps the place if that's left.
 pub fn History.replay_in(edit self, take model: Model) {
   claim @model == old model and @keeps_what_runs(old self)
   claim if are_alike(old @model, @model) { @schedule == old @schedule }

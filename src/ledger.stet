@@ -4,15 +4,15 @@ import ./machine { State, run, upcoming }
 import ./model { Model }
 
 // `loans` has an item for each semaphore, which is none if its permits aren't shown as held.
-// `lost_notifies` has the step of each condvar's latest notify, if that one was lost.
-pub type Ledger { pub readonly loans: List<Loans?>, pub readonly lost_notifies: List<Size?> }
+// `latest_notifies` has the step at which each condvar was last notified.
+pub type Ledger { pub readonly loans: List<Loans?>, pub readonly latest_notifies: List<Size?> }
 
 pub fn Ledger.new(model: Model) -> Ledger {
   loans: List<Loans?> = List.filled_by(model.semaphores.size, semaphore => {
     if lends_permits(model, semaphore) { Loans() } else { none }
   })
 
-  Ledger { loans, lost_notifies: List<Size?>.filled(model.condvars.size, none) }
+  Ledger { loans, latest_notifies: List<Size?>.filled(model.condvars.size, none) }
 }
 
 // A permit has no owner, but it reads as held if the threads that signal are those that wait. One
@@ -25,14 +25,13 @@ pub fn Ledger.permits_held(self, semaphore: Size, thread: Size) -> Size {
   @loans[semaphore]?.held_by(thread) else 0
 }
 
-// Enters the step by which the thread went from one state to the other. The first step is 0.
+// Enters a step that the thread took from the state `before`. The first step is 0.
 pub fn Ledger.with_step(
   take self,
   model: Model,
   step: Size,
   thread: Size,
   before: State,
-  after: State,
 ) -> Ledger {
   // A wait lends one permit, a signal gives one back if any is held, and nothing else moves any.
   claim result.loans.size == old @loans.size and every semaphore, earlier in old @loans {
@@ -49,38 +48,23 @@ pub fn Ledger.with_step(
   match model.threads[thread].instructions[before.positions[thread]].operation {
     :wait(semaphore) => if edit @loans[semaphore] is some(loans) { loans.wait(thread, step) }
     :signal(semaphore) => if edit @loans[semaphore] is some(loans) { loans.signal(thread) }
-    :notify(condvar) | :notify_all(condvar) => @lost_notifies[condvar] = if after.wakeups
-        == before.wakeups {
-      step
-    } else {
-      none
-    }
+    :notify(condvar) | :notify_all(condvar) => @latest_notifies[condvar] = step
     else => {}
   }
 
   self
 }
 
-// Returns the ledger that comes of entering every step from the start, or none if one can't be
-// taken.
+// Enters every step from the start.
 pub spec fn ledger_after(model: Model, schedule: [Size]) -> Ledger? {
   thread = schedule.last() else return Ledger(model)
   earlier = schedule[..schedule.size - 1]
   step = try Size.of(earlier.size)
   before = try run(model, earlier)
-  after = try run(model, schedule)
-  entered(try ledger_after(model, earlier), model, step, thread, before, after)
+  entered(try ledger_after(model, earlier), model, step, thread, before)
 }
 
-// To a proof, this is none if the call would panic, so a ledger that's there was made by good
-// steps.
-fn entered(
-  ledger: Ledger,
-  model: Model,
-  step: Size,
-  thread: Size,
-  before: State,
-  after: State,
-) -> Ledger? {
-  ledger.with_step(model, step, thread, before, after)
+// To a proof, this is none if the call would panic. So where it isn't, `with_step`'s claim holds.
+fn entered(ledger: Ledger, model: Model, step: Size, thread: Size, before: State) -> Ledger? {
+  ledger.with_step(model, step, thread, before)
 }

@@ -5,22 +5,22 @@ import ./machine { Fault, Holder, State, Status, run }
 import ./model { Instruction, Model, max_value }
 import ./stuck { lock_holder_awaited_by }
 
-// One is made for each screen, so it has just the moment that's shown, and none of the steps.
+// One is made for each screen, so nothing here may go through the history's steps.
 pub type Scene {
   pub readonly model: read Model,
   pub readonly state: read State,
-  ledger: read Ledger,
+  history: read History,
 }
 
 pub fn Scene.new(history: History) -> Scene {
   claim result.model == history.model and result.state == history.state()
-  claim identical(result.ledger, history.ledger)
+  claim identical(result.history, history)
 
   // No permit is held twice or lost.
-  claim permits_add_up(history, history.at, result.ledger)
+  claim permits_add_up(history, history.at, result.history.ledger)
 
   proof steps_keep_permits(history, history.at)
-  Scene { model: history.model, state: history.state(), ledger: history.ledger }
+  Scene { model: history.model, state: history.state(), history }
 }
 
 spec fn permits_add_up(history: History, steps: Size, ledger: Ledger) -> Bool {
@@ -71,7 +71,7 @@ pub fn Scene.holdings(self, thread: Size) -> List<Text> {
   }
 
   for index, semaphore in @model.semaphores {
-    count = @ledger.permits_held(index, thread)
+    count = @history.ledger.permits_held(index, thread)
     if count > 0 {
       held.push(if count == 1 { semaphore.name } else { "{semaphore.name}×{count}" })
     }
@@ -109,7 +109,7 @@ pub fn Scene.trouble(self, thread: Size) -> Text? {
 
 fn Scene.lost_notify_note(self, thread: Size) -> Text? {
   :wake(condvar) = @next(thread).operation else return none
-  step = try @ledger.lost_notifies[condvar]
+  step = try @history.lost_notify(condvar)
   " The notify at step {step + 1} woke nobody."
 }
 
@@ -129,7 +129,7 @@ fn Scene.obstacle(self, thread: Size) -> Text {
       ", held by {@name(holder)}"
     }
     :wait(semaphore) => {
-      holders = @names_where(other => @ledger.permits_held(semaphore, other) > 0)
+      holders = @names_where(other => @history.ledger.permits_held(semaphore, other) > 0)
       if not holders.is_empty() { return ", held by {holders}" }
       senders = @names_where(other => @model.threads[other].has(:signal(semaphore)))
       if senders.is_empty() {

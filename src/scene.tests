@@ -239,7 +239,7 @@ fn expect_as_from_the_start(history: History) {
     expect scene.permits_shown(thread, 0) == holders.count(holder => holder == thread)
   }
 
-  expect history.ledger.lost_notifies[0] == lost
+  expect history.lost_notify(0) == lost
 }
 
 // It often stops at or beside a power of two, where anything that's kept in blocks would slip.
