@@ -17,7 +17,7 @@ import ./view
 type StateLimit = Int where 1 <= it <= 4_000_000_000
 
 // Steps a model of threads by hand, or searches it for the shortest route to deadlock.
-data Options {
+pub data Options {
   file: cli.File?,
   example: Text?,      // open a built-in model, such as philosophers or transfers
   limit: StateLimit?,  // stop a search at N states. By default it's up to 2,000,000
@@ -41,7 +41,7 @@ fn read_model(path: Path) -> Model {
   }
 }
 
-fn open(options: Options) -> App {
+pub fn open(options: Options) -> App {
   if options.file is some(file) {
     return App(file.path().display(), read_model(file.path()), options.limit)
   }
@@ -70,7 +70,7 @@ fn reload(edit app: App, file: cli.File?) {
   app.reload(path.display(), reloaded)
 }
 
-fn show(edit app: App, file: cli.File?) {
+pub fn show(edit app: App, file: cli.File?) {
   view.show(edit app, (edit current) => reload(edit current, file))
 }
 

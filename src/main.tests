@@ -3,6 +3,7 @@ import random
 import sockets { FakeSignals }
 import system { FakeDisk, FakeEnv, FakeLog, FakeStdin, FakeStdout }
 import unix { FakeStderr, FakeTerminal }
+import ./driver { Driver, down, end, enter, escape, home, left, page_down, right, widest }
 import ./plain { World }
 import ./random_models
 
@@ -92,34 +93,26 @@ test "a wrong command line is refused" {
 }
 
 test "a reload drops the verdict on the old model, and a failed one changes nothing" {
-  run_as_written()
-  var app = App("m.threads", parser.parse(`thread old_one { work }`), max_states: 50)
-  app.start_search()
-  app.continue_search()
-  give_file(`thread new_one { lock a }`)
-  file = cli.read<Options>("deadlock").file
+  var driver = Driver(`thread old_one { work }`, limit: 50)
+  _ = driver.search()
 
-  reload(edit app, file)
-  expect app.dialog is :problem(report) and report.starts_with("m.threads:1:23:")
-  expect app.history.model.threads[0].name == "old_one" and app.progress is :ended(_)
+  _ = driver.reload_as(`thread new_one { lock a }`)
+  expect driver.app.dialog is :problem(report) and report.starts_with("m.threads:1:23:")
+  expect driver.app.history.model.threads[0].name == "old_one" and driver.app.progress is :ended(_)
 
-  give_file(`mutex a; thread new_one { lock a }`)
-  reload(edit app, file)
-  expect app.history.model.threads[0].name == "new_one" and app.progress is :running(_, _)
-  expect app.max_states == 50
+  _ = driver.reload_as(`mutex a; thread new_one { lock a }`)
+  expect driver.app.history.model.threads[0].name == "new_one"
+  expect driver.app.progress is :running(_, _) and driver.app.max_states == 50
 }
 
 test "a reload of another model drops the line below a verdict" {
-  run_as_written()
   source = `mutex m; thread bad { unlock m }; thread t { work; work; work }`
-  var app = App("m.threads", parser.parse(source), max_states: 3)
-  app.start_search()
-  app.continue_search()
-  expect app.progress.side_finding() is not none
+  var driver = Driver(source, limit: 3)
+  _ = driver.search()
+  expect driver.app.progress.side_finding() is not none
 
-  give_file(source.replace("unlock", "lock"))
-  reload(edit app, cli.read<Options>("deadlock").file)
-  expect app.progress is :running(_, _) and not app.load_side_finding()
+  _ = driver.reload_as(source.replace("unlock", "lock"))
+  expect driver.app.progress is :running(_, _) and not driver.app.load_side_finding()
 }
 
 test "r says so if there's no file" {
@@ -127,33 +120,6 @@ test "r says so if there's no file" {
   Stdin.after(1s, "r")
   Stdin.after(2s, "q")
   expect main() == 0 and Stdout.out.contains("no file to reload")
-}
-
-// Runs main's view on a file, with no terminal, so that a test can edit the file between keys.
-type Driver { app: App, file: cli.File?, session: ui.Session }
-
-fn with_file(source: Str, arguments: List<Text> = ["m.threads"]) -> Driver {
-  run_as_written()
-  Env.arguments = arguments
-  Fs.files[arguments[0]] = copy source.bytes
-  options = cli.read<Options>("deadlock")
-  Driver { app: open(options), file: options.file, session: ui.Session.new((160, 30)) }
-}
-
-// Returns the text on the screen after these keys are typed.
-fn Driver.press(edit self, keys: Str) -> Text {
-  @session.send_keys(keys, uses_alt: false)
-  @session.render((edit provider) => with ui.View = edit provider { show(edit @app, @file) }).text()
-}
-
-fn Driver.wait(edit self, time: Duration) -> Text {
-  @session.advance(time)
-  @press("")
-}
-
-fn Driver.reload_as(edit self, source: Str) -> Text {
-  give_file(source)
-  @press("r")
 }
 
 fn bottom_line(screen: Str) -> Str { screen.trim_end().cut_last('\n').1 else screen }
@@ -167,33 +133,33 @@ const handoff = """
   """
 
 test "r keeps the steps, with those that lie ahead, and the chosen thread" {
-  var driver = with_file(handoff)
+  var driver = Driver(handoff, widest)
   screen = driver.press("122br")
   expect bottom_line(screen) == "Reloaded, at step 2 of 3."
   expect screen.contains("│holds m") and screen.contains("Not searched yet")
 
-  next = driver.press("\r")
+  next = driver.press(enter)
   expect next.contains("step 3 of 3") and next.contains("n=1")
 }
 
 test "the chosen thread stays chosen, or else the last one is" {
-  var driver = with_file(handoff + `; thread third { work }`)
-  expect bottom_line(driver.press("1\x1b[Dr")) == "Reloaded, at step 1 of 1."
+  var driver = Driver(handoff + `; thread third { work }`, widest)
+  expect bottom_line(driver.press("1{left}r")) == "Reloaded, at step 1 of 1."
   expect driver.app.selected == 2
 
   _ = driver.reload_as(handoff)
-  expect driver.press("\r").contains("2 sender lock m")
+  expect driver.press(enter).contains("2 sender lock m")
 }
 
 test "r names a place only if there were steps" {
-  var driver = with_file(handoff)
+  var driver = Driver(handoff, widest)
   expect bottom_line(driver.press("r")) == "Reloaded."
   expect bottom_line(driver.press("1br")) == "Reloaded, at step 0 of 1."
 }
 
 test "r drops the steps from the first whose thread is gone, finished, waiting or in error" {
   first = `mutex m; thread t { lock m; work; work }; `
-  var driver = with_file(first + `thread u { work }`)
+  var driver = Driver(first + `thread u { work }`, widest)
   (keys, place) = each(("1121", 2), ("1121bbb", 1))
   _ = driver.press(keys)
   second = each("", `thread u {}`, `thread u { lock m }`, `thread u { unlock m }`)
@@ -202,41 +168,30 @@ test "r drops the steps from the first whose thread is gone, finished, waiting o
 }
 
 test "r says so if no step is left" {
-  var driver = with_file(`thread t { work }`)
+  var driver = Driver(`thread t { work }`, widest)
   _ = driver.press("1")
   expect bottom_line(driver.reload_as(`thread t {}`))
     == "Reloaded, at step 0 of 0. Dropped 1 step, since step 1 can't be taken now."
 }
 
 test "the steps that are kept do what the new file says" {
-  var driver = with_file(handoff)
+  var driver = Driver(handoff, widest)
   _ = driver.press("22")
   screen = driver.reload_as(handoff.replace("n = 1", "n = 7"))
   expect screen.contains("2 sender n = 7") and screen.contains("n=7")
 }
 
 test "r pauses a replay" {
-  var driver = with_file(handoff)
+  var driver = Driver(handoff, widest)
   _ = driver.press("122p")
   expect driver.wait(600ms).contains("step 1 of 3")
   expect bottom_line(driver.press("r")) == "Reloaded, at step 1 of 3."
   expect not driver.wait(600ms).contains("step 2 of 3")
 }
 
-// Returns the text on the screen once the search that's running, if any, has ended.
-fn Driver.finish_search(edit self) -> Text {
-  while @app.progress is :running(_, _) { _ = @wait(1ms) }
-  @press("")
-}
-
-fn Driver.search(edit self) -> Text {
-  _ = @press("s")
-  @finish_search()
-}
-
 test "r starts afresh from an example, even one with the file's name" {
-  var driver = with_file(handoff, [each("m.threads", "transfers")])
-  _ = driver.press("e\x1b[B\x1b[B\r")
+  var driver = Driver(handoff, widest, name: each("m.threads", "transfers"))
+  _ = driver.press("e" + down + down + enter)
   expect driver.search().contains("Deadlock in 2 steps") and driver.app.name == "transfers"
 
   screen = driver.press("r")
@@ -248,7 +203,7 @@ test "r starts afresh from an example, even one with the file's name" {
 const seven_steps = "Deadlock in 7 steps, and no shorter schedule has one."
 
 test "an edit that mends the model gets a new verdict, and never shows the old one" {
-  var driver = with_file(handoff)
+  var driver = Driver(handoff, widest)
   expect driver.search().contains(seven_steps)
 
   mended = handoff.replace(
@@ -265,9 +220,9 @@ test "an edit that mends the model gets a new verdict, and never shows the old o
 fn slower_handoff() -> Text { handoff.replace("n = 1", "work; n = 1") }
 
 test "the search that a reload starts leaves my steps, my place and my thread alone" {
-  var driver = with_file(handoff)
+  var driver = Driver(handoff, widest)
   _ = driver.search()
-  _ = driver.press("\x1b[H222b\x1b[D")
+  _ = driver.press(home + "222b" + left)
   _ = driver.reload_as(handoff.replace("n = 1", "n = 2"))
   _ = driver.reload_as(slower_handoff())
   screen = driver.finish_search()
@@ -279,37 +234,37 @@ test "the search that a reload starts leaves my steps, my place and my thread al
 }
 
 test "a search that s asked for loads its schedule, whether r came before or after" {
-  var driver = with_file(handoff)
+  var driver = Driver(handoff, widest)
   _ = driver.search()
-  give_file(slower_handoff())
+  driver.save(slower_handoff())
   _ = driver.press(each("sr", "rs"))
   screen = driver.finish_search()
   expect screen.contains("Deadlock in 8 steps") and screen.contains("step 8 of 8")
 }
 
 test "Esc cancels the search that a reload starts" {
-  var driver = with_file(handoff)
+  var driver = Driver(handoff, widest)
   _ = driver.search()
   _ = driver.reload_as(slower_handoff())
-  expect driver.press("\x1b").contains("Inconclusive: canceled")
+  expect driver.press(escape).contains("Inconclusive: canceled")
 }
 
 test "the search that a reload starts has the same limit" {
-  var driver = with_file(handoff, ["m.threads", "--limit", "5"])
+  var driver = Driver(handoff, widest, limit: 5)
   _ = driver.search()
   _ = driver.reload_as(slower_handoff())
   expect driver.finish_search().contains("stopped at the limit of 5 states")
 }
 
 test "an edit starts no search if there hadn't been one" {
-  var driver = with_file(handoff)
+  var driver = Driver(handoff, widest)
   expect driver.reload_as(slower_handoff()).contains("Not searched yet")
 }
 
 fn with_note(source: Str) -> Text { "# a note\n" + source }
 
 test "a note keeps the verdict, and moves the line numbers" {
-  var driver = with_file(handoff)
+  var driver = Driver(handoff, widest)
   _ = driver.search()
   screen = driver.reload_as(with_note(handoff))
   expect screen.contains("step 7 of 7") and screen.contains(seven_steps)
@@ -319,7 +274,7 @@ test "a note keeps the verdict, and moves the line numbers" {
 }
 
 test "a thread that's renamed keeps its steps" {
-  var driver = with_file(handoff)
+  var driver = Driver(handoff, widest)
   _ = driver.search()
   _ = driver.press("bbb")
   screen = driver.reload_as(handoff.replace("sender", "boss"))
@@ -336,7 +291,7 @@ test "r keeps the Also line, and a and l still load their schedules" {
     thread one \{ lock a; lock b; unlock b; unlock a }
     thread two \{ lock b; if trylock a \{ unlock a; unlock a } else \{ work; work; lock a } }
     """
-  var driver = with_file(source)
+  var driver = Driver(source, widest)
   _ = driver.search()
   screen = driver.reload_as(with_note(source))
   expect screen.contains("Deadlock in 5 steps, and no shorter schedule has one.")
@@ -347,7 +302,7 @@ test "r keeps the Also line, and a and l still load their schedules" {
 }
 
 test "r keeps a verdict at the limit, and a step that was taken after it" {
-  var driver = with_file(handoff, ["m.threads", "--limit", "5"])
+  var driver = Driver(handoff, widest, limit: 5)
   _ = driver.search()
   _ = driver.press("2")
   screen = driver.reload_as(with_note(handoff))
@@ -358,12 +313,12 @@ test "r keeps a verdict at the limit, and a step that was taken after it" {
 }
 
 test "a reload that fails loses nothing" {
-  var driver = with_file(handoff)
+  var driver = Driver(handoff, widest)
   _ = driver.search()
   before = driver.press("bb")
   report = driver.reload_as(handoff + "\n}")
   expect report.contains("Not reloaded") and report.contains("m.threads:6:1:")
-  expect driver.press("\x1b") == before
+  expect driver.press(escape) == before
 
   screen = driver.reload_as(handoff)
   expect screen.contains("step 5 of 7") and screen.contains(seven_steps)
@@ -371,17 +326,17 @@ test "a reload that fails loses nothing" {
 
 test "a note doesn't restart a search that's running or canceled, but a new thread does" {
   source = List.filled_by(30, at => "thread t{at} \{ work }\n").join("")
-  var driver = with_file(source)
+  var driver = Driver(source, widest)
   _ = driver.press("s")
   _ = driver.wait(1ms)
-  banner = driver.press(each("", "\x1b")).lines().filter(line => line.contains(" states")).join("")
+  banner = driver.press(each("", escape)).lines().filter(line => line.contains(" states")).join("")
   expect banner.contains("Searching") or banner.contains("canceled")
   expect driver.reload_as(with_note(source)).contains(banner)
   expect driver.reload_as(source + `thread last {}`).contains("Searching: 1 state,")
 }
 
 test "a search that's running when a note is added gives its verdict in the new file's words" {
-  var driver = with_file(handoff)
+  var driver = Driver(handoff, widest)
   _ = driver.press("s")
   expect driver.reload_as(with_note(handoff.replace("sender", "boss"))).contains("Searching")
   screen = driver.finish_search()
@@ -389,9 +344,9 @@ test "a search that's running when a note is added gives its verdict in the new 
 }
 
 test "r leaves the explanation scrolled as it was" {
-  var driver = with_file(List.filled_by(40, at => "thread t{at} \{ await 0 == 1 }\n").join(""))
+  var driver = Driver(List.filled_by(40, at => "thread t{at} \{ await 0 == 1 }\n").join(""), widest)
   expect driver.press("").contains("(line 1)")
-  expect not driver.press("\x1b[6~").contains("(line 1)")
+  expect not driver.press(page_down).contains("(line 1)")
   expect not driver.press("r").contains("(line 1)")
 }
 
@@ -404,8 +359,8 @@ fn random_source(seed: u64) -> Text {
 }
 
 fn after_random_work(source: Str, seed: u64) -> Driver {
-  var rng = random.new(seed), driver = with_file(source, ["m.threads", "--limit", "200"])
-  keys = ["1", "1", "2", "2", "3", "b", "a", "s", "\x1b", "\x1b[C"]
+  var rng = random.new(seed), driver = Driver(source, widest, limit: 200)
+  keys = ["1", "1", "2", "2", "3", "b", "a", "s", escape, right]
   for _ in 0..15 {
     _ = driver.press(keys[rng.below(keys.size)])
     if rng.below(3) == 0 { _ = driver.finish_search() }
@@ -444,16 +399,20 @@ fn pair_with_comment(ending: Str) -> Text {
 }
 
 test "a comment that would hide a thread is refused, at the start and by r" {
+  run_as_written()
   source = pair_with_comment(each("\r", "\u{2028}", "\u{85}", "\x0c"))
   report = "m.threads:3:18: only a line feed can end a comment"
-  var driver = with_file(pair)
+  var driver = Driver(pair, widest)
   screen = driver.reload_as(source)
   expect screen.contains("Not reloaded") and screen.contains(report)
+
+  give_file(source)
   expect main() == 1 and Stderr.bytes.starts_with(report)
 }
 
 test "a comment's line can end in CR LF, or in CR CR LF" {
-  var driver = with_file((pair_with_comment("\n") + "\n").replace("\n", each("\r\n", "\r\r\n")))
+  var driver =
+    Driver((pair_with_comment("\n") + "\n").replace("\n", each("\r\n", "\r\r\n")), widest)
   screen = driver.search()
   expect screen.contains(two_steps) and screen.contains("two waits for a, held by one (line 4).")
 }
@@ -462,7 +421,7 @@ fn mistype_one(source: Str) -> Text { source.replace("lock a; lock b", "lock a; 
 fn mistype_two(source: Str) -> Text { source.replace("lock b; lock a", "lock b; lock b") }
 
 fn pair_after_eight_steps() -> Driver {
-  var driver = with_file(pair)
+  var driver = Driver(pair, widest)
   _ = driver.press("11112222")
   driver
 }
@@ -474,7 +433,7 @@ test "mending a typo brings back the steps that it dropped" {
   expect bottom_line(driver.press("bfr")) == "Reloaded, at step 1 of 1."
   expect bottom_line(driver.reload_as(pair)) == "Reloaded, at step 1 of 8. Brought back 7 steps."
 
-  screen = driver.press("\x1b[F")
+  screen = driver.press(end)
   expect screen.contains("step 8 of 8") and screen.contains("Every thread has finished.")
 }
 
@@ -490,7 +449,7 @@ test "the steps that two typos dropped come back in order, as each is mended" {
 }
 
 test "a step comes back even if none was left" {
-  var driver = with_file(`thread t { work }`)
+  var driver = Driver(`thread t { work }`, widest)
   _ = driver.press("1")
   _ = driver.reload_as(`thread t {}`)
   expect bottom_line(driver.press("r")) == "Reloaded."
@@ -501,16 +460,16 @@ test "a step comes back even if none was left" {
 test "keys that change no step don't forget those that were dropped" {
   var driver = pair_after_eight_steps()
   _ = driver.reload_as(mistype_one(pair))
-  _ = driver.press(each("b1", "1", "9", "l", "a", "s\x1b", "e\x1b", "?\x1b", "pf"))
+  _ = driver.press(each("b1", "1", "9", "l", "a", "s{escape}", "e{escape}", "?{escape}", "pf"))
   _ = driver.reload_as("}")
-  _ = driver.press("\x1b")
+  _ = driver.press(escape)
   expect bottom_line(driver.reload_as(pair)) == "Reloaded, at step 1 of 8. Brought back 7 steps."
 }
 
 test "a new step, a search's schedule or an example forgets the steps that were dropped" {
   var driver = pair_after_eight_steps()
   _ = driver.reload_as(mistype_one(pair))
-  (keys, steps) = each(("2", 2), ("b2", 1), ("s", 2), ("e\r", 0))
+  (keys, steps) = each(("2", 2), ("b2", 1), ("s", 2), ("e{enter}", 0))
   _ = driver.press(keys)
   _ = driver.finish_search()
   expect not driver.reload_as(pair).contains("Brought back")
@@ -588,7 +547,7 @@ fn PlainHistory.reload(edit self, version: Size) -> Text {
 test "after any keys and edits, the steps and the bottom line are the plain version's" (seed: u64) {
   set_time_limit(120s)
   var rng = random.new(seed), expected = PlainHistory { versions: random_versions(seed) }
-  var driver = with_file(expected.versions[0].source(), ["m.threads", "--limit", "100"])
+  var driver = Driver(expected.versions[0].source(), widest, limit: 100)
   for _ in 0..60 {
     match rng.below(20) {
       0..=8 => {
@@ -625,7 +584,7 @@ test "after any keys and edits, the steps and the bottom line are the plain vers
 }
 
 test "r reads the file again while Not reloaded is shown" {
-  var driver = with_file(pair)
+  var driver = Driver(pair, widest)
   _ = driver.press("12")
   first = driver.reload_as(pair + "\n}")
   expect first.contains("Not reloaded") and first.contains("m.threads:4:1:")
@@ -639,16 +598,9 @@ test "r reads the file again while Not reloaded is shown" {
 }
 
 test "the help and the menu of examples ignore r" {
-  var driver = with_file(pair)
+  var driver = Driver(pair, widest)
   before = driver.press(each("?", "e"))
   expect driver.reload_as(each(handoff, "}")) == before and not before.contains("r reload")
-}
-
-// Returns whether the box is shown after the file is saved and r is pressed. If the file is none,
-// it's removed.
-fn Driver.is_refused(edit self, source: Str?) -> Bool {
-  if source is some(text) { give_file(text) } else { Fs.files.swap_remove("m.threads") }
-  @press("r").contains("Not reloaded")
 }
 
 // One report is long enough to scroll, and may come twice in a row.
@@ -656,17 +608,20 @@ test "r in the box does just what Esc and then r do" (seed: u64) {
   set_time_limit(120s)
   too_long = "thread t \{ lock {"x".repeat(3000)} }"
   sources: [Str?; _] = [pair, handoff, "}", too_long, too_long, none]
-  keys = ["", "1", "2", "s", "\x1b[B", "\x1b[F", "\x1b[6~", "e\r"]
-  var rng = random.new(seed), driver = with_file(pair), expected = with_file(pair), is_open = false
+  keys = ["", "1", "2", "s", down, end, page_down, "e{enter}"]
+  var rng = random.new(seed)
+  var driver = Driver(pair, widest)
+  var expected = Driver(pair, widest)
+  var is_open = false
   for _ in 0..12 {
     typed = keys[rng.below(keys.size - if is_open { 1 } else { 0 })]
     _ = driver.press(typed)
     _ = expected.press(typed)
-    if is_open { _ = expected.press("\x1b") }
+    if is_open { _ = expected.press(escape) }
 
     source = sources[rng.below(sources.size)]
-    is_open = expected.is_refused(source)
-    expect driver.is_refused(source) == is_open
+    is_open = expected.reload_as(source).contains("Not reloaded")
+    expect driver.reload_as(source).contains("Not reloaded") == is_open
     expect driver.finish_search() == expected.finish_search()
   }
 }
@@ -674,7 +629,7 @@ test "r in the box does just what Esc and then r do" (seed: u64) {
 const may_differ = "Reloaded, at step 2 of 2. The model changed, so these steps may differ."
 
 test "r warns that steps which passed to other threads may differ" {
-  var driver = with_file(pair)
+  var driver = Driver(pair, widest)
   _ = driver.search()
   logged = pair.replace("thread one", "thread logger \{ loop \{ work } }\nthread one")
   expect bottom_line(driver.reload_as(logged)) == may_differ

@@ -1,47 +1,17 @@
-// A Session runs the view with no terminal.
 import random
 import unicode
+import ./driver { Driver, down, end, enter, escape, home, left, page_down, right, up, wide, widest }
 import ./examples
 import ./parser { parse }
 import ./random_models
-
-const up = "\x1b[A"
-const down = "\x1b[B"
-const home = "\x1b[H"
-const end = "\x1b[F"
-const page_down = "\x1b[6~"
-const escape = "\x1b"
-const left = "\x1b[D"
-const right = "\x1b[C"
-
-type Driver { app: App, session: ui.Session }
-
-fn with_source(source: Str, size: (Int, Int) = (80, 24)) -> Driver {
-  Driver { app: App("model", parse(source)), session: ui.Session.new(size) }
-}
-
-fn with_example(name: Str, size: (Int, Int) = (80, 24)) -> Driver {
-  with_source((examples.named(name) else panic("it's built in")).source, size)
-}
-
-// Returns the text on the screen after these keys are typed.
-fn Driver.press(edit self, keys: Str) -> Text {
-  @session.send_keys(keys, uses_alt: false)
-  @frame().text()
-}
-
-fn Driver.frame(edit self) -> tui.Frame {
-  @session.render((edit provider) => with ui.View = edit provider {
-    show(edit @app, (edit _app) => {})
-  })
-}
+import ./sample_models { example, lines }
 
 fn many_threads(count: Size) -> Text {
   List.filled_by(count, at => "thread t{at + 1} \{ work }\n").join("")
 }
 
 test "each column shows the next instruction, what's held and what's awaited" {
-  var driver = with_example("transfers", (60, 24))
+  var driver = Driver(example("transfers"), (60, 24))
   screen = driver.press("112")
   expect screen.contains("▶ if in_checking >= 30") and screen.contains("│■ lock savings")
   expect screen.contains("holds checking, savings") and screen.contains("│holds nothing")
@@ -50,7 +20,7 @@ test "each column shows the next instruction, what's held and what's awaited" {
 }
 
 test "a step that can't be taken says why, until the next key" {
-  var driver = with_source(`mutex a; thread t { lock a }; thread u { unlock a }`)
+  var driver = Driver(`mutex a; thread t { lock a }; thread u { unlock a }`)
   expect driver.press("11").contains("t has finished.")
   expect driver.press("2").contains("u would unlock a, which it doesn't hold (line 1).")
   expect driver.press("3").contains("There's no thread 3.")
@@ -58,9 +28,9 @@ test "a step that can't be taken says why, until the next key" {
 }
 
 test "the arrows reach threads that have no digit and don't fit" {
-  var driver = with_source(many_threads(12))
+  var driver = Driver(many_threads(12))
   expect driver.press("").contains("threads 1-5 of 12")
-  screen = driver.press(left + "\r")
+  screen = driver.press(left + enter)
   expect screen.contains("threads 8-12 of 12") and screen.contains("✓ end")
   _ = driver.press(right + " ")
   expect driver.app.history.schedule == [11, 0]
@@ -68,18 +38,18 @@ test "the arrows reach threads that have no digit and don't fit" {
 
 test "long code scrolls, and a long instruction wraps" {
   code = "work;".repeat(50) + "await n == 1 or n == 2 or n == 345;" + "work;".repeat(50)
-  var driver = with_source("counter n; thread t \{ {code} }", (24, 24))
+  var driver = Driver("counter n; thread t \{ {code} }", (24, 24))
   screen = driver.press("1".repeat(50))
   expect screen.contains("■ await n == 1 or n == 2\n  or n == 345\n")
 }
 
 test "it draws at any size" (width: u8, height: u8) {
-  var driver = with_example("philosophers-fixed", (width, height % 40))
+  var driver = Driver(example("philosophers-fixed"), (width, height % 40))
   _ = driver.press("1122")
 }
 
 test "the history lists the steps, with the way that each test went" {
-  var driver = with_source(`counter n; thread t { while n == 0 { n = 1 } }`)
+  var driver = Driver(`counter n; thread t { while n == 0 { n = 1 } }`)
   screen = driver.press("111" + up)
   for entry in ["  0 start", "  1 t ✓ while n == 0", "▶ 2 t n = 1", "  3 t ✗ while n == 0"] {
     expect screen.contains(entry)
@@ -91,12 +61,12 @@ test "the history lists the steps, with the way that each test went" {
 }
 
 test "a long history scrolls" {
-  var driver = with_source(`thread t { loop { work } }`)
+  var driver = Driver(`thread t { loop { work } }`)
   expect driver.press("1".repeat(120) + "b".repeat(50)).contains("▶  70 t work")
 }
 
 test "a deadlock that's reached by hand is explained" {
-  var driver = with_example("transfers", (100, 24))
+  var driver = Driver(example("transfers"), (100, 24))
   expect not driver.press("1").contains("Deadlock")
   screen = driver.press("2")
   expect screen.contains("Deadlock: no thread can move")
@@ -106,21 +76,20 @@ test "a deadlock that's reached by hand is explained" {
 }
 
 test "threads that have all finished aren't deadlocked" {
-  var driver = with_source(many_threads(2))
+  var driver = Driver(many_threads(2))
   expect driver.press("1").contains("No thread is waiting.")
   screen = driver.press("2")
   expect screen.contains("Every thread has finished.") and not screen.contains("Deadlock")
 }
 
 test "a long explanation scrolls" {
-  var driver = with_source(many_threads(12).replace("work", "await 0 == 1"))
+  var driver = Driver(many_threads(12).replace("work", "await 0 == 1"))
   expect not driver.press("").contains("t12 waits")
   expect driver.press(page_down.repeat(3)).contains("t12 waits")
 }
 
 test "the explanation goes back to its top after a step" {
-  var driver =
-    with_source(`thread u { work }` + "\n" + many_threads(12).replace("work", "await 0 == 1"))
+  var driver = Driver(`thread u { work }` + "\n" + many_threads(12).replace("work", "await 0 == 1"))
   _ = driver.press("")
   expect not driver.press(page_down).contains("t1 waits")
   expect driver.press("1").contains("t1 waits")
@@ -129,9 +98,9 @@ test "the explanation goes back to its top after a step" {
 // The title and the history say that there are steps ahead, and so are left out.
 fn columns_of(screen: Str) -> Text { screen.cut_text("─ History").0.lines()[1..].join("\n") }
 
-test "stepping back restores every column and shared value" (example: u8, threads: List<u8>) {
+test "stepping back restores every column and shared value" (which: u8, threads: List<u8>) {
   set_time_limit(120s)
-  var driver = with_example(examples.all[example % examples.all.size].name)
+  var driver = Driver(examples.all[which % examples.all.size].source)
   var earlier: List<Text> = [columns_of(driver.press(""))]
   for thread in threads {
     screen = driver.press("{1 + thread % driver.app.thread_count()}")
@@ -143,20 +112,8 @@ test "stepping back restores every column and shared value" (example: u8, thread
   for expected in reverse earlier { expect columns_of(driver.press(up)) == expected }
 }
 
-// Lets time pass, and returns the screen.
-fn Driver.wait(edit self, time: Duration) -> Text {
-  @session.advance(time)
-  @press("")
-}
-
-fn Driver.search(edit self) -> Text {
-  var screen = @press("s")
-  while @app.progress is :running(_, _) { screen = @wait(1ms) }
-  screen
-}
-
 test "a search loads the deadlock that it finds, and explains it" {
-  var driver = with_example("philosophers")
+  var driver = Driver(example("philosophers"))
   _ = driver.press("1111")
   screen = driver.search()
   expect driver.app.history.schedule == [0, 1, 2, 3, 4] and screen.contains("step 5 of 5")
@@ -166,7 +123,7 @@ test "a search loads the deadlock that it finds, and explains it" {
 }
 
 test "l brings back the search's schedule after other steps" {
-  var driver = with_example("transfers")
+  var driver = Driver(example("transfers"))
   expect driver.press("l").contains("No search has found a schedule to load.")
   found = driver.search()
   expect driver.press(home + "222") != found
@@ -174,14 +131,14 @@ test "l brings back the search's schedule after other steps" {
 }
 
 test "a model is called free of deadlock, and the user's steps are kept" {
-  var driver = with_source(many_threads(3))
+  var driver = Driver(many_threads(3))
   _ = driver.press("2")
   expect driver.search().contains("Free of deadlock: every reachable state was covered, 8 in all.")
   expect driver.app.history.schedule == [1]
 }
 
 test "a search shows its progress, and is inconclusive if it's canceled" {
-  var driver = with_source(many_threads(30))
+  var driver = Driver(many_threads(30))
   _ = driver.press("s")
   expect driver.wait(1ms).contains("Searching")
   _ = driver.press(escape)
@@ -190,22 +147,21 @@ test "a search shows its progress, and is inconclusive if it's canceled" {
 }
 
 test "Esc doesn't disturb a search that has ended" {
-  var driver = with_example("back-off")
+  var driver = Driver(example("back-off"))
   ended = driver.search()
   _ = driver.press(escape)
   expect driver.wait(1s) == ended
 }
 
 test "a search that hits its limit is inconclusive" {
-  var driver = with_source(many_threads(3))
-  driver.app = App("model", driver.app.history.model, max_states: 7)
+  var driver = Driver(many_threads(3), limit: 7)
   screen = driver.search()
   expect screen.contains("Inconclusive: stopped at the limit of 7 states.")
   expect not screen.contains("Free of")
 }
 
 test "a search that meets an error loads it, and is inconclusive" {
-  var driver = with_source(`mutex a; thread t { work; unlock a }`)
+  var driver = Driver(`mutex a; thread t { work; unlock a }`)
   screen = driver.search()
   expect screen.contains("Inconclusive: the model has an error") and screen.contains("step 1 of 1")
   expect screen.contains("t would unlock a, which it doesn't hold")
@@ -213,8 +169,7 @@ test "a search that meets an error loads it, and is inconclusive" {
 
 test "the verdict shown is the plain version's, or inconclusive" (seed: u64, limit: u8) {
   world = random_models.searchable(seed)
-  var driver = with_source(world.source(), (120, 30))
-  driver.app = App("model", driver.app.history.model, max_states: Int(limit) + 1)
+  var driver = Driver(world.source(), wide, limit: Int(limit) + 1)
   screen = driver.search()
   answer = world.answer()
   :ended(outcome) = driver.app.progress else panic("the search has ended")
@@ -244,7 +199,7 @@ test "the verdict shown is the plain version's, or inconclusive" (seed: u64, lim
 }
 
 test "a canceled search is inconclusive, whatever it would have found" (seed: u64) {
-  var driver = with_source(random_models.searchable(seed).source())
+  var driver = Driver(random_models.searchable(seed).source())
   _ = driver.press("s")
   driver.session.send_event(:key(:escape, :plain))
   _ = driver.frame()
@@ -254,22 +209,22 @@ test "a canceled search is inconclusive, whatever it would have found" (seed: u6
 }
 
 test "steps can be taken during a search, and what it finds replaces them" {
-  var driver = with_example("transfers")
+  var driver = Driver(example("transfers"))
   screen = driver.press("s222")
   expect screen.contains("Searching") and screen.contains("step 3 of 3")
   expect driver.search().contains("Deadlock in 2 steps") and driver.app.history.schedule == [0, 1]
 }
 
 test "opening an example ends a search of the last model" {
-  var driver = with_source(many_threads(30))
+  var driver = Driver(many_threads(30))
   _ = driver.press("se")
-  _ = driver.press("\r")
+  _ = driver.press(enter)
   screen = driver.wait(1s)
   expect screen.contains("1 plato") and screen.contains("Not searched yet")
 }
 
 test "p replays a schedule from the start, and stops at its end" {
-  var driver = with_example("transfers")
+  var driver = Driver(example("transfers"))
   expect driver.press("p").contains("There are no steps to play yet.")
   found = driver.search()
   expect driver.press("p").contains("step 0 of 2")
@@ -278,7 +233,7 @@ test "p replays a schedule from the start, and stops at its end" {
 }
 
 test "any key pauses a replay, and p carries on from there" {
-  var driver = with_example("transfers")
+  var driver = Driver(example("transfers"))
   _ = driver.press("111p")
   _ = driver.wait(replay_beat)
   _ = driver.press(each("p", right))
@@ -288,33 +243,32 @@ test "any key pauses a replay, and p carries on from there" {
 }
 
 test "opening an example drops the last model's steps and verdict" {
-  var driver = with_example("back-off")
+  var driver = Driver(example("back-off"))
   _ = driver.press("1")
   _ = driver.search()
   expect driver.press("e").contains("Two bank transfers")
-  screen = driver.press(down + down + "\r")
+  screen = driver.press(down + down + enter)
   expect screen.contains("1 to_savings") and screen.contains("step 0 of 0")
   expect screen.contains("Not searched yet") and not screen.contains("Examples")
 }
 
 test "a dialog takes the keys until it's closed" {
-  var driver = with_example("transfers")
+  var driver = Driver(example("transfers"))
   before = driver.press("")
   _ = driver.press(each("?", "e") + "1s" + each(escape, "q"))
   expect driver.wait(1s) == before and not driver.session.has_quit()
 }
 
 test "a reload's problem is shown until it's closed" {
-  var driver = with_example("transfers")
+  var driver = Driver(example("transfers"))
   before = driver.press("")
-  driver.app.dialog = :problem("m.threads:1:1: a mistake")
-  screen = driver.press("")
-  expect screen.contains("Not reloaded") and screen.contains("m.threads:1:1: a mistake")
-  expect driver.press("\r") == before
+  screen = driver.reload_as(`thread t { lock a }`)
+  expect screen.contains("Not reloaded") and screen.contains("m.threads:1:17: `a` isn't declared")
+  expect driver.press(enter) == before
 }
 
 test "the help scrolls to the language" {
-  var driver = with_example("transfers")
+  var driver = Driver(example("transfers"))
   screen = driver.press("?")
   expect screen.contains("step that thread") and screen.contains("Esc close")
   expect screen.contains("a            load the error or stuck thread that it also met")
@@ -322,7 +276,7 @@ test "the help scrolls to the language" {
 }
 
 test "any keys can be pressed, in any order" (width: u8, height: u8, choices: List<u8>) {
-  var driver = with_example("flags", (width, height % 40))
+  var driver = Driver(example("flags"), (width, height % 40))
   _ = driver.press("")
   for choice in choices {
     events = driver.session.active_events()
@@ -334,34 +288,31 @@ test "any keys can be pressed, in any order" (width: u8, height: u8, choices: Li
 
 test "an error isn't hidden below the threads that are waiting" {
   waiting = many_threads(12).replace("work", "await 0 == 1")
-  var driver = with_source(waiting + `mutex a; thread u { unlock a }`)
+  var driver = Driver(waiting + `mutex a; thread u { unlock a }`)
   expect driver.search().contains("u would unlock a")
 }
 
 test "a deadlock may need no steps at all" {
-  var driver = with_source(`semaphore s = 0; thread t { wait s }`)
+  var driver = Driver(`semaphore s = 0; thread t { wait s }`)
   expect driver.search().contains("Deadlock at the start")
 }
 
 test "no example's summary is cut off at 80 columns" {
-  var driver = with_example("transfers")
+  var driver = Driver(example("transfers"))
   screen = driver.press("e")
-  for example in examples.all { expect screen.contains(example.summary()) }
+  for listed in examples.all { expect screen.contains(listed.summary()) }
 }
 
 test "the title, the selected thread and the verdict are highlighted" {
-  var driver = with_example("transfers")
+  var driver = Driver(example("transfers"))
   _ = driver.search()
   highlighted = ui.highlighted_text(driver.frame())
-  for text in ["model", "step 2 of 2", "2 to_checking", "Deadlock in 2 steps"] {
+  for text in ["m.threads", "step 2 of 2", "2 to_checking", "Deadlock in 2 steps"] {
     expect highlighted.contains(text)
   }
 
   expect not highlighted.contains("1 to_savings")
 }
-
-// It's wide enough that no column's facts and no explanation wrap.
-fn with_lines(lines: [Str]) -> Driver { with_source(lines.join("\n"), (120, 30)) }
 
 // Returns what each column says that its thread holds. That's lower down below a wait that wraps.
 fn holdings_on(screen: Str) -> List<Text> {
@@ -383,7 +334,7 @@ const readers_and_writers: [Str; _] = [
 ]
 
 test "the last reader gives back the permit that the first one took" {
-  var driver = with_lines(readers_and_writers)
+  var driver = Driver(lines(readers_and_writers), wide)
   var screen = driver.press("11111" + "2222" + "11111" + "222222" + "3")
   expect screen.contains("step 21 of 21")
   expect holdings_on(screen) == ["nothing", "nothing", "room", "nothing"]
@@ -401,23 +352,29 @@ test "the last reader gives back the permit that the first one took" {
 }
 
 test "a deadlock doesn't blame a thread whose permit was given back" {
-  var driver = with_lines([
-    `semaphore slot = 1, go = 0`,
-    `thread opener { wait slot; signal go }`,
-    `thread closer { wait go; signal slot; wait slot; wait slot }`,
-  ])
+  var driver = Driver(
+    lines([
+      `semaphore slot = 1, go = 0`,
+      `thread opener { wait slot; signal go }`,
+      `thread closer { wait go; signal slot; wait slot; wait slot }`,
+    ]),
+    wide,
+  )
   screen = driver.search()
   expect screen.contains("Deadlock in 5 steps") and holdings_on(screen) == ["nothing", "slot"]
   expect screen.contains("closer waits for slot, held by closer (line 3).")
 }
 
 test "a thread that holds no permit gives back the one that has been held longest" {
-  var driver = with_lines([
-    `semaphore s = 3`,
-    `thread a { wait s; wait s }`,
-    `thread b { wait s }`,
-    `thread c { signal s; signal s; wait s }`,
-  ])
+  var driver = Driver(
+    lines([
+      `semaphore s = 3`,
+      `thread a { wait s; wait s }`,
+      `thread b { wait s }`,
+      `thread c { signal s; signal s; wait s }`,
+    ]),
+    wide,
+  )
   expect holdings_on(driver.press("121")) == ["s×2", "s", "nothing"]
   var screen = driver.press("3")
   expect holdings_on(screen) == ["s", "s", "nothing"] and screen.contains("s: 1 permit")
@@ -429,14 +386,14 @@ test "a thread that holds no permit gives back the one that has been held longes
 
 test "a thread gives back its own permit before an older one" {
   var driver =
-    with_lines([`semaphore s = 3`, `thread a { wait s }`, `thread b { wait s; signal s }`])
+    Driver(lines([`semaphore s = 3`, `thread a { wait s }`, `thread b { wait s; signal s }`]), wide)
   screen = driver.press("122")
   expect holdings_on(screen) == ["s", "nothing"] and screen.contains("s: 2 permits")
 }
 
 test "a signal while nobody holds a permit doesn't hide a later wait" {
   var driver =
-    with_lines([`semaphore gate = 0`, `thread t { signal gate; wait gate; signal gate }`])
+    Driver(lines([`semaphore gate = 0`, `thread t { signal gate; wait gate; signal gate }`]), wide)
   var screen = driver.press("11")
   expect holdings_on(screen) == ["gate"] and screen.contains("gate: 0 permits")
   screen = driver.press("1")
@@ -444,7 +401,7 @@ test "a signal while nobody holds a permit doesn't hide a later wait" {
 }
 
 test "permits that pass between a producer and a consumer aren't shown as held" {
-  var driver = with_example("buffer", (120, 30))
+  var driver = Driver(example("buffer"), wide)
   screen = driver.search()
   expect screen.contains("Deadlock in 10 steps") and holdings_on(screen) == ["buffer", "nothing"]
   expect screen.contains("producer waits for room, which only consumer can signal (line 8).")
@@ -454,7 +411,7 @@ test "a column that has no room for all that its thread holds says so" {
   names = "alice bob carol dave erin frank grace heidi ivan judy".words().list()
   accounts = names.map(name => "account_{name}")
   locks = accounts.map(account => "lock {account}; ").join("")
-  var driver = with_source(
+  var driver = Driver(
     [
       "mutex {accounts.join(", ")}",
       "thread audit \{ {locks}work sum }",
@@ -469,7 +426,7 @@ test "a column that has no room for all that its thread holds says so" {
 
 test "a long wait doesn't push out what its thread holds" {
   condition = List.filled(8, "ticket == 1").join(" and ") + " and ticket == 2".repeat(2)
-  var driver = with_source(
+  var driver = Driver(
     "mutex printer; counter ticket; thread t \{ lock printer; await {condition} }\n"
       + many_threads(4)
   )
@@ -485,7 +442,7 @@ fn history_on(screen: Str) -> List<Text> {
 
 test "the history tells apart threads whose names only differ at the end" {
   source = many_threads(6).replace("thread t", "thread philosopher_")
-  var first = with_source(source), sixth = with_source(source)
+  var first = Driver(source), sixth = Driver(source)
   expect history_on(first.press("1")) != history_on(sixth.press("6"))
   expect history_on(sixth.press("")).has("▶ 1 #6 philosop… work")
 }
@@ -496,7 +453,7 @@ test "no two threads' steps read alike in the history" (seed: u64) {
   (start, rest) = ("t".repeat(1 + rng.below(30)), "x".repeat(rng.below(2) * rng.below(30)))
   count = 2 + rng.below(12)
   threads = List.filled_by(count, at => "thread {start}{at}{rest} \{ loop \{ work } }\n")
-  var driver = with_source(threads.join(""), (80 + rng.below(60), 24))
+  var driver = Driver(threads.join(""), (80 + rng.below(60), 24))
   for _ in 0..rng.below(120) { driver.app.step(0) }
 
   var entries = Set<Text>()
@@ -510,17 +467,16 @@ test "no two threads' steps read alike in the history" (seed: u64) {
 
 test "an error that a search loads isn't scrolled out of view" {
   waiting = many_threads(12).replace("work", "await 0 == 1")
-  var driver = with_source(`mutex a; thread u { work; unlock a }` + "\n" + waiting)
+  var driver = Driver(`mutex a; thread u { work; unlock a }` + "\n" + waiting)
   _ = driver.press("1")
   _ = driver.press(page_down)
   expect driver.search().contains("u would unlock a")
 }
 
 test "a deadlock that a search loads isn't shown with a notice about the steps that it replaced" {
-  var driver = with_example("transfers")
+  var driver = Driver(example("transfers"))
   expect driver.press("s2221").contains("to_savings waits for checking, held by to_checking")
-  while driver.app.progress is :running(_, _) { _ = driver.wait(1ms) }
-  screen = driver.press("")
+  screen = driver.finish_search()
   expect screen.contains("Deadlock in 2 steps")
     and not screen.contains("to_savings waits for checking")
 }
@@ -543,13 +499,13 @@ test "what's loaded or opened looks the same, whatever came before" (presses: Pr
   source = each(`mutex a; thread u { work; unlock a }`, `mutex a; thread u { lock a }`)
     + "\n"
     + many_threads(12).replace("work", "await 0 == 1")
-  var fresh = with_source(source), used = with_source(source)
+  var fresh = Driver(source), used = Driver(source)
   opened = fresh.press("")
   _ = used.press("")
   for press in presses { _ = used.press(keys_of(press)) }
 
   if each(true, false) {
-    used.app.open("model", parse(source), :example)
+    used.app.open("m.threads", parse(source), :example)
     expect used.press("") == opened
   } else {
     used.app.start_search()
@@ -560,16 +516,11 @@ test "what's loaded or opened looks the same, whatever came before" (presses: Pr
 
 // Returns what's in the dialog from the spot that its `^` points to, in the row above.
 fn pointed_to(source: Str) -> Text {
-  var driver = with_source(many_threads(1))
-  _ = parse(source) catch mistake {
-    driver.app.dialog = :problem(mistake.report("m", source))
-    rows = driver.press("").lines()
-    row = rows.find_where(each => each.contains("^")) else panic("a report has a ^")
-    above = unicode.truncate(rows[row - 1], unicode.display_width(rows[row].cut('^').0), "")
-    return rows[row - 1].trim_prefix(above)
-  }
-
-  panic("the source has a mistake")
+  var driver = Driver(many_threads(1))
+  rows = driver.reload_as(source).lines()
+  row = rows.find_where(each => each.contains("^")) else panic("a report has a ^")
+  above = unicode.truncate(rows[row - 1], unicode.display_width(rows[row].cut('^').0), "")
+  rows[row - 1].trim_prefix(above)
 }
 
 test "a reload points to a mistake in a long line" {
@@ -613,7 +564,7 @@ fn explanation_on(screen: Str) -> List<Text> {
 }
 
 test "threads that are stuck for good are named first, however the state was reached" {
-  var driver = with_source("{crossed}\n{logger}")
+  var driver = Driver("{crossed}\n{logger}")
   stuck = [
     "Stuck for good",
     "one and two can never step again.",
@@ -627,23 +578,22 @@ test "threads that are stuck for good are named first, however the state was rea
 }
 
 test "threads that queue behind one that has finished are stuck for good" {
-  var driver = with_lines([behind_a_quitter, logger])
+  var driver = Driver(lines([behind_a_quitter, logger]), wide)
   expect explanation_on(driver.press("12"))[..2]
     == ["Stuck for good", "first and second can never step again."]
 }
 
 test "a deadlock keeps its own heading and explanation" {
-  var driver = with_lines([crossed])
+  var driver = Driver(crossed, wide)
   expect explanation_on(driver.press("12"))[..2]
     == ["Deadlock: no thread can move", "Cycle: one → two → one"]
 }
 
 test "an error and other waits follow the threads that are stuck, and aren't named with them" {
-  var driver = with_lines([
-    `counter n; thread idle { await n == 1 }`,
-    crossed,
-    `thread bad { unlock a; n = 1 }`,
-  ])
+  var driver = Driver(
+    lines([`counter n; thread idle { await n == 1 }`, crossed, `thread bad { unlock a; n = 1 }`]),
+    wide,
+  )
   expect explanation_on(driver.press("23"))[..5] == [
     "Stuck for good",
     "one and two can never step again.",
@@ -654,7 +604,7 @@ test "an error and other waits follow the threads that are stuck, and aren't nam
 }
 
 test "every stuck thread's name can be read, even if they fill several pages" {
-  var driver = with_source("mutex m\n{many_threads(200).replace("work", "lock m")}{logger}")
+  var driver = Driver("mutex m\n{many_threads(200).replace("work", "lock m")}{logger}")
   var seen = explanation_on(driver.press("1")).join(" ")
   for _ in 0..5 { seen.add(explanation_on(driver.press(page_down)).join(" ")) }
   expect seen.starts_with("Stuck for good t2, t3, ")
@@ -664,7 +614,7 @@ test "every stuck thread's name can be read, even if they fill several pages" {
 
 test "the explanation names the plain version's stuck threads, at every step" (seed: u64) {
   var rng = random.new(seed), world = random_models.tangled(seed)
-  var driver = with_source(world.source(), (120, 30))
+  var driver = Driver(world.source(), wide)
   for _ in 0..12 {
     thread = rng.below(world.threads.size)
     rows = explanation_on(driver.press("{thread + 1}"))
@@ -679,7 +629,7 @@ test "the explanation names the plain version's stuck threads, at every step" (s
 }
 
 test "a search says that a thread can be stuck for good, and loads that schedule" {
-  var driver = with_source("{crossed}\n{logger}")
+  var driver = Driver("{crossed}\n{logger}")
   found = driver.search()
   expect found.contains("No deadlock, but a thread can be stuck for good after 2 steps.")
   expect driver.app.history.schedule == [0, 1] and explanation_on(found)[0] == "Stuck for good"
@@ -689,28 +639,23 @@ test "a search says that a thread can be stuck for good, and loads that schedule
 }
 
 test "a search finds a thread that waits for one that has finished" {
-  var driver = with_lines([behind_a_quitter, logger])
+  var driver = Driver(lines([behind_a_quitter, logger]), wide)
   expect driver.search().contains("No deadlock, but a thread can be stuck for good after 2 steps.")
   expect driver.app.history.schedule == [0, 1]
 }
 
 test "a search finds a thread that waits for itself" {
-  var driver = with_lines([`mutex m`, `thread twice { lock m; lock m }`, logger])
+  var driver = Driver(lines([`mutex m`, `thread twice { lock m; lock m }`, logger]), wide)
   expect driver.search().contains("No deadlock, but a thread can be stuck for good after 1 step.")
 }
 
 test "a thread that only has to wait its turn isn't stuck for good" {
   body = `{ lock a; lock b; unlock b; unlock a }`
-  var driver = with_lines([`mutex a, b`, "thread one {body}", "thread two {body}", logger])
+  var driver = Driver(lines([`mutex a, b`, "thread one {body}", "thread two {body}", logger]), wide)
   expect explanation_on(driver.press("1"))[..2]
     == ["Who is waiting", "two waits for a, held by one (line 3)."]
   expect driver.search().contains("Free of deadlock: every reachable state was covered, 16 in all.")
   expect driver.press("a").contains("nothing to load") and driver.app.history.schedule == [0]
-}
-
-fn with_limit(lines: [Str], max_states: Size) -> Driver {
-  app = App("model", parse(lines.join("\n")), max_states)
-  Driver { app, session: ui.Session.new((80, 24)) }
 }
 
 // Returns the last rows of the screen, apart from the one for the keys or a notice.
@@ -730,7 +675,7 @@ const also_an_error = "Also an error after 1 step. Press a to load it."
 const also_stuck = "Also a thread stuck for good after 2 steps. Press a to load it."
 
 test "an error that was met before the limit is named, and is only loaded by a" {
-  var driver = with_limit([early_error], 100)
+  var driver = Driver(early_error, limit: 100)
   var screen = driver.search()
   expect banner_on(screen, 3).join(" ")
     == "Inconclusive: stopped at the limit of 100 states. No deadlock in under 49 steps. "
@@ -741,13 +686,13 @@ test "an error that was met before the limit is named, and is only loaded by a" 
   screen = driver.press("a")
   expect driver.app.history.schedule == [0] and screen.contains("bad would unlock m")
 
-  driver.app.open("model", parse(early_error), :example)
+  driver.app.open("m.threads", parse(early_error), :example)
   screen = driver.press("")
   expect screen.contains("Not searched yet") and not screen.contains("Also")
 }
 
 test "a stuck thread that was met before the limit is named" {
-  var driver = with_limit([crossed, counting], 100)
+  var driver = Driver(lines([crossed, counting]), limit: 100)
   screen = driver.search()
   expect banner_on(screen, 3).join(" ")
     == "Inconclusive: stopped at the limit of 100 states. No deadlock in under 8 steps. "
@@ -759,7 +704,7 @@ test "a stuck thread that was met before the limit is named" {
 
 test "a canceled search names what it has met, until the next search starts" {
   (source, also) = each((early_error, also_an_error), (crossed, also_stuck))
-  var driver = with_source("{source}\n{many_threads(30)}")
+  var driver = Driver("{source}\n{many_threads(30)}")
   _ = driver.press("s")
   expect not driver.wait(1ms).contains("Also")
   _ = driver.press(escape)
@@ -772,12 +717,15 @@ test "a canceled search names what it has met, until the next search starts" {
 }
 
 test "a and l go between a deadlock and an error that was met before it" {
-  var driver = with_lines([
-    `mutex m`,
-    `counter x`,
-    `thread one { if x == 0 { unlock m }; lock m; lock m }`,
-    `thread two { x = 1 }`,
-  ])
+  var driver = Driver(
+    lines([
+      `mutex m`,
+      `counter x`,
+      `thread one { if x == 0 { unlock m }; lock m; lock m }`,
+      `thread two { x = 1 }`,
+    ]),
+    wide,
+  )
   both: List<Text> = ["Deadlock in 3 steps, and no shorter schedule has one.", also_an_error]
   expect banner_on(driver.search(), 2) == both and driver.app.history.schedule == [1, 0, 0]
   expect banner_on(driver.press("a"), 2) == both and driver.app.history.schedule == [0]
@@ -786,13 +734,13 @@ test "a and l go between a deadlock and an error that was met before it" {
 
 test "a deadlock has no line about a stuck thread, even one that was stuck sooner" {
   (rest, steps) = each(("", 2), (`thread slow { work; work }`, 4))
-  var driver = with_lines([crossed, rest])
+  var driver = Driver(lines([crossed, rest]), wide)
   expect banner_on(driver.search(), 1)
     == ["Deadlock in {steps} steps, and no shorter schedule has one."]
 }
 
 test "an error that's the verdict has no line below it" {
-  var driver = with_lines([crossed, logger, `thread bad { work; work; work; unlock a }`])
+  var driver = Driver(lines([crossed, logger, `thread bad { work; work; work; unlock a }`]), wide)
   expect banner_on(driver.search(), 1)
     == ["Inconclusive: the model has an error after 3 steps, which may hide a deadlock."]
   expect driver.app.history.schedule == [3, 3, 3]
@@ -800,7 +748,7 @@ test "an error that's the verdict has no line below it" {
 
 test "with nothing to load, a says so, and leaves the steps and the scrolling alone" {
   waiting = many_threads(12).replace("work", "await 0 == 1")
-  var driver = with_source(`thread u { work }; thread v { work }` + "\n" + waiting)
+  var driver = Driver(`thread u { work }; thread v { work }` + "\n" + waiting)
   if each(true, false) { _ = driver.search() }
   _ = driver.press(home + "21" + up + right)
   before = driver.press(page_down).lines()
@@ -808,9 +756,7 @@ test "with nothing to load, a says so, and leaves the steps and the scrolling al
   expect after[..23] == before[..23] and after[23].starts_with("There's nothing to load")
 }
 
-fn with_monitor(lines: [Str]) -> Driver {
-  with_source("mutex m\ncondvar c\ncounter n\n{lines.join("\n")}", (160, 30))
-}
+fn monitor(threads: [Str]) -> Text { "mutex m\ncondvar c\ncounter n\n{lines(threads)}" }
 
 // Returns what each column says about whether its thread can move.
 fn summaries_on(screen: Str) -> List<Text> {
@@ -822,8 +768,10 @@ fn summaries_on(screen: Str) -> List<Text> {
 const sender = `thread sender { lock m; n = 1; notify c; unlock m }`
 
 test "a wait on a condvar sleeps, wakes and relocks, with its mark on the wait" {
-  var driver =
-    with_monitor([`thread waiter { lock m; while n == 0 { wait c, m }; unlock m }`, sender])
+  var driver = Driver(
+    monitor([`thread waiter { lock m; while n == 0 { wait c, m }; unlock m }`, sender]),
+    widest,
+  )
   expect driver.search().contains("Free of deadlock")
   var screen = driver.press("111")
   expect summaries_on(screen)[0] == "waits for c" and screen.contains("■   wait c, m")
@@ -841,7 +789,7 @@ test "a wait on a condvar sleeps, wakes and relocks, with its mark on the wait" 
 }
 
 test "it's an error to wait on a condvar without holding the mutex" {
-  var driver = with_monitor([`thread bad { work; wait c, m }`])
+  var driver = Driver(monitor([`thread bad { work; wait c, m }`]), widest)
   screen = driver.search()
   expect banner_on(screen, 1)
     == ["Inconclusive: the model has an error after 1 step, which may hide a deadlock."]
@@ -849,10 +797,13 @@ test "it's an error to wait on a condvar without holding the mutex" {
 }
 
 test "a model that uses the words for condvars as names still loads" {
-  var driver = with_lines([
-    `counter notify, condvar`,
-    `thread notify_all { notify = 1; condvar += notify; work notify }`,
-  ])
+  var driver = Driver(
+    lines([
+      `counter notify, condvar`,
+      `thread notify_all { notify = 1; condvar += notify; work notify }`,
+    ]),
+    wide,
+  )
   expect driver.search().contains("Free of deadlock: every reachable state was covered, 4 in all.")
 }
 
@@ -861,7 +812,8 @@ fn shared_on(screen: Str) -> Text {
 }
 
 test "a lost wakeup is found, and the notify that woke nobody is named" {
-  var driver = with_monitor([`thread waiter { if n == 0 { lock m; wait c, m; unlock m } }`, sender])
+  var driver =
+    Driver(monitor([`thread waiter { if n == 0 { lock m; wait c, m; unlock m } }`, sender]), widest)
   expect shared_on(driver.press("")) == "n=0   c: 0 asleep"
   screen = driver.search()
   expect banner_on(screen, 1) == ["Deadlock in 7 steps, and no shorter schedule has one."]
@@ -873,11 +825,14 @@ test "a lost wakeup is found, and the notify that woke nobody is named" {
 }
 
 test "only its own condvar's latest notify, up to the step shown, is said to have woken nobody" {
-  var driver = with_monitor([
-    `condvar d`,
-    `thread t { lock m; loop { wait c, m } }`,
-    `thread u { notify_all c; notify c; notify d; notify c }`,
-  ])
+  var driver = Driver(
+    monitor([
+      `condvar d`,
+      `thread t { lock m; loop { wait c, m } }`,
+      `thread u { notify_all c; notify c; notify d; notify c }`,
+    ]),
+    widest,
+  )
   expect driver.press("211").contains("(line 5). The notify at step 1 woke nobody.")
   expect not driver.press("21112").contains("woke nobody")
   expect driver.press(up.repeat(5)).contains("The notify at step 1 woke nobody.")
@@ -893,7 +848,7 @@ const one_slot = [
 ].join("\n")
 
 test "a search finds that a consumer can wake the other consumer" {
-  var driver = with_monitor([one_slot])
+  var driver = Driver(monitor([one_slot]), widest)
   screen = driver.search()
   expect banner_on(screen, 1) == ["Deadlock in 27 steps, and no shorter schedule has one."]
   expect driver.app.history.schedule == [(1, 3), (2, 3), (0, 8), (1, 9), (2, 4)].flat_map(
@@ -903,17 +858,17 @@ test "a search finds that a consumer can wake the other consumer" {
 }
 
 test "notify_all mends that buffer" {
-  var driver = with_monitor([one_slot.replace("notify", "notify_all")])
+  var driver = Driver(monitor([one_slot.replace("notify", "notify_all")]), widest)
   expect driver.search().contains("Free of deadlock")
 }
 
-fn with_three_sleepers(notify: Str) -> Driver {
+fn three_sleepers(notify: Str) -> Text {
   sleepers = ["one", "two", "late"].map(name => "thread {name} \{ lock m; wait c, m; unlock m }")
-  with_monitor([sleepers.join("\n"), "thread boss \{ loop \{ {notify} c } }"])
+  monitor([sleepers.join("\n"), "thread boss \{ loop \{ {notify} c } }"])
 }
 
 test "any thread that was asleep for a notify may take its wakeup, but only one does" {
-  var driver = with_three_sleepers("notify")
+  var driver = Driver(three_sleepers("notify"), widest)
   var screen = driver.press("1122433")
   expect shared_on(screen) == "n=0   c: 3 asleep, 1 wakeup"
   expect summaries_on(screen)[..3] == ["ready to wake", "ready to wake", "waits for c"]
@@ -927,18 +882,21 @@ test "any thread that was asleep for a notify may take its wakeup, but only one 
 }
 
 test "notify_all only adds the wakeups that are missing, and every sleeper gets one" {
-  var driver = with_three_sleepers("notify_all")
+  var driver = Driver(three_sleepers("notify_all"), widest)
   expect shared_on(driver.press("1142233")) == "n=0   c: 3 asleep, 1 wakeup"
   expect shared_on(driver.press("44")) == "n=0   c: 3 asleep, 3 wakeups"
   expect shared_on(driver.press(each("123", "213", "321"))) == "n=0   c: 0 asleep"
 }
 
 test "a thread that sleeps again can't take a wakeup from its last sleep" {
-  var driver = with_monitor([
-    `thread again { lock m; loop { wait c, m } }`,
-    `thread other { lock m; wait c, m }`,
-    `thread boss { notify_all c }`,
-  ])
+  var driver = Driver(
+    monitor([
+      `thread again { lock m; loop { wait c, m } }`,
+      `thread other { lock m; wait c, m }`,
+      `thread boss { notify_all c }`,
+    ]),
+    widest,
+  )
   expect summaries_on(driver.press("11223" + "111"))[..2] == ["waits for c", "ready to wake"]
 }
 
@@ -953,7 +911,7 @@ fn taker_and_giver(declaration: Str, wait: Str, give: Str) -> Text {
 test "a wait for a permit or a condition is stuck if its only helper waits for its lock" {
   (declaration, wait, give) =
     each(("semaphore s = 0", "wait s", "signal s"), ("counter s = 0", "await s == 1", "s = 1"))
-  var driver = with_lines([taker_and_giver(declaration, wait, give), logger])
+  var driver = Driver(lines([taker_and_giver(declaration, wait, give), logger]), wide)
   screen = driver.search()
   expect banner_on(screen, 1) == ["No deadlock, but a thread can be stuck for good after 1 step."]
   expect driver.app.history.schedule == [0]
@@ -962,24 +920,26 @@ test "a wait for a permit or a condition is stuck if its only helper waits for i
 
 test "a helper that can still run counts as help, even if it never gives any" {
   idler = `thread logger { loop { if 1 == 0 { signal s } } }`
-  var driver = with_lines([taker_and_giver("semaphore s = 0", "wait s", "signal s"), idler])
+  var driver =
+    Driver(lines([taker_and_giver("semaphore s = 0", "wait s", "signal s"), idler]), wide)
   expect driver.search().contains("Free of deadlock: every reachable state was covered, 8 in all.")
 }
 
 test "a thread can be stuck for good from the start" {
-  var driver = with_lines([`thread idle { await 0 == 1 }`, logger])
+  var driver = Driver(lines([`thread idle { await 0 == 1 }`, logger]), wide)
   expect explanation_on(driver.press(""))[..2] == ["Stuck for good", "idle can never step again."]
   expect driver.search().contains("No deadlock, but a thread can be stuck for good after 0 steps.")
 }
 
 test "a sleeper that was met stuck before the limit is named" {
-  var driver = with_limit([`mutex m; condvar c; thread t { lock m; wait c, m }`, counting], 100)
+  var driver =
+    Driver(lines([`mutex m; condvar c; thread t { lock m; wait c, m }`, counting]), limit: 100)
   expect banner_on(driver.search(), 1) == [also_stuck]
   expect explanation_on(driver.press("a"))[..2] == ["Stuck for good", "t can never step again."]
 }
 
 test "a nested monitor leaves the sleeper and its notifier stuck for good" {
-  var driver = with_example("nested-monitor")
+  var driver = Driver(example("nested-monitor"))
   screen = driver.search()
   expect banner_on(screen, 1) == ["No deadlock, but a thread can be stuck for good after 4 steps."]
   expect driver.app.history.schedule == [0, 0, 0, 0]
@@ -987,7 +947,7 @@ test "a nested monitor leaves the sleeper and its notifier stuck for good" {
 }
 
 test "the help teaches condvars" {
-  var driver = with_example("lost-wakeup")
+  var driver = Driver(example("lost-wakeup"))
   _ = driver.press("?")
   screen = driver.press(end)
   expect screen.contains("wait changed, a")
@@ -996,6 +956,6 @@ test "the help teaches condvars" {
 }
 
 test "the help says what r keeps" {
-  var driver = with_example("transfers")
+  var driver = Driver(example("transfers"))
   expect driver.press("?").contains("read the file again. It keeps your steps, your place,")
 }
