@@ -1,13 +1,10 @@
 import random
-import ./examples
 import ./parser { parse }
 import ./plain { World }
 import ./random_models
+import ./sample_models { example }
 
-fn transfers() -> History {
-  example = examples.named("transfers") else panic("it's built in")
-  History(example.model())
-}
+fn transfers() -> History { History(parse(example("transfers"))) }
 
 fn after_steps(schedule: [Size]) -> History {
   var history = transfers()

@@ -6,6 +6,8 @@ import unix { FakeStderr, FakeTerminal }
 import ./driver { Driver, down, end, enter, escape, home, left, page_down, right, widest }
 import ./plain { World }
 import ./random_models
+import ./sample_models { handoff, logger, many_threads, pair, with_note }
+import ./screen_parts { bottom_line }
 
 with Env = FakeEnv.new(),
   Fs, Disk = FakeDisk.new(),
@@ -121,16 +123,6 @@ test "r says so if there's no file" {
   Stdin.after(2s, "q")
   expect main() == 0 and Stdout.out.contains("no file to reload")
 }
-
-fn bottom_line(screen: Str) -> Str { screen.trim_end().cut_last('\n').1 else screen }
-
-const handoff = """
-  mutex m
-  condvar c
-  counter n
-  thread waiter \{ if n == 0 \{ lock m; wait c, m; unlock m } }
-  thread sender \{ lock m; n = 1; notify c; unlock m }
-  """
 
 test "r keeps the steps, with those that lie ahead, and the chosen thread" {
   var driver = Driver(handoff, widest)
@@ -261,8 +253,6 @@ test "an edit starts no search if there hadn't been one" {
   expect driver.reload_as(slower_handoff()).contains("Not searched yet")
 }
 
-fn with_note(source: Str) -> Text { "# a note\n" + source }
-
 test "a note keeps the verdict, and moves the line numbers" {
   var driver = Driver(handoff, widest)
   _ = driver.search()
@@ -325,7 +315,7 @@ test "a reload that fails loses nothing" {
 }
 
 test "a note doesn't restart a search that's running or canceled, but a new thread does" {
-  source = List.filled_by(30, at => "thread t{at} \{ work }\n").join("")
+  source = many_threads(30)
   var driver = Driver(source, widest)
   _ = driver.press("s")
   _ = driver.wait(1ms)
@@ -344,7 +334,7 @@ test "a search that's running when a note is added gives its verdict in the new 
 }
 
 test "r leaves the explanation scrolled as it was" {
-  var driver = Driver(List.filled_by(40, at => "thread t{at} \{ await 0 == 1 }\n").join(""), widest)
+  var driver = Driver(many_threads(40).replace("work", "await 0 == 1"), widest)
   expect driver.press("").contains("(line 1)")
   expect not driver.press(page_down).contains("(line 1)")
   expect not driver.press("r").contains("(line 1)")
@@ -385,12 +375,6 @@ test "after a reload, it's as if the file had always had its new names and lines
   expect driver.press("x") == expected.press("x")
   expect driver.finish_search() == expected.finish_search()
 }
-
-const pair = """
-  mutex a, b
-  thread one \{ lock a; lock b; unlock b; unlock a }
-  thread two \{ lock b; lock a; unlock a; unlock b }
-  """
 
 const two_steps = "Deadlock in 2 steps, and no shorter schedule has one."
 
@@ -631,7 +615,7 @@ const may_differ = "Reloaded, at step 2 of 2. The model changed, so these steps 
 test "r warns that steps which passed to other threads may differ" {
   var driver = Driver(pair, widest)
   _ = driver.search()
-  logged = pair.replace("thread one", "thread logger \{ loop \{ work } }\nthread one")
+  logged = pair.replace("thread one", "{logger}\nthread one")
   expect bottom_line(driver.reload_as(logged)) == may_differ
 
   screen = driver.finish_search()

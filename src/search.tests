@@ -1,7 +1,7 @@
-import ./examples
 import ./parser { parse }
 import ./plain { World }
 import ./random_models
+import ./sample_models { example, logger, many_threads }
 
 fn finish(edit search: Search, slice: Size = 1000) -> Verdict {
   loop {
@@ -24,21 +24,17 @@ test "the examples that deadlock do so in the fewest steps" {
     ("lost-wakeup", 7),
     ("notify-one", 27),
   )
-  example = examples.named(name) else panic("it's built in")
-  expect verdict_of(example.source) is :deadlock(schedule) and schedule.size == steps
+  expect verdict_of(example(name)) is :deadlock(schedule) and schedule.size == steps
 }
 
 test "the other examples are free of deadlock" {
   name = each("philosophers-fixed", "transfers-fixed", "back-off")
-  example = examples.named(name) else panic("it's built in")
-  expect verdict_of(example.source) == :deadlock_free
+  expect verdict_of(example(name)) == :deadlock_free
 }
 
 test "a logger doesn't hide the examples that hang on a permit or a condition" {
   (name, steps) = each(("buffer", 10), ("flags", 2))
-  example = examples.named(name) else panic("it's built in")
-  expect verdict_of(example.source + `thread logger { loop { work } }`) is :stuck(schedule)
-    and schedule.size == steps
+  expect verdict_of(example(name) + logger) is :stuck(schedule) and schedule.size == steps
 }
 
 test "a worker that's left idle once its producer has finished is stuck for good" {
@@ -151,8 +147,7 @@ test "the models with condvars have every kind of answer" {
 }
 
 test "it never keeps more states than its limit, however many threads can move" {
-  threads = List.filled_by(50, at => "thread t{at} \{ work }").join("\n")
-  var search = Search(parse(threads), 10)
+  var search = Search(parse(many_threads(50)), 10)
   expect finish(edit search) == :limit_reached and search.state_count() == 10
 }
 

@@ -4,10 +4,11 @@ import ./driver { Driver, down, end, enter, escape, home, left, page_down, right
 import ./examples
 import ./parser { parse }
 import ./random_models
-import ./sample_models { example, lines }
-
-fn many_threads(count: Size) -> Text {
-  List.filled_by(count, at => "thread t{at + 1} \{ work }\n").join("")
+import ./sample_models {
+  behind_a_quitter, example, lines, logger, many_threads, pair, waiting_threads,
+}
+import ./screen_parts {
+  banner_on, columns_of, explanation_on, history_on, holdings_on, shared_on, summaries_on,
 }
 
 test "each column shows the next instruction, what's held and what's awaited" {
@@ -83,20 +84,17 @@ test "threads that have all finished aren't deadlocked" {
 }
 
 test "a long explanation scrolls" {
-  var driver = Driver(many_threads(12).replace("work", "await 0 == 1"))
+  var driver = Driver(waiting_threads())
   expect not driver.press("").contains("t12 waits")
   expect driver.press(page_down.repeat(3)).contains("t12 waits")
 }
 
 test "the explanation goes back to its top after a step" {
-  var driver = Driver(`thread u { work }` + "\n" + many_threads(12).replace("work", "await 0 == 1"))
+  var driver = Driver(`thread u { work }` + "\n" + waiting_threads())
   _ = driver.press("")
   expect not driver.press(page_down).contains("t1 waits")
   expect driver.press("1").contains("t1 waits")
 }
-
-// The title and the history say that there are steps ahead, and so are left out.
-fn columns_of(screen: Str) -> Text { screen.cut_text("─ History").0.lines()[1..].join("\n") }
 
 test "stepping back restores every column and shared value" (which: u8, threads: List<u8>) {
   set_time_limit(120s)
@@ -287,8 +285,7 @@ test "any keys can be pressed, in any order" (width: u8, height: u8, choices: Li
 }
 
 test "an error isn't hidden below the threads that are waiting" {
-  waiting = many_threads(12).replace("work", "await 0 == 1")
-  var driver = Driver(waiting + `mutex a; thread u { unlock a }`)
+  var driver = Driver(waiting_threads() + `mutex a; thread u { unlock a }`)
   expect driver.search().contains("u would unlock a")
 }
 
@@ -312,15 +309,6 @@ test "the title, the selected thread and the verdict are highlighted" {
   }
 
   expect not highlighted.contains("1 to_savings")
-}
-
-// Returns what each column says that its thread holds. That's lower down below a wait that wraps.
-fn holdings_on(screen: Str) -> List<Text> {
-  rows = columns_of(screen).lines().map(line => line.split_text("│").map(cell => "{cell.trim()}"))
-  List.filled_by(rows[0].size, column => {
-    held = rows.filter_map(cells => "{try (try cells.get(column)).strip_prefix("holds ")}")
-    held.first() else panic("each column says what it holds")
-  })
 }
 
 const readers_and_writers: [Str; _] = [
@@ -433,13 +421,6 @@ test "a long wait doesn't push out what its thread holds" {
   expect columns_of(driver.press("1")).contains("holds printer")
 }
 
-// Returns the history's rows, from the heading down, without the explanation that's beside them.
-fn history_on(screen: Str) -> List<Text> {
-  rows = (screen.cut_text("─ History").1 else panic("the history has a heading")).lines()
-  width = ("─ History" + rows[0].cut_text(" ─ ").0).char_count()
-  rows[1..rows.size - 2].map(row => "{unicode.truncate(row, width, "").trim()}")
-}
-
 test "the history tells apart threads whose names only differ at the end" {
   source = many_threads(6).replace("thread t", "thread philosopher_")
   var first = Driver(source), sixth = Driver(source)
@@ -466,8 +447,7 @@ test "no two threads' steps read alike in the history" (seed: u64) {
 }
 
 test "an error that a search loads isn't scrolled out of view" {
-  waiting = many_threads(12).replace("work", "await 0 == 1")
-  var driver = Driver(`mutex a; thread u { work; unlock a }` + "\n" + waiting)
+  var driver = Driver(`mutex a; thread u { work; unlock a }` + "\n" + waiting_threads())
   _ = driver.press("1")
   _ = driver.press(page_down)
   expect driver.search().contains("u would unlock a")
@@ -498,7 +478,7 @@ table keys_of(press: Press) -> Str {
 test "what's loaded or opened looks the same, whatever came before" (presses: Presses) {
   source = each(`mutex a; thread u { work; unlock a }`, `mutex a; thread u { lock a }`)
     + "\n"
-    + many_threads(12).replace("work", "await 0 == 1")
+    + waiting_threads()
   var fresh = Driver(source), used = Driver(source)
   opened = fresh.press("")
   _ = used.press("")
@@ -535,36 +515,8 @@ test "a reload points to the mistake, wherever it is in a line of any length" (s
   expect pointed_to("thread t \{\n{before}lock missing{after}\n}").starts_with("missing")
 }
 
-const crossed = [
-  `mutex a, b`,
-  `thread one { lock a; lock b; unlock b; unlock a }`,
-  `thread two { lock b; lock a; unlock a; unlock b }`,
-].join("\n")
-
-const logger = `thread logger { loop { work } }`
-
-const behind_a_quitter = [
-  `mutex m, n`,
-  `thread quitter { lock m }`,
-  `thread first { lock n; lock m; unlock m; unlock n }`,
-  `thread second { lock n; unlock n }`,
-].join("\n")
-
-// Returns the explanation's heading, and then the rows below it.
-fn explanation_on(screen: Str) -> List<Text> {
-  rows = (screen.cut_text("─ History").1 else panic("the history has a heading")).lines()
-  (before, title) = rows[0].cut_text(" ─ ")
-  var texts: List<Text> = ["{(title else panic("so has the explanation")).cut_text(" ─").0}"]
-  for row in rows[1..] {
-    history = unicode.truncate(row, ("─ History " + before).char_count(), "")
-    texts.push(row.trim_prefix(history).trim())
-  }
-
-  texts
-}
-
 test "threads that are stuck for good are named first, however the state was reached" {
-  var driver = Driver("{crossed}\n{logger}")
+  var driver = Driver("{pair}\n{logger}")
   stuck = [
     "Stuck for good",
     "one and two can never step again.",
@@ -584,14 +536,14 @@ test "threads that queue behind one that has finished are stuck for good" {
 }
 
 test "a deadlock keeps its own heading and explanation" {
-  var driver = Driver(crossed, wide)
+  var driver = Driver(pair, wide)
   expect explanation_on(driver.press("12"))[..2]
     == ["Deadlock: no thread can move", "Cycle: one → two → one"]
 }
 
 test "an error and other waits follow the threads that are stuck, and aren't named with them" {
   var driver = Driver(
-    lines([`counter n; thread idle { await n == 1 }`, crossed, `thread bad { unlock a; n = 1 }`]),
+    lines([`counter n; thread idle { await n == 1 }`, pair, `thread bad { unlock a; n = 1 }`]),
     wide,
   )
   expect explanation_on(driver.press("23"))[..5] == [
@@ -629,7 +581,7 @@ test "the explanation names the plain version's stuck threads, at every step" (s
 }
 
 test "a search says that a thread can be stuck for good, and loads that schedule" {
-  var driver = Driver("{crossed}\n{logger}")
+  var driver = Driver("{pair}\n{logger}")
   found = driver.search()
   expect found.contains("No deadlock, but a thread can be stuck for good after 2 steps.")
   expect driver.app.history.schedule == [0, 1] and explanation_on(found)[0] == "Stuck for good"
@@ -656,11 +608,6 @@ test "a thread that only has to wait its turn isn't stuck for good" {
     == ["Who is waiting", "two waits for a, held by one (line 3)."]
   expect driver.search().contains("Free of deadlock: every reachable state was covered, 16 in all.")
   expect driver.press("a").contains("nothing to load") and driver.app.history.schedule == [0]
-}
-
-// Returns the last rows of the screen, apart from the one for the keys or a notice.
-fn banner_on(screen: Str, rows: Size) -> List<Text> {
-  screen.lines().last_items(rows + 1)[..rows].map(row => "{row.trim()}")
 }
 
 const early_error = [
@@ -692,7 +639,7 @@ test "an error that was met before the limit is named, and is only loaded by a" 
 }
 
 test "a stuck thread that was met before the limit is named" {
-  var driver = Driver(lines([crossed, counting]), limit: 100)
+  var driver = Driver(lines([pair, counting]), limit: 100)
   screen = driver.search()
   expect banner_on(screen, 3).join(" ")
     == "Inconclusive: stopped at the limit of 100 states. No deadlock in under 8 steps. "
@@ -703,7 +650,7 @@ test "a stuck thread that was met before the limit is named" {
 }
 
 test "a canceled search names what it has met, until the next search starts" {
-  (source, also) = each((early_error, also_an_error), (crossed, also_stuck))
+  (source, also) = each((early_error, also_an_error), (pair, also_stuck))
   var driver = Driver("{source}\n{many_threads(30)}")
   _ = driver.press("s")
   expect not driver.wait(1ms).contains("Also")
@@ -734,21 +681,20 @@ test "a and l go between a deadlock and an error that was met before it" {
 
 test "a deadlock has no line about a stuck thread, even one that was stuck sooner" {
   (rest, steps) = each(("", 2), (`thread slow { work; work }`, 4))
-  var driver = Driver(lines([crossed, rest]), wide)
+  var driver = Driver(lines([pair, rest]), wide)
   expect banner_on(driver.search(), 1)
     == ["Deadlock in {steps} steps, and no shorter schedule has one."]
 }
 
 test "an error that's the verdict has no line below it" {
-  var driver = Driver(lines([crossed, logger, `thread bad { work; work; work; unlock a }`]), wide)
+  var driver = Driver(lines([pair, logger, `thread bad { work; work; work; unlock a }`]), wide)
   expect banner_on(driver.search(), 1)
     == ["Inconclusive: the model has an error after 3 steps, which may hide a deadlock."]
   expect driver.app.history.schedule == [3, 3, 3]
 }
 
 test "with nothing to load, a says so, and leaves the steps and the scrolling alone" {
-  waiting = many_threads(12).replace("work", "await 0 == 1")
-  var driver = Driver(`thread u { work }; thread v { work }` + "\n" + waiting)
+  var driver = Driver(`thread u { work }; thread v { work }` + "\n" + waiting_threads())
   if each(true, false) { _ = driver.search() }
   _ = driver.press(home + "21" + up + right)
   before = driver.press(page_down).lines()
@@ -757,13 +703,6 @@ test "with nothing to load, a says so, and leaves the steps and the scrolling al
 }
 
 fn monitor(threads: [Str]) -> Text { "mutex m\ncondvar c\ncounter n\n{lines(threads)}" }
-
-// Returns what each column says about whether its thread can move.
-fn summaries_on(screen: Str) -> List<Text> {
-  rows = screen.lines()
-  rule = rows.find_where(row => row.contains("┄")) else panic("a column has a rule")
-  rows[rule + 1].split_text("│").map(cell => "{cell.trim()}")
-}
 
 const sender = `thread sender { lock m; n = 1; notify c; unlock m }`
 
@@ -805,10 +744,6 @@ test "a model that uses the words for condvars as names still loads" {
     wide,
   )
   expect driver.search().contains("Free of deadlock: every reachable state was covered, 4 in all.")
-}
-
-fn shared_on(screen: Str) -> Text {
-  (screen.cut_text("Shared  ").1 else panic("the model has shared values")).cut('\n').0
 }
 
 test "a lost wakeup is found, and the notify that woke nobody is named" {
