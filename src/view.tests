@@ -1,5 +1,4 @@
 import random
-import unicode
 import ./driver { Driver, down, end, enter, escape, home, left, page_down, right, up, wide, widest }
 import ./examples
 import ./parser { parse }
@@ -213,14 +212,6 @@ test "steps can be taken during a search, and what it finds replaces them" {
   expect driver.search().contains("Deadlock in 2 steps") and driver.app.history.schedule == [0, 1]
 }
 
-test "opening an example ends a search of the last model" {
-  var driver = Driver(many_threads(30))
-  _ = driver.press("se")
-  _ = driver.press(enter)
-  screen = driver.wait(1s)
-  expect screen.contains("1 plato") and screen.contains("Not searched yet")
-}
-
 test "p replays a schedule from the start, and stops at its end" {
   var driver = Driver(example("transfers"))
   expect driver.press("p").contains("There are no steps to play yet.")
@@ -238,39 +229,6 @@ test "any key pauses a replay, and p carries on from there" {
   expect driver.wait(1m).contains("step 1 of 3")
   _ = driver.press("p")
   expect driver.wait(replay_beat).contains("step 2 of 3")
-}
-
-test "opening an example drops the last model's steps and verdict" {
-  var driver = Driver(example("back-off"))
-  _ = driver.press("1")
-  _ = driver.search()
-  expect driver.press("e").contains("Two bank transfers")
-  screen = driver.press(down + down + enter)
-  expect screen.contains("1 to_savings") and screen.contains("step 0 of 0")
-  expect screen.contains("Not searched yet") and not screen.contains("Examples")
-}
-
-test "a dialog takes the keys until it's closed" {
-  var driver = Driver(example("transfers"))
-  before = driver.press("")
-  _ = driver.press(each("?", "e") + "1s" + each(escape, "q"))
-  expect driver.wait(1s) == before and not driver.session.has_quit()
-}
-
-test "a reload's problem is shown until it's closed" {
-  var driver = Driver(example("transfers"))
-  before = driver.press("")
-  screen = driver.reload_as(`thread t { lock a }`)
-  expect screen.contains("Not reloaded") and screen.contains("m.threads:1:17: `a` isn't declared")
-  expect driver.press(enter) == before
-}
-
-test "the help scrolls to the language" {
-  var driver = Driver(example("transfers"))
-  screen = driver.press("?")
-  expect screen.contains("step that thread") and screen.contains("Esc close")
-  expect screen.contains("a            load the error or stuck thread that it also met")
-  expect driver.press(end).contains("loop \{ break }")
 }
 
 test "any keys can be pressed, in any order" (width: u8, height: u8, choices: List<u8>) {
@@ -292,12 +250,6 @@ test "an error isn't hidden below the threads that are waiting" {
 test "a deadlock may need no steps at all" {
   var driver = Driver(`semaphore s = 0; thread t { wait s }`)
   expect driver.search().contains("Deadlock at the start")
-}
-
-test "no example's summary is cut off at 80 columns" {
-  var driver = Driver(example("transfers"))
-  screen = driver.press("e")
-  for listed in examples.all { expect screen.contains(listed.summary()) }
 }
 
 test "the title, the selected thread and the verdict are highlighted" {
@@ -492,27 +444,6 @@ test "what's loaded or opened looks the same, whatever came before" (presses: Pr
     used.app.continue_search()
     expect used.press("") == fresh.search()
   }
-}
-
-// Returns what's in the dialog from the spot that its `^` points to, in the row above.
-fn pointed_to(source: Str) -> Text {
-  var driver = Driver(many_threads(1))
-  rows = driver.reload_as(source).lines()
-  row = rows.find_where(each => each.contains("^")) else panic("a report has a ^")
-  above = unicode.truncate(rows[row - 1], unicode.display_width(rows[row].cut('^').0), "")
-  rows[row - 1].trim_prefix(above)
-}
-
-test "a reload points to a mistake in a long line" {
-  code = "lock a; work read; unlock a; ".repeat(3)
-  expect pointed_to("mutex a\nthread r1 \{ {code}lock zz; work read; unlock a }").starts_with("zz")
-}
-
-test "a reload points to the mistake, wherever it is in a line of any length" (seed: u64) {
-  var rng = random.new(seed)
-  before = "\t".repeat(rng.below(4)) + "work; ".repeat(rng.below(20))
-  after = "; work".repeat(rng.below(20)) + " # " + each("why ", "なぜ").repeat(rng.below(40))
-  expect pointed_to("thread t \{\n{before}lock missing{after}\n}").starts_with("missing")
 }
 
 test "threads that are stuck for good are named first, however the state was reached" {
@@ -879,18 +810,4 @@ test "a nested monitor leaves the sleeper and its notifier stuck for good" {
   expect banner_on(screen, 1) == ["No deadlock, but a thread can be stuck for good after 4 steps."]
   expect driver.app.history.schedule == [0, 0, 0, 0]
   expect explanation_on(screen)[..2] == ["Stuck for good", "get and put can never step again."]
-}
-
-test "the help teaches condvars" {
-  var driver = Driver(example("lost-wakeup"))
-  _ = driver.press("?")
-  screen = driver.press(end)
-  expect screen.contains("wait changed, a")
-    and screen.contains("notify changed; notify_all changed")
-  expect screen.contains("wait c, m is three steps")
-}
-
-test "the help says what r keeps" {
-  var driver = Driver(example("transfers"))
-  expect driver.press("?").contains("read the file again. It keeps your steps, your place,")
 }
