@@ -1,6 +1,9 @@
 import random { Rng }
+import ./driver { Driver }
 import ./history { History }
 import ./parser { parse }
+import ./sample_models { example, many_threads }
+import ./screen_parts { columns_of }
 
 // A thread that has taken its own `locks`, and has come to its last instruction.
 data Sample { locks: List<Text>, keyword: Text, condition: Text }
@@ -46,6 +49,48 @@ fn facts_in(frame: Frame, place: Size) -> List<Text> {
   status_and_holdings = facts.replace("┄", "")
   status = status_and_holdings.cut_text("holds").0
   [code.cut_text("▶").1 else "", status, status_and_holdings.trim_prefix(status)]
+}
+
+test "each column shows the next instruction, what's held and what's awaited" {
+  var driver = Driver(example("transfers"), (60, 24))
+  screen = driver.press("112")
+  expect screen.contains("▶ if in_checking >= 30") and screen.contains("│■ lock savings")
+  expect screen.contains("holds checking, savings") and screen.contains("│holds nothing")
+  expect screen.contains("│waits for savings")
+  expect screen.contains("in_checking=100   in_savings=50")
+}
+
+test "long code scrolls, and a long instruction wraps" {
+  code = "work;".repeat(50) + "await n == 1 or n == 2 or n == 345;" + "work;".repeat(50)
+  var driver = Driver("counter n; thread t \{ {code} }", (24, 24))
+  screen = driver.press("1".repeat(50))
+  expect screen.contains("■ await n == 1 or n == 2\n  or n == 345\n")
+}
+
+test "a column that has no room for all that its thread holds says so" {
+  names = "alice bob carol dave erin frank grace heidi ivan judy".words().list()
+  accounts = names.map(name => "account_{name}")
+  locks = accounts.map(account => "lock {account}; ").join("")
+  var driver = Driver(
+    [
+      "mutex {accounts.join(", ")}",
+      "thread audit \{ {locks}work sum }",
+      "thread pay \{ lock account_judy }",
+      many_threads(3),
+    ].join("\n")
+  )
+  screen = columns_of(driver.press("1".repeat(10)))
+  expect screen.contains("account_alice") and screen.contains("…")
+  expect screen.contains("│■ lock") and screen.contains("│  account_judy")
+}
+
+test "a long wait doesn't push out what its thread holds" {
+  condition = List.filled(8, "ticket == 1").join(" and ") + " and ticket == 2".repeat(2)
+  var driver = Driver(
+    "mutex printer; counter ticket; thread t \{ lock printer; await {condition} }\n"
+      + many_threads(4)
+  )
+  expect columns_of(driver.press("1")).contains("holds printer")
 }
 
 // Five rows are enough for a heading, a rule and a row for each fact.

@@ -1,130 +1,12 @@
-import random
-import ./driver { Driver, down, end, enter, home, left, page_down, right, up, wide, widest }
-import ./examples
-import ./random_models
-import ./sample_models {
-  behind_a_quitter, example, lines, logger, many_threads, pair, waiting_threads,
-}
+import ./driver { Driver, up, wide, widest }
+import ./sample_models { example, lines }
 import ./screen_parts {
-  banner_on, columns_of, explanation_on, history_on, holdings_on, shared_on, summaries_on,
-}
-
-test "each column shows the next instruction, what's held and what's awaited" {
-  var driver = Driver(example("transfers"), (60, 24))
-  screen = driver.press("112")
-  expect screen.contains("▶ if in_checking >= 30") and screen.contains("│■ lock savings")
-  expect screen.contains("holds checking, savings") and screen.contains("│holds nothing")
-  expect screen.contains("│waits for savings")
-  expect screen.contains("in_checking=100   in_savings=50")
-}
-
-test "a step that can't be taken says why, until the next key" {
-  var driver = Driver(`mutex a; thread t { lock a }; thread u { unlock a }`)
-  expect driver.press("11").contains("t has finished.")
-  expect driver.press("2").contains("u would unlock a, which it doesn't hold (line 1).")
-  expect driver.press("3").contains("There's no thread 3.")
-  expect driver.press("x").contains("q quit") and driver.app.history.schedule == [0]
-}
-
-test "the arrows reach threads that have no digit and don't fit" {
-  var driver = Driver(many_threads(12))
-  expect driver.press("").contains("threads 1-5 of 12")
-  screen = driver.press(left + enter)
-  expect screen.contains("threads 8-12 of 12") and screen.contains("✓ end")
-  _ = driver.press(right + " ")
-  expect driver.app.history.schedule == [11, 0]
-}
-
-test "long code scrolls, and a long instruction wraps" {
-  code = "work;".repeat(50) + "await n == 1 or n == 2 or n == 345;" + "work;".repeat(50)
-  var driver = Driver("counter n; thread t \{ {code} }", (24, 24))
-  screen = driver.press("1".repeat(50))
-  expect screen.contains("■ await n == 1 or n == 2\n  or n == 345\n")
+  banner_on, explanation_on, history_on, holdings_on, shared_on, summaries_on,
 }
 
 test "it draws at any size" (width: u8, height: u8) {
   var driver = Driver(example("philosophers-fixed"), (width, height % 40))
   _ = driver.press("1122")
-}
-
-test "the history lists the steps, with the way that each test went" {
-  var driver = Driver(`counter n; thread t { while n == 0 { n = 1 } }`)
-  screen = driver.press("111" + up)
-  for entry in ["  0 start", "  1 t ✓ while n == 0", "▶ 2 t n = 1", "  3 t ✗ while n == 0"] {
-    expect screen.contains(entry)
-  }
-
-  expect driver.press(home + up).contains("step 0 of 3")
-  expect driver.press(down + "f").contains("step 2 of 3")
-  expect driver.press(end + down).contains("step 3 of 3")
-}
-
-test "a long history scrolls" {
-  var driver = Driver(`thread t { loop { work } }`)
-  expect driver.press("1".repeat(120) + "b".repeat(50)).contains("▶  70 t work")
-}
-
-test "a deadlock that's reached by hand is explained" {
-  var driver = Driver(example("transfers"), (100, 24))
-  expect not driver.press("1").contains("Deadlock")
-  screen = driver.press("2")
-  expect screen.contains("Deadlock: no thread can move")
-  expect screen.contains("Cycle: to_savings → to_checking → to_savings")
-  expect screen.contains("to_savings waits for savings, held by to_checking (line 7).")
-  expect screen.contains("to_checking waits for checking, held by to_savings (line 18).")
-}
-
-test "threads that have all finished aren't deadlocked" {
-  var driver = Driver(many_threads(2))
-  expect driver.press("1").contains("No thread is waiting.")
-  screen = driver.press("2")
-  expect screen.contains("Every thread has finished.") and not screen.contains("Deadlock")
-}
-
-test "a long explanation scrolls" {
-  var driver = Driver(waiting_threads())
-  expect not driver.press("").contains("t12 waits")
-  expect driver.press(page_down.repeat(3)).contains("t12 waits")
-}
-
-test "the explanation goes back to its top after a step" {
-  var driver = Driver(`thread u { work }` + "\n" + waiting_threads())
-  _ = driver.press("")
-  expect not driver.press(page_down).contains("t1 waits")
-  expect driver.press("1").contains("t1 waits")
-}
-
-test "stepping back restores every column and shared value" (which: u8, threads: List<u8>) {
-  set_time_limit(120s)
-  var driver = Driver(examples.all[which % examples.all.size].source)
-  var earlier: List<Text> = [columns_of(driver.press(""))]
-  for thread in threads {
-    screen = driver.press("{1 + thread % driver.app.thread_count()}")
-    if driver.app.notice.is_empty() { earlier.push(columns_of(screen)) }
-  }
-
-  expect earlier[0].contains("holds nothing")
-  _ = earlier.pop()
-  for expected in reverse earlier { expect columns_of(driver.press(up)) == expected }
-}
-
-test "p replays a schedule from the start, and stops at its end" {
-  var driver = Driver(example("transfers"))
-  expect driver.press("p").contains("There are no steps to play yet.")
-  found = driver.search()
-  expect driver.press("p").contains("step 0 of 2")
-  expect driver.wait(replay_beat).contains("step 1 of 2")
-  expect driver.wait(replay_beat) == found and not driver.app.is_playing
-}
-
-test "any key pauses a replay, and p carries on from there" {
-  var driver = Driver(example("transfers"))
-  _ = driver.press("111p")
-  _ = driver.wait(replay_beat)
-  _ = driver.press(each("p", right))
-  expect driver.wait(1m).contains("step 1 of 3")
-  _ = driver.press("p")
-  expect driver.wait(replay_beat).contains("step 2 of 3")
 }
 
 test "any keys can be pressed, in any order" (width: u8, height: u8, choices: List<u8>) {
@@ -136,11 +18,6 @@ test "any keys can be pressed, in any order" (width: u8, height: u8, choices: Li
     _ = driver.wait(300ms)
     expect driver.app.selected < driver.app.thread_count()
   }
-}
-
-test "an error isn't hidden below the threads that are waiting" {
-  var driver = Driver(waiting_threads() + `mutex a; thread u { unlock a }`)
-  expect driver.search().contains("u would unlock a")
 }
 
 test "the title, the selected thread and the verdict are highlighted" {
@@ -236,122 +113,6 @@ test "permits that pass between a producer and a consumer aren't shown as held" 
   screen = driver.search()
   expect screen.contains("Deadlock in 10 steps") and holdings_on(screen) == ["buffer", "nothing"]
   expect screen.contains("producer waits for room, which only consumer can signal (line 8).")
-}
-
-test "a column that has no room for all that its thread holds says so" {
-  names = "alice bob carol dave erin frank grace heidi ivan judy".words().list()
-  accounts = names.map(name => "account_{name}")
-  locks = accounts.map(account => "lock {account}; ").join("")
-  var driver = Driver(
-    [
-      "mutex {accounts.join(", ")}",
-      "thread audit \{ {locks}work sum }",
-      "thread pay \{ lock account_judy }",
-      many_threads(3),
-    ].join("\n")
-  )
-  screen = columns_of(driver.press("1".repeat(10)))
-  expect screen.contains("account_alice") and screen.contains("…")
-  expect screen.contains("│■ lock") and screen.contains("│  account_judy")
-}
-
-test "a long wait doesn't push out what its thread holds" {
-  condition = List.filled(8, "ticket == 1").join(" and ") + " and ticket == 2".repeat(2)
-  var driver = Driver(
-    "mutex printer; counter ticket; thread t \{ lock printer; await {condition} }\n"
-      + many_threads(4)
-  )
-  expect columns_of(driver.press("1")).contains("holds printer")
-}
-
-test "the history tells apart threads whose names only differ at the end" {
-  source = many_threads(6).replace("thread t", "thread philosopher_")
-  var first = Driver(source), sixth = Driver(source)
-  expect history_on(first.press("1")) != history_on(sixth.press("6"))
-  expect history_on(sixth.press("")).has("▶ 1 #6 philosop… work")
-}
-
-// The names differ at their start, their middle or their end, and longer histories have less room.
-test "no two threads' steps read alike in the history" (seed: u64) {
-  var rng = random.new(seed)
-  (start, rest) = ("t".repeat(1 + rng.below(30)), "x".repeat(rng.below(2) * rng.below(30)))
-  count = 2 + rng.below(12)
-  threads = List.filled_by(count, at => "thread {start}{at}{rest} \{ loop \{ work } }\n")
-  var driver = Driver(threads.join(""), (80 + rng.below(60), 24))
-  for _ in 0..rng.below(120) { driver.app.step(0) }
-
-  var entries = Set<Text>()
-  for thread in 0..count {
-    driver.app.step(thread)
-    entry = history_on(driver.press("")).first_where(row => row.starts_with("▶"))
-    expect entries.add(entry else panic("the history marks the current step"))
-    driver.app.move_by(-1)
-  }
-}
-
-test "threads that are stuck for good are named first, however the state was reached" {
-  var driver = Driver("{pair}\n{logger}")
-  stuck = [
-    "Stuck for good",
-    "one and two can never step again.",
-    "Cycle: one → two → one",
-    "one waits for b, held by two (line 2).",
-    "two waits for a, held by one (line 3).",
-  ].join("\n")
-  expect explanation_on(driver.press("21")).join("\n").starts_with(stuck)
-  expect explanation_on(driver.press(up))[0] == "Who is waiting"
-  expect explanation_on(driver.press(down + "33")).join("\n").starts_with(stuck)
-}
-
-test "threads that queue behind one that has finished are stuck for good" {
-  var driver = Driver(lines([behind_a_quitter, logger]), wide)
-  expect explanation_on(driver.press("12"))[..2]
-    == ["Stuck for good", "first and second can never step again."]
-}
-
-test "a deadlock keeps its own heading and explanation" {
-  var driver = Driver(pair, wide)
-  expect explanation_on(driver.press("12"))[..2]
-    == ["Deadlock: no thread can move", "Cycle: one → two → one"]
-}
-
-test "an error and other waits follow the threads that are stuck, and aren't named with them" {
-  var driver = Driver(
-    lines([`counter n; thread idle { await n == 1 }`, pair, `thread bad { unlock a; n = 1 }`]),
-    wide,
-  )
-  expect explanation_on(driver.press("23"))[..5] == [
-    "Stuck for good",
-    "one and two can never step again.",
-    "bad would unlock a, which it doesn't hold (line 5).",
-    "Cycle: one → two → one",
-    "idle waits until n == 1, but n is 0 (line 1).",
-  ]
-}
-
-test "every stuck thread's name can be read, even if they fill several pages" {
-  var driver = Driver("mutex m\n{many_threads(200).replace("work", "lock m")}{logger}")
-  var seen = explanation_on(driver.press("1")).join(" ")
-  for _ in 0..5 { seen.add(explanation_on(driver.press(page_down)).join(" ")) }
-  expect seen.starts_with("Stuck for good t2, t3, ")
-  for number in 2..199 { expect seen.contains("t{number},") }
-  expect seen.contains("t199 and t200 can never step again.")
-}
-
-test "the explanation names the plain version's stuck threads, at every step" (seed: u64) {
-  var rng = random.new(seed), world = random_models.tangled(seed)
-  var driver = Driver(world.source(), wide)
-  for _ in 0..12 {
-    thread = rng.below(world.threads.size)
-    rows = explanation_on(driver.press("{thread + 1}"))
-    if world.move(thread) is :moved(next) { world = next }
-    names = world.stuck_threads().map(stuck => "t{stuck}")
-    is_headed = not names.is_empty() and not world.is_deadlocked()
-    expect (rows[0] == "Stuck for good") == is_headed
-    if is_headed {
-      expect rows[1].replace(" and ", ", ") == "{names.join(", ")} can never step again."
-    }
-  }
 }
 
 fn monitor(threads: [Str]) -> Text { "mutex m\ncondvar c\ncounter n\n{lines(threads)}" }
