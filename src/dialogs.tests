@@ -84,6 +84,12 @@ test "opening an example ends a search of the last model" {
   expect screen.contains("1 plato") and screen.contains("Not searched yet")
 }
 
+test "an example is searched with the limit from the command line" {
+  var driver = Driver(pair, limit: 5)
+  expect driver.press("e" + enter).contains("1 plato")
+  expect driver.search().contains("Inconclusive: stopped at the limit of 5 states.")
+}
+
 // The box that says "Not reloaded"
 
 test "a reload's problem is shown until it's closed" {
@@ -106,6 +112,17 @@ test "r reads the file again while Not reloaded is shown" {
 
   mended = driver.reload_as(with_note(pair))
   expect not mended.contains("Not reloaded") and bottom_line(mended) == "Reloaded, at step 2 of 2."
+}
+
+test "a file that was removed can be written and read again" {
+  var driver = Driver(pair)
+  _ = driver.press("12")
+  missing = driver.reload_as(none)
+  expect missing.contains("Not reloaded")
+  expect missing.contains("can't read m.threads: no such file or folder")
+
+  screen = driver.reload_as(pair)
+  expect not screen.contains("Not reloaded") and bottom_line(screen) == "Reloaded, at step 2 of 2."
 }
 
 // One report is long enough to scroll, and may come twice in a row.

@@ -152,6 +152,23 @@ test "permits that pass between a producer and a consumer aren't shown as held" 
   expect screen.contains("producer waits for room, which only consumer can signal (line 8).")
 }
 
+test "a reload works out again whether permits are shown as held" {
+  source = lines([
+    `semaphore s = 2`,
+    `thread one { wait s; wait s; signal s }`,
+    `thread two { wait s; signal s }`,
+  ])
+  var driver = Driver(source, wide)
+  var screen = driver.press("11")
+  expect holdings_on(screen) == ["s×2", "nothing"]
+  expect screen.contains("two waits for s, held by one (line 3).")
+
+  screen = driver.reload_as(lines([source, `thread three { signal s }`]))
+  expect holdings_on(screen) == ["nothing", "nothing", "nothing"]
+  expect screen.contains("two waits for s, which only one, two and three can signal (line 3).")
+  expect holdings_on(driver.reload_as(source)) == ["s×2", "nothing"]
+}
+
 test "the last reader gives back the permit that the first one took" {
   var driver = Driver(lines(readers_and_writers), wide)
   var screen = driver.press("11111" + "2222" + "11111" + "222222" + "3")

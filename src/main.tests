@@ -107,6 +107,19 @@ test "a mistake in the file is printed, and the screen isn't opened" {
   expect Stderr.bytes.contains("m.threads:2:8: `a` isn't declared")
 }
 
+test "a habit from another language is reported as that" {
+  run_as_written()
+  (thread, report) = each(
+    (`thread t { if (n == 0) { work } }`, "m.threads:2:15: models don't use parentheses"),
+    (
+      `thread t { work } // note`,
+      "m.threads:2:19: a comment starts with `#`, and there's no division",
+    ),
+  )
+  give_file("counter n\n{thread}")
+  expect main() == 1 and Stderr.bytes.starts_with(report)
+}
+
 test "a comment that would hide a thread is refused, at the start and by r" {
   run_as_written()
   source = pair_with_comment(each("\r", "\u{2028}", "\u{85}", "\x0c"))

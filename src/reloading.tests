@@ -2,8 +2,8 @@
 import random
 import ./driver { Driver, down, end, enter, escape, home, left, page_down, right, widest }
 import ./random_models
-import ./sample_models { handoff, logger, many_threads, pair, with_note }
-import ./screen_parts { bottom_line }
+import ./sample_models { handoff, lines, logger, many_threads, pair, with_note }
+import ./screen_parts { banner_on, bottom_line, holdings_on }
 
 const seven_steps = "Deadlock in 7 steps, and no shorter schedule has one."
 
@@ -101,6 +101,18 @@ test "r warns that steps which passed to other threads may differ" {
 
   loaded = driver.press("l")
   expect loaded.contains("1 one lock a") and loaded.contains("▶ 2 two lock b")
+}
+
+test "r warns if the declarations are reordered, but not if a sum is only spelled out" {
+  source = lines([`mutex a, b`, `counter n`, `thread t { lock a; n += 1; unlock a }`])
+  var driver = Driver(source, widest)
+  _ = driver.press("11")
+  spelled_out = source.replace("n += 1", "n = n + 1")
+  var screen = driver.reload_as(spelled_out)
+  expect bottom_line(screen) == "Reloaded, at step 2 of 2." and screen.contains("2 t n = n + 1")
+
+  screen = driver.reload_as(spelled_out.replace("a, b", "b, a"))
+  expect bottom_line(screen) == may_differ and holdings_on(screen) == ["a"]
 }
 
 test "r pauses a replay" {
@@ -225,6 +237,28 @@ test "a new step, a search's schedule or an example forgets the steps that were 
   _ = driver.finish_search()
   expect not driver.reload_as(pair).contains("Brought back")
   expect driver.app.history.schedule.size == steps
+}
+
+test "the Also line's schedule forgets the steps that were dropped" {
+  two_threads = lines([
+    `mutex m`,
+    `counter x`,
+    `thread one { if x == 0 { unlock m }; lock m; lock m }`,
+    `thread two { x = 1 }`,
+  ])
+  three_threads = lines([two_threads, `thread three { work }`])
+  also = "Also an error after 1 step. Press a to load it."
+  var driver = Driver(three_threads, widest)
+  expect banner_on(driver.search(), 2)
+    == ["Deadlock in 4 steps, and no shorter schedule has one.", also]
+  expect bottom_line(driver.reload_as(two_threads))
+    == "Reloaded, at step 3 of 3. Dropped 1 step, since step 4 can't be taken now."
+  expect banner_on(driver.finish_search(), 2)
+    == ["Deadlock in 3 steps, and no shorter schedule has one.", also]
+
+  _ = driver.press("a")
+  expect bottom_line(driver.reload_as(three_threads))
+    == "Reloaded, at step 1 of 1. The model changed, so these steps may differ."
 }
 
 test "r warns when the file is put back after a new step, and no step comes back" {

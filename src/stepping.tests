@@ -1,8 +1,8 @@
 // The keys that take steps, move through them and play them.
-import ./driver { Driver, enter, left, right, up }
+import ./driver { Driver, backspace, enter, left, right, up, wide }
 import ./examples
-import ./sample_models { example, many_threads }
-import ./screen_parts { columns_of }
+import ./sample_models { example, many_threads, pair }
+import ./screen_parts { bottom_line, columns_of, holdings_on }
 
 test "a step that can't be taken says why, until the next key" {
   var driver = Driver(`mutex a; thread t { lock a }; thread u { unlock a }`)
@@ -19,6 +19,15 @@ test "the arrows reach threads that have no digit and don't fit" {
   expect screen.contains("threads 8-12 of 12") and screen.contains("✓ end")
   _ = driver.press(right + " ")
   expect driver.app.history.schedule == [11, 0]
+}
+
+test "moving through the history chooses the thread that took the last step" {
+  var driver = Driver(pair, wide)
+  expect driver.press("11112" + backspace).contains("step 4 of 5")
+  expect bottom_line(driver.press(enter)) == "one has finished."
+
+  screen = driver.press("f" + enter)
+  expect screen.contains("step 6 of 6") and holdings_on(screen) == ["nothing", "a, b"]
 }
 
 test "stepping back restores every column and shared value" (which: u8, threads: List<u8>) {
