@@ -58,8 +58,10 @@ pub type App {
     if old @progress is :running(_, :load_schedule) {
       match @progress {
         :running(_, sequel) => sequel is :load_schedule
-        :ended(Outcome { verdict: :deadlock(found) | :fault(found) | :stuck(found), .. }) =>
-          @history.schedule[..@history.at] == found
+        :ended(Outcome {
+          verdict: :deadlock(found) | :flawed(Finding { schedule: found, .. }),
+          ..,
+        }) => @history.schedule[..@history.at] == found
         :ended(_) | :not_started => true
       }
     }
@@ -270,8 +272,8 @@ fn outcome_of(ended: Search, take verdict: Verdict) -> Outcome {
 // Loads the schedule of the last search's verdict. Returns false if it doesn't have one.
 pub fn App.load_finding(edit self) -> Bool {
   :ended(outcome) = @progress else return false
-  (:deadlock(schedule) | :fault(schedule) | :stuck(schedule)) = outcome.verdict else return false
-  @load(schedule)
+  schedule = outcome.verdict.schedule() else return false
+  @load(copy schedule)
   true
 }
 

@@ -2,6 +2,7 @@
 import extra/term_ui as ui
 import extra/tui { Color, Style }
 import ./app { Outcome, Progress }
+import ./search { Finding }
 
 pub fn show(progress: Progress) {
   claim ui.text called
@@ -42,9 +43,9 @@ spec fn is_worded_truly(message: [u8], progress: Progress) -> Bool {
       :deadlock([]) => message.starts_with("Deadlock at the start")
       :deadlock(schedule) => message.starts_with("Deadlock in " + counted_steps(schedule.size))
       :deadlock_free => message.starts_with("Free of deadlock")
-      :stuck(schedule) => message.starts_with("No deadlock, but")
+      :flawed(Finding { flaw: :stuck, schedule }) => message.starts_with("No deadlock, but")
         and message.ends_with("stuck for good after " + counted_steps(schedule.size) + ".")
-      :fault(_) => message.starts_with("Inconclusive")
+      :flawed(Finding { flaw: :error, .. }) => message.starts_with("Inconclusive")
       :limit_reached | :canceled => message.starts_with("Inconclusive")
         and (outcome.depth == 0
           or message.ends_with("No deadlock in under " + counted_steps(outcome.depth) + "."))
@@ -64,7 +65,10 @@ fn wording(progress: Progress) -> (Text, Color) {
   claim is_worded_truly(result.0, progress)
   claim result.0.contains("Free of deadlock") == is_proved_free(progress)
   claim (result.1 is :green) == is_proved_free(progress)
-  claim if progress is :ended(outcome) and outcome.verdict is :stuck(_) { result.1 is :red }
+  claim if progress is :ended(outcome)
+      and outcome.verdict is :flawed(Finding { flaw: :stuck, .. }) {
+    result.1 is :red
+  }
 
   match progress {
     :not_started => ("Not searched yet. Press s to try every ordering.", :usual)
@@ -87,11 +91,11 @@ fn outcome_wording(outcome: Outcome) -> (Text, Color) {
       count = outcome.state_count.with_commas()
       ("Free of deadlock: every reachable state was covered, {count} in all.", :green)
     }
-    :fault(schedule) => {
+    :flawed(Finding { flaw: :error, schedule }) => {
       error = "the model has an error after {steps(schedule.size)}"
       ("Inconclusive: {error}, which may hide a deadlock.", :yellow)
     }
-    :stuck(schedule) =>
+    :flawed(Finding { flaw: :stuck, schedule }) =>
       ("No deadlock, but a thread can be stuck for good after {steps(schedule.size)}.", :red)
     :limit_reached => ("Inconclusive: stopped at the limit of {covered}.{ruled_out}", :yellow)
     :canceled => ("Inconclusive: canceled after {covered}.{ruled_out}", :yellow)

@@ -62,10 +62,10 @@ fn code_height(scene: Scene, first: Size, shown: Size, width: Size, height: Size
 
 // The marks differ as well as the colors, for a terminal that has no color.
 table marker(status: Status) -> (Str, Color) {
-  :ready     => ("▶", :green)
-  :blocked   => ("■", :red)
-  :finished  => ("✓", :usual)
-  :faulty(_) => ("!", :red)
+  :ready    => ("▶", :green)
+  :blocked  => ("■", :red)
+  :finished => ("✓", :usual)
+  :error(_) => ("!", :red)
 }
 
 // The status and the holdings may each have half of the rows, and any that the other doesn't need.

@@ -109,7 +109,7 @@ fn expect_same(history: History, world: World) {
       :ready => move is :moved(_)
       :blocked => move is :waits
       :finished => move is :done
-      :faulty(_) => move is :error
+      :error(_) => move is :error
     }
 
     if machine.next_instruction(model, state, thread) is some(next) {

@@ -28,10 +28,10 @@ pub spec fn fits(model: Model, state: State) -> Bool {
 // The thread that holds a lock. It's narrow because a search keeps millions of states.
 pub type Holder = u32
 
-// A faulty thread isn't waiting for anything, but its next step is an error, and is never taken.
-pub type Status = ready | blocked | finished | faulty(Fault)
+// A thread whose next step is an error isn't waiting for anything, but that step is never taken.
+pub type Status = ready | blocked | finished | error(StepError)
 
-pub type Fault =
+pub type StepError =
   | not_holder(lock: Size)
   | sleep_without_lock(condvar: Size, lock: Size)
   | too_many_permits(semaphore: Size)
@@ -68,7 +68,7 @@ pub fn status(model: Model, state: State, thread: Size) -> Status {
   // So a thread is ready exactly when it's none of these.
   claim (result is :finished) == has_finished(model, state, thread)
   claim (result is :blocked) == has_to_wait(model, state, thread)
-  claim (result is :faulty(_)) == would_err(model, state, thread)
+  claim (result is :error(_)) == would_err(model, state, thread)
 
   instruction = next_instruction(model, state, thread) else return :finished
   match instruction.operation {
@@ -76,19 +76,19 @@ pub fn status(model: Model, state: State, thread: Size) -> Status {
     :wait(semaphore) => if state.permits[semaphore] > 0 { :ready } else { :blocked }
     :wait_until(condition) => if condition.holds(state.counters) { :ready } else { :blocked }
     :wake(_) => if state.wakeups[thread] > 0 { :ready } else { :blocked }
-    :unlock(lock) => if holds(state, thread, lock) { :ready } else { :faulty(:not_holder(lock)) }
+    :unlock(lock) => if holds(state, thread, lock) { :ready } else { :error(:not_holder(lock)) }
     :sleep(condvar, lock) => if holds(state, thread, lock) {
       :ready
     } else {
-      :faulty(:sleep_without_lock(condvar, lock))
+      :error(:sleep_without_lock(condvar, lock))
     }
     :signal(semaphore) => {
       has_room = state.permits[semaphore] < max_value
-      if has_room { :ready } else { :faulty(:too_many_permits(semaphore)) }
+      if has_room { :ready } else { :error(:too_many_permits(semaphore)) }
     }
     :assign(counter, sum) => {
       value = sum.value(state.counters)
-      if Value.of(value) is none { :faulty(:out_of_range(counter, value)) } else { :ready }
+      if Value.of(value) is none { :error(:out_of_range(counter, value)) } else { :ready }
     }
     :try_lock(_) | :notify(_) | :notify_all(_) | :branch(_) | :pass => :ready
   }
@@ -181,7 +181,7 @@ pub fn is_deadlocked(model: Model, state: State) -> Bool {
   var is_anyone_blocked = false
   for thread in 0..model.threads.size {
     match status(model, state, thread) {
-      :ready | :faulty(_) => return false
+      :ready | :error(_) => return false
       :blocked => is_anyone_blocked = true
       :finished => {}
     }

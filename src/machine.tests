@@ -93,18 +93,18 @@ test "each relation compares as its symbol says" {
 }
 
 test "a step that's an error is never taken, and isn't a deadlock" {
-  (operation, fault) = each(
-    (Operation.unlock(0), Fault.not_holder(0)),
-    (Operation.unlock(1), Fault.not_holder(1)),
-    (Operation.sleep(0, 0), Fault.sleep_without_lock(0, 0)),
-    (Operation.sleep(0, 1), Fault.sleep_without_lock(0, 1)),
-    (Operation.signal(0), Fault.too_many_permits(0)),
-    (Operation.assign(0, counter_plus(1)), Fault.out_of_range(0, 1000)),
+  (operation, error) = each(
+    (Operation.unlock(0), StepError.not_holder(0)),
+    (Operation.unlock(1), StepError.not_holder(1)),
+    (Operation.sleep(0, 0), StepError.sleep_without_lock(0, 0)),
+    (Operation.sleep(0, 1), StepError.sleep_without_lock(0, 1)),
+    (Operation.signal(0), StepError.too_many_permits(0)),
+    (Operation.assign(0, counter_plus(1)), StepError.out_of_range(0, 1000)),
   )
   rest: List<Operation> = if operation is :sleep(_, lock) { [:wake(0), :relock(lock)] } else { [] }
   model = two_threads([operation] + rest, [:lock(0), :lock(0)], initial: 999)
   state = after_steps(model, [1])
-  expect status(model, state, 0) == :faulty(fault)
+  expect status(model, state, 0) == :error(error)
   expect step(model, state, 0) is none and not is_deadlocked(model, state)
 }
 

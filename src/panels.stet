@@ -109,7 +109,7 @@ fn topics_of(scene: Scene) -> List<Topic> {
   var errors = List<Topic>(), waits = List<Topic>(), is_anyone_ready = false
   for thread in 0..scene.model.threads.size {
     match scene.status(thread) {
-      :faulty(_) => errors.push(:trouble(thread))
+      :error(_) => errors.push(:trouble(thread))
       :blocked => waits.push(:trouble(thread))
       :ready => is_anyone_ready = true
       :finished => {}
@@ -140,7 +140,7 @@ fn paragraph(scene: Scene, stuck: [Size], topic: Topic) -> List<Run> {
       runs
     }
     :trouble(thread) => {
-      trouble = scene.trouble(thread) else panic("the thread is blocked or faulty")
+      trouble = scene.trouble(thread) else panic("the thread is blocked, or has an error")
       [name_run(scene, thread), Run { text: " " + trouble }]
     }
     :nobody_waiting => [Run { text: "No thread is waiting.", style: faint }]

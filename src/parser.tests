@@ -44,7 +44,7 @@ test "sums add and subtract from left to right" {
   expect outcome("m = 1; n += n - m") == (9, :finished)
   expect outcome("m = 1; n -= n - m") == (1, :finished)
   expect outcome("n = 999 + 999 - 999") == (999, :finished)
-  expect outcome("n = -999 - 1") == (5, :faulty(:out_of_range(0, -1000)))
+  expect outcome("n = -999 - 1") == (5, :error(:out_of_range(0, -1000)))
 }
 
 test "`and` binds more tightly than `or`" {

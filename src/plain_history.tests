@@ -6,6 +6,7 @@ import ./plain { World }
 import ./random_models
 import ./sample_models { with_note }
 import ./screen_parts { bottom_line }
+import ./search { Finding }
 
 // Returns a random model and three edits of it, no two of which run alike.
 fn random_versions(seed: u64) -> List<World> {
@@ -93,7 +94,7 @@ test "after any keys and edits, the steps and the bottom line are the plain vers
       11 => {
         _ = if rng.below(2) == 0 { driver.search() } else { driver.press("l") }
         if driver.app.progress is :ended(outcome)
-            and outcome.verdict is :deadlock(found) | :fault(found) | :stuck(found) {
+            and outcome.verdict is :deadlock(found) | :flawed(Finding { schedule: found, .. }) {
           expected.load(found)
         }
       }

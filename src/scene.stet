@@ -1,7 +1,7 @@
 // Puts one moment of a run into words: what each thread holds, and who is stuck on what.
 import ./history { History }
 import ./ledger { Ledger, ledger_after, lends_permits }
-import ./machine { Fault, Holder, State, Status, run }
+import ./machine { StepError, Holder, State, Status, run }
 import ./model { Instruction, Model, max_value }
 import ./stuck { lock_holder_awaited_by }
 
@@ -85,7 +85,7 @@ pub fn Scene.summary(self, thread: Size) -> Text {
   match @status(thread) {
     :ready => if @next(thread).operation is :wake(_) { "ready to wake" } else { "ready" }
     :finished => "finished"
-    :faulty(_) => "error"
+    :error(_) => "error"
     :blocked => match @next(thread).operation {
       :lock(lock) | :relock(lock) => "waits for {@model.locks[lock]}"
       :wait(semaphore) => "waits for {@model.semaphores[semaphore].name}"
@@ -101,7 +101,7 @@ pub fn Scene.trouble(self, thread: Size) -> Text? {
   reason = match @status(thread) {
     :ready | :finished => return none
     :blocked => @summary(thread) + @obstacle(thread)
-    :faulty(fault) => fault_text(@model, fault)
+    :error(error) => error_text(@model, error)
   }
 
   "{reason} (line {@next(thread).source_line}).{@lost_notify_note(thread) else ""}"
@@ -154,8 +154,8 @@ fn Scene.obstacle(self, thread: Size) -> Text {
   }
 }
 
-fn fault_text(model: Model, fault: Fault) -> Text {
-  match fault {
+fn error_text(model: Model, error: StepError) -> Text {
+  match error {
     :not_holder(lock) => "would unlock {model.locks[lock]}, which it doesn't hold"
     :sleep_without_lock(condvar, lock) =>
       "would wait on {model.condvars[condvar]}, but doesn't hold {model.locks[lock]}"

@@ -13,14 +13,22 @@ import ./stuck { has_stuck_thread, is_stuck_alike, stuck_threads }
 pub type Verdict =
   | deadlock(schedule: List<Size>)
   | deadlock_free
-  | fault(schedule: List<Size>)  // There's no deadlock, but after this, some step is an error.
-  | stuck(schedule: List<Size>)  // There's neither, but after this, a thread is stuck for good.
+  | flawed(Finding)  // There's no deadlock, but there's an error, or else a thread stuck for good.
   | limit_reached
   | canceled
 
 // Something short of a deadlock that a search can meet, and the schedule that leads to it.
 pub type Flaw = error | stuck
 pub data Finding { flaw: Flaw, schedule: List<Size> }
+
+// Returns the schedule that the verdict rests on, if it has one.
+pub fn Verdict.schedule(self) -> read List<Size>? {
+  match self {
+    :deadlock(schedule) => schedule
+    :flawed(finding) => finding.schedule
+    :deadlock_free | :limit_reached | :canceled => none
+  }
+}
 
 // What each verdict promises about the model.
 pub spec fn is_true_of(model: Model, verdict: Verdict) -> Bool {
@@ -30,10 +38,9 @@ pub spec fn is_true_of(model: Model, verdict: Verdict) -> Bool {
       and has_no_deadlock_before(model, schedule)
     :deadlock_free =>
       has_no_deadlock(model) and never_has(model, :error) and never_has(model, :stuck)
-    :fault(schedule) => has_no_deadlock(model) and is_first_way_to(model, schedule, :error)
-    :stuck(schedule) => has_no_deadlock(model)
-      and never_has(model, :error)
-      and is_first_way_to(model, schedule, :stuck)
+    :flawed(finding) => has_no_deadlock(model)
+      and (finding.flaw is :error or never_has(model, :error))
+      and is_first_way_to(model, finding.schedule, finding.flaw)
     :limit_reached | :canceled => true
   }
 }
@@ -50,7 +57,7 @@ pub spec fn is_true_beside(model: Model, verdict: Verdict, depth: Size, also: Fi
       is_error or (also is none and has_none_under(model, :error, schedule.size))
     :limit_reached | :canceled => (is_error or has_none_under(model, :error, depth))
       and (also is not none or has_none_under(model, :stuck, depth))
-    :deadlock_free | :fault(_) | :stuck(_) => also is none
+    :deadlock_free | :flawed(_) => also is none
   }
 }
 
@@ -126,7 +133,7 @@ pub type Search {
   pub readonly max_states: Size,
   visits: Map<State, Visit>,
   explored: Size = 0,
-  first_faulty: Size? = none,
+  first_error: Size? = none,
   first_stuck: Size? = none,
 }
   claim @explored <= @visits.size <= max(@max_states, 1)
@@ -135,7 +142,7 @@ pub type Search {
   claim is_in_thread_order(@model, @visits)
   claim every at in 0..@explored { not is_deadlock(@model, @visits.key_at(at)) }
   claim every at in 0..@explored { is_explored(@model, @visits, at) }
-  claim is_first_with(@model, @visits, @explored, @first_faulty, :error)
+  claim is_first_with(@model, @visits, @explored, @first_error, :error)
   claim is_first_with(@model, @visits, @explored, @first_stuck, :stuck)
 
 pub fn Search.new(take model: Model, max_states: Size) -> Search {
@@ -191,7 +198,7 @@ pub fn Search.advance(edit self, count: Size) -> Verdict? {
   claim if result is some(:deadlock(schedule)) { schedule.size == @depth() }
 
   // It says that there's no deadlock only when it has found every state that can be reached.
-  claim if result is some(:deadlock_free | :stuck(_)) {
+  claim if result is some(:deadlock_free | :flawed(_)) {
     every schedule: List<Size> {
       if run(@model, schedule) is some(state) { @visits.has(state) }
     }
@@ -209,11 +216,10 @@ pub fn Search.advance(edit self, count: Size) -> Verdict? {
 
     prove every schedule: List<Size> { is_covered(self, schedule) } by { covers(self, schedule) }
     if @explored == @visits.size {
-      proof meets_first_way(self, @first_faulty, :error)
+      proof meets_first_way(self, @first_error, :error)
       proof meets_first_way(self, @first_stuck, :stuck)
-      if @first_faulty is some(faulty) { return :fault(@schedule_to(faulty)) }
-      if @first_stuck is some(stuck) { return :stuck(@schedule_to(stuck)) }
-      return :deadlock_free
+      finding = @first_finding() else return :deadlock_free
+      return :flawed(finding)
     }
 
     if is_deadlocked(@model, @visits.key_at(@explored)) {
@@ -236,14 +242,16 @@ pub fn Search.side_finding(self, verdict: Verdict) -> Finding? {
   claim is_true_beside(@model, verdict, @depth(), result)
 
   prove every schedule: List<Size> { is_covered(self, schedule) } by { covers(self, schedule) }
-  proof meets_first_way(self, @first_faulty, :error)
+  proof meets_first_way(self, @first_error, :error)
   proof meets_first_way(self, @first_stuck, :stuck)
-  if verdict is :deadlock_free | :fault(_) | :stuck(_) { return none }
-  if @first_faulty is some(faulty) {
-    return Finding { flaw: :error, schedule: @schedule_to(faulty) }
-  }
+  if verdict is :deadlock_free | :flawed(_) { return none }
+  if verdict is :deadlock(_) and @first_error is none { return none }
+  @first_finding()
+}
 
-  if verdict is :deadlock(_) { return none }
+// Returns the first error that it has met, or else the first thread stuck for good.
+fn Search.first_finding(self) -> Finding? {
+  if @first_error is some(at) { return Finding { flaw: :error, schedule: @schedule_to(at) } }
   Finding { flaw: :stuck, schedule: @schedule_to(try @first_stuck) }
 }
 
@@ -269,9 +277,9 @@ fn Search.explore_next(edit self) -> Bool {
     invariant is_in_thread_order(@model, @visits)
     invariant every at in 0..parent { is_explored(@model, @visits, at) }
     invariant every tried in 0..thread { has_successor(@model, @visits, parent, tried) }
-    invariant is_first_with(@model, @visits, parent, @first_faulty, :error)
+    invariant is_first_with(@model, @visits, parent, @first_error, :error)
     invariant is_first_with(@model, @visits, parent, @first_stuck, :stuck)
-    invariant if @first_faulty is none {
+    invariant if @first_error is none {
       every tried in 0..thread { not would_err(@model, state, tried) }
     }
 
@@ -284,7 +292,7 @@ fn Search.explore_next(edit self) -> Bool {
         @visits.put(next, Visit { parent: u32(parent), thread: u32(thread), depth })
         proof stays_in_thread_order(@model, before, @visits, parent, thread)
       }
-      :faulty(_) => if @first_faulty is none { @first_faulty = parent }
+      :error(_) => if @first_error is none { @first_error = parent }
       :blocked | :finished => {}
     }
   }

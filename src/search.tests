@@ -14,6 +14,8 @@ fn verdict_of(source: Str, max_states: Size = 100_000) -> Verdict {
   finish(edit search)
 }
 
+fn flawed(flaw: Flaw, schedule: List<Size>) -> Verdict { :flawed(Finding { flaw, schedule }) }
+
 test "the examples that deadlock do so in the fewest steps" {
   (name, steps) = each(
     ("philosophers", 5),
@@ -34,13 +36,14 @@ test "the other examples are free of deadlock" {
 
 test "a logger doesn't hide the examples that hang on a permit or a condition" {
   (name, steps) = each(("buffer", 10), ("flags", 2))
-  expect verdict_of(example(name) + logger) is :stuck(schedule) and schedule.size == steps
+  expect verdict_of(example(name) + logger) is :flawed(Finding { flaw: :stuck, schedule })
+    and schedule.size == steps
 }
 
 test "a worker that's left idle once its producer has finished is stuck for good" {
   threads =
     `thread worker { loop { wait s } }; thread producer { signal s }; thread u { loop { work } }`
-  expect verdict_of("semaphore s = 0; {threads}") == :stuck([1, 0])
+  expect verdict_of("semaphore s = 0; {threads}") == flawed(:stuck, [1, 0])
 }
 
 test "a model may be deadlocked before any step" {
@@ -49,18 +52,18 @@ test "a model may be deadlocked before any step" {
 
 test "it isn't a deadlock while one thread can still move" {
   expect verdict_of(`mutex a; thread t { lock a; lock a }; thread u { loop { work } }`)
-    == :stuck([0])
+    == flawed(:stuck, [0])
 }
 
 test "a deadlock or an error decides the verdict, even if a thread is stuck sooner" {
   twice = `mutex a; thread t { lock a; lock a }`
   expect verdict_of(twice + `; thread u { work; work }`) == :deadlock([0, 1, 1])
-  expect verdict_of(twice + `; thread u { work; work; unlock a }`) == :fault([1, 1])
+  expect verdict_of(twice + `; thread u { work; work; unlock a }`) == flawed(:error, [1, 1])
 }
 
 test "a thread that's stuck isn't the verdict until every state has been covered" {
   source = `mutex a; thread t { lock a; lock a }; thread u { loop { work; work; work } }`
-  expect verdict_of(source, max_states: 6) == :stuck([0])
+  expect verdict_of(source, max_states: 6) == flawed(:stuck, [0])
   expect verdict_of(source, max_states: 5) == :limit_reached
 }
 
@@ -79,7 +82,7 @@ test "a limit one short of the model's states is inconclusive" {
 }
 
 test "a model with an error isn't called free of deadlock" {
-  expect verdict_of(`mutex a; thread t { work; unlock a }`) == :fault([0])
+  expect verdict_of(`mutex a; thread t { work; unlock a }`) == flawed(:error, [0])
 }
 
 test "an error doesn't hide a deadlock in another ordering" {
@@ -97,12 +100,12 @@ fn agrees_with_plain(world: World, slice: Size) -> plain.Answer {
       expect world.after(schedule).is_deadlocked()
       expect world.first_schedule(World.is_deadlocked) == schedule
     }
-    :fault(schedule) => {
+    :flawed(Finding { flaw: :error, schedule }) => {
       expect answer == :error(schedule.size)
       expect world.after(schedule).moves().has(:error)
       expect world.first_schedule(World.has_error) == schedule
     }
-    :stuck(schedule) => {
+    :flawed(Finding { flaw: :stuck, schedule }) => {
       expect answer == :stuck(schedule.size)
       expect world.first_schedule(World.has_stuck_thread) == schedule
     }
@@ -168,7 +171,7 @@ test "a search that hits its limit never gives a different answer" (seed: u64, l
 // Checks what's reported beside a verdict, and returns its kind.
 fn checked_side_finding(world: World, search: Search, verdict: Verdict) -> Flaw? {
   found = search.side_finding(verdict)
-  if verdict is :deadlock_free | :fault(_) | :stuck(_) {
+  if verdict is :deadlock_free | :flawed(_) {
     expect found is none
     return none
   }

@@ -80,7 +80,7 @@ fn Inquiry.new(model: Model, state: State) -> Inquiry {
         suspects += 1
         add_waiter(model, state, thread, edit waiters)
       }
-      :ready | :faulty(_) => live.push(thread)
+      :ready | :error(_) => live.push(thread)
       :finished => {}
     }
   }
