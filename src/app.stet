@@ -3,7 +3,7 @@ import ./history { History }
 import ./model { Model, are_alike }
 import ./scene { Scene }
 import ./search {
-  Finding, Search, Verdict, carries_over, has_no_deadlock_under, is_true_beside, is_true_of,
+  Finding, Search, Verdict, carries_over, has_no_deadlock_under, is_true_side_finding, is_true_of,
 }
 
 pub type Progress = not_started | running(Search, Sequel) | ended(Outcome)
@@ -11,19 +11,20 @@ pub type Progress = not_started | running(Search, Sequel) | ended(Outcome)
 // What becomes of the history when a search ends. One that a reload started leaves it alone.
 pub type Sequel = load_schedule | keep_place
 
-// No schedule of fewer than `depth` steps reaches a deadlock. `also` was met on the way.
-pub data Outcome { verdict: Verdict, also: Finding?, state_count: Size, depth: Size }
+// No schedule of fewer than `depth` steps reaches a deadlock. `side_finding` is for the "Also"
+// line.
+pub data Outcome { verdict: Verdict, side_finding: Finding?, state_count: Size, depth: Size }
 
 pub fn Progress.side_finding(self) -> read Finding? {
   :ended(outcome) = self else return none
-  outcome.also
+  outcome.side_finding
 }
 
 pub spec fn Progress.is_true_of(self, model: Model) -> Bool {
   :ended(outcome) = self else return true
   is_true_of(model, outcome.verdict)
     and has_no_deadlock_under(model, outcome.depth)
-    and is_true_beside(model, outcome.verdict, outcome.depth, outcome.also)
+    and is_true_side_finding(model, outcome.verdict, outcome.depth, outcome.side_finding)
 }
 
 pub type Dialog = closed | help | examples(selected: Size) | problem(report: Text)
@@ -46,7 +47,7 @@ pub type App {
   pub dialog: Dialog = :closed,
   pub notice: Text = "",
 }
-  // A verdict, and the finding beside it, are always true of the model that's on the screen.
+  // A verdict and its side finding are always true of the model that's on the screen.
   claim @progress.is_true_of(@history.model)
 
   // A search that's running may still have the names and lines from before a reload.
@@ -147,7 +148,7 @@ proof fn stays_true(before: Model, after: Model, progress: Progress) {
   claim progress.is_true_of(after)
 
   if progress is :ended(outcome) {
-    carries_over(before, after, outcome.verdict, outcome.depth, outcome.also)
+    carries_over(before, after, outcome.verdict, outcome.depth, outcome.side_finding)
   }
 }
 
@@ -248,7 +249,7 @@ pub fn App.continue_search(edit self) {
   spec searched = current.model
   @progress = :ended(outcome_of(current, verdict))
   proof stays_true(searched, @history.model, @progress)
-  if should_load { _ = @load_finding() }
+  if should_load { _ = @load_verdict() }
 }
 
 pub fn App.cancel_search(edit self) {
@@ -265,22 +266,22 @@ pub fn App.cancel_search(edit self) {
 fn outcome_of(ended: Search, take verdict: Verdict) -> Outcome {
   proved require if verdict is :deadlock(schedule) { schedule.size == ended.depth() }
 
-  also = ended.side_finding(verdict)
-  Outcome { verdict, also, state_count: ended.state_count(), depth: ended.depth() }
+  side_finding = ended.side_finding(verdict)
+  Outcome { verdict, side_finding, state_count: ended.state_count(), depth: ended.depth() }
 }
 
 // Loads the schedule of the last search's verdict. Returns false if it doesn't have one.
-pub fn App.load_finding(edit self) -> Bool {
+pub fn App.load_verdict(edit self) -> Bool {
   :ended(outcome) = @progress else return false
   schedule = outcome.verdict.schedule() else return false
   @load(copy schedule)
   true
 }
 
-// Loads the schedule of what the last search met on the way. Returns false if there's none.
+// Loads the schedule of the last search's side finding. Returns false if there's none.
 pub fn App.load_side_finding(edit self) -> Bool {
   claim identical(@progress, old @progress)
-  claim if @progress is :ended(Outcome { also: some(found), .. }) {
+  claim if @progress is :ended(Outcome { side_finding: some(found), .. }) {
     result and @history.schedule[..@history.at] == found.schedule
   } else {
     not result and identical(self, old self)

@@ -17,7 +17,7 @@ pub fn show(progress: Progress) {
   line(message, color)
 }
 
-// Says what the search met on the way, if its verdict doesn't.
+// Draws the "Also" line.
 pub fn show_side_finding(progress: Progress) {
   finding = progress.side_finding() else return
   flaw = match finding.flaw {

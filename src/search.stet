@@ -17,8 +17,11 @@ pub type Verdict =
   | limit_reached
   | canceled
 
-// Something short of a deadlock that a search can meet, and the schedule that leads to it.
+// Something short of a deadlock that a search can meet: a thread whose next step is an error, or
+// one that's stuck for good.
 pub type Flaw = error | stuck
+
+// A flaw, and the schedule that leads to it.
 pub data Finding { flaw: Flaw, schedule: List<Size> }
 
 // Returns the schedule that the verdict rests on, if it has one.
@@ -45,19 +48,24 @@ pub spec fn is_true_of(model: Model, verdict: Verdict) -> Bool {
   }
 }
 
-// What the finding beside a verdict promises, if the search got `depth` steps deep.
-pub spec fn is_true_beside(model: Model, verdict: Verdict, depth: Size, also: Finding?) -> Bool {
-  if also is some(finding) and not is_first_way_to(model, finding.schedule, finding.flaw) {
+// What a verdict's side finding promises, if the search got `depth` steps deep.
+pub spec fn is_true_side_finding(
+  model: Model,
+  verdict: Verdict,
+  depth: Size,
+  side_finding: Finding?,
+) -> Bool {
+  if side_finding is some(finding) and not is_first_way_to(model, finding.schedule, finding.flaw) {
     return false
   }
 
-  is_error = also?.flaw == :error
+  is_error = side_finding?.flaw == :error
   match verdict {
     :deadlock(schedule) =>
-      is_error or (also is none and has_none_under(model, :error, schedule.size))
+      is_error or (side_finding is none and has_none_under(model, :error, schedule.size))
     :limit_reached | :canceled => (is_error or has_none_under(model, :error, depth))
-      and (also is not none or has_none_under(model, :stuck, depth))
-    :deadlock_free | :flawed(_) => also is none
+      and (side_finding is not none or has_none_under(model, :stuck, depth))
+    :deadlock_free | :flawed(_) => side_finding is none
   }
 }
 
@@ -236,10 +244,10 @@ pub fn Search.advance(edit self, count: Size) -> Verdict? {
   none
 }
 
-// Returns what the search has met that this verdict would leave unsaid. An error comes first.
+// A side finding is one that the search has met, and that this verdict would leave unsaid.
 pub fn Search.side_finding(self, verdict: Verdict) -> Finding? {
   proved require if verdict is :deadlock(schedule) { schedule.size == @depth() }
-  claim is_true_beside(@model, verdict, @depth(), result)
+  claim is_true_side_finding(@model, verdict, @depth(), result)
 
   prove every schedule: List<Size> { is_covered(self, schedule) } by { covers(self, schedule) }
   proof meets_first_way(self, @first_error, :error)

@@ -168,7 +168,7 @@ test "a search that hits its limit never gives a different answer" (seed: u64, l
   expect [:limit_reached, verdict_of(source)].has(verdict_of(source, Int(limit) + 1))
 }
 
-// Checks what's reported beside a verdict, and returns its kind.
+// Checks a verdict's side finding, and returns its flaw.
 fn checked_side_finding(world: World, search: Search, verdict: Verdict) -> Flaw? {
   found = search.side_finding(verdict)
   if verdict is :deadlock_free | :flawed(_) {

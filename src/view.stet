@@ -63,7 +63,7 @@ fn search_keys(edit app: App) {
 
   if ui.is_pressed(:char('s')) { app.start_search() }
   if ui.is_pressed(:escape) { app.cancel_search() }
-  if ui.is_pressed(:char('l')) and not app.load_finding() {
+  if ui.is_pressed(:char('l')) and not app.load_verdict() {
     app.notice = "No search has found a schedule to load."
   }
 
