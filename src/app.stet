@@ -1,7 +1,7 @@
 // The state of the interface, and what the user can do to it. It knows nothing about the screen.
 import ./history { History }
 import ./model { Model, are_alike }
-import ./scene { Scene }
+import ./notices
 import ./search {
   Finding, Search, Verdict, carries_over, has_no_deadlock_under, is_true_side_finding, is_true_of,
 }
@@ -114,7 +114,7 @@ pub fn App.reload(edit self, name: Str, take model: Model) {
 
   if @origin is :example {
     @open(name, model, :file)
-    @notice = "Reloaded."
+    @notice = notices.reloaded
     return
   }
 
@@ -135,7 +135,7 @@ pub fn App.reload(edit self, name: Str, take model: Model) {
   steps_before = @history.schedule.size
   @history.replay_in(model)
   @selected = min(@selected, @thread_count() - 1)
-  @notice = reload_notice(@history, steps_before, is_alike)
+  @notice = notices.steps_after_reload(@history, steps_before, is_alike)
 }
 
 pub fn App.report_failed_reload(edit self, report: Str) {
@@ -152,19 +152,6 @@ proof fn stays_true(before: Model, after: Model, progress: Progress) {
   }
 }
 
-fn reload_notice(history: History, steps_before: Size, is_alike: Bool) -> Text {
-  steps = history.schedule.size
-  place = "Reloaded, at step {history.at} of {steps}."
-  difference = (steps - steps_before).abs().with_noun("step", "steps")
-  if steps > steps_before { return "{place} Brought back {difference}." }
-  if steps < steps_before {
-    return "{place} Dropped {difference}, since step {steps + 1} can't be taken now."
-  }
-
-  if steps == 0 { return "Reloaded." }
-  if is_alike { place } else { "{place} The model changed, so these steps may differ." }
-}
-
 pub fn App.thread_count(self) -> Size { @history.model.threads.size }
 
 // The selection goes round from either end to the other.
@@ -174,7 +161,7 @@ pub fn App.select_by(edit self, offset: Int) {
 
 pub fn App.step(edit self, thread: Size) {
   if thread >= @thread_count() {
-    @notice = "There's no thread {thread + 1}."
+    @notice = notices.no_such_thread(thread)
     return
   }
 
@@ -182,8 +169,7 @@ pub fn App.step(edit self, thread: Size) {
   if @history.step(thread) {
     @begin_moment()
   } else {
-    scene = Scene(@history)
-    @notice = "{scene.name(thread)} {scene.trouble(thread) else "has finished."}"
+    @notice = notices.refused_step(@history, thread)
   }
 }
 
@@ -204,7 +190,7 @@ fn App.begin_moment(edit self) {
 pub fn App.play(edit self) {
   if @history.is_at_end() { @move_by(-@history.at) }
   @is_playing = not @history.is_at_end()
-  if not @is_playing { @notice = "There are no steps to play yet." }
+  if not @is_playing { @notice = notices.no_steps_to_play }
 }
 
 pub fn App.play_next(edit self) {

@@ -10,6 +10,7 @@ import extra/term_ui as ui
 import ./app { App }
 import ./examples
 import ./model { Model }
+import ./notices
 import ./parser
 import ./view
 
@@ -58,7 +59,7 @@ pub fn open(options: Options) -> App {
 // The model on the screen stays as it is if the file can't be used.
 fn reload(edit app: App, file: cli.File?) {
   path = file?.path() else {
-    app.notice = "There's no file to reload. Name one on the command line."
+    app.notice = notices.no_file_to_reload
     return
   }
 

@@ -6,6 +6,7 @@ import ./banner
 import ./columns { faint }
 import ./dialogs
 import ./machine { tallies }
+import ./notices
 import ./panels
 import ./scene { Scene }
 
@@ -64,11 +65,11 @@ fn search_keys(edit app: App) {
   if ui.is_pressed(:char('s')) { app.start_search() }
   if ui.is_pressed(:escape) { app.cancel_search() }
   if ui.is_pressed(:char('l')) and not app.load_verdict() {
-    app.notice = "No search has found a schedule to load."
+    app.notice = notices.no_schedule_to_load
   }
 
   if ui.is_pressed(:char('a')) and not app.load_side_finding() {
-    app.notice = "There's nothing to load: no search has an extra finding."
+    app.notice = notices.no_side_finding
   }
 
   // Keys are handled between the slices.
