@@ -173,9 +173,13 @@ pub fn App.step(edit self, thread: Size) {
   }
 }
 
-// Moves through the history, and selects the thread that took the last step, so that it's in view.
 pub fn App.move_by(edit self, steps: Int) {
   @history.move_by(steps)
+  @follow_history()
+}
+
+// Selects the thread that took the step that's now shown, so that it's in view.
+fn App.follow_history(edit self) {
   @selected = @history.schedule[..@history.at].last() else 0
   @begin_moment()
 }
@@ -232,9 +236,7 @@ pub fn App.continue_search(edit self) {
   :running(current, sequel) = edit @progress else return
   should_load = sequel is :load_schedule
   verdict = current.advance(current.slice_size()) else return
-  spec searched = current.model
-  @progress = :ended(outcome_of(current, verdict))
-  proof stays_true(searched, @history.model, @progress)
+  @end_search(verdict)
   if should_load { _ = @load_verdict() }
 }
 
@@ -243,17 +245,25 @@ pub fn App.cancel_search(edit self) {
     @progress is :ended(Outcome { verdict: :canceled, .. })
   }
 
-  :running(current, _) = @progress else return
-  spec searched = current.model
-  @progress = :ended(outcome_of(current, :canceled))
-  proof stays_true(searched, @history.model, @progress)
+  if @progress is :running(_, _) { @end_search(:canceled) }
 }
 
-fn outcome_of(ended: Search, take verdict: Verdict) -> Outcome {
-  proved require if verdict is :deadlock(schedule) { schedule.size == ended.depth() }
+fn App.end_search(edit self, take verdict: Verdict) {
+  proved require @progress is :running(running, _)
+    and is_true_of(running.model, verdict)
+    and if verdict is :deadlock(schedule) { schedule.size == running.depth() } else { true }
 
-  side_finding = ended.side_finding(verdict)
-  Outcome { verdict, side_finding, state_count: ended.state_count(), depth: ended.depth() }
+  :running(current, _) = @progress else panic("a search is running")
+  side_finding = current.side_finding(verdict)
+  outcome = Outcome {
+    verdict,
+    side_finding,
+    state_count: current.state_count(),
+    depth: current.depth(),
+  }
+
+  proof stays_true(current.model, @history.model, :ended(outcome))
+  @progress = :ended(outcome)
 }
 
 // Loads the schedule of the last search's verdict. Returns false if it doesn't have one.
@@ -280,6 +290,6 @@ pub fn App.load_side_finding(edit self) -> Bool {
 
 fn App.load(edit self, schedule: [Size]) {
   @history.load(schedule)
-  @move_by(0)
+  @follow_history()
   @is_playing = false
 }
