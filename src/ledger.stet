@@ -1,5 +1,5 @@
 // What the screen says of a moment that its state can't tell, since it depends on the way there.
-import ./loans { Loans }
+import ./loans { Loans, lends_permits }
 import ./machine { State, run, upcoming }
 import ./model { Model }
 
@@ -13,12 +13,6 @@ pub fn Ledger.new(model: Model) -> Ledger {
   })
 
   Ledger { loans, latest_notifies: List<Size?>.filled(model.condvars.size, none) }
-}
-
-// A permit has no owner, but it reads as held if the threads that signal are those that wait. One
-// that a producer sends to a consumer doesn't.
-pub fn lends_permits(model: Model, semaphore: Size) -> Bool {
-  model.threads.all(thread => thread.has(:wait(semaphore)) or not thread.has(:signal(semaphore)))
 }
 
 pub fn Ledger.permits_held(self, semaphore: Size, thread: Size) -> Size {

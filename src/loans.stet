@@ -1,7 +1,20 @@
-// Who holds one semaphore's permits. A model can't always say whose permit a signal returns, so
-// this follows the convention in README.md.
+// Who holds a semaphore's permits. A model can't always say whose permit a signal returns, so this
+// follows the convention in README.md.
+part proofs/loans
 
-// `taken` has each thread that holds any, with the steps at which it took them, oldest first.
+import ./history { History }
+import ./ledger { Ledger, ledger_after }
+import ./machine { run }
+import ./model { Model }
+
+// A permit has no owner, but it reads as held if the threads that signal are those that wait. One
+// that a producer sends to a consumer doesn't.
+pub fn lends_permits(model: Model, semaphore: Size) -> Bool {
+  model.threads.all(thread => thread.has(:wait(semaphore)) or not thread.has(:signal(semaphore)))
+}
+
+// These are one semaphore's. `taken` has each thread that holds any of its permits, with the steps
+// at which it took them, oldest first.
 pub type Loans { taken: Map<Size, Deque<Size>> = Map() }
   claim every _, steps in @taken { steps.size > 0 }
 
@@ -37,4 +50,34 @@ fn Loans.longest_holder(self) -> Size? {
   }
 
   (try oldest).0
+}
+
+// No permit is held twice or lost, at any point in any history.
+pub proof fn keeps_every_permit(history: History) {
+  claim permits_add_up(history, history.at, history.ledger)
+
+  steps_keep_permits(history, history.at)
+}
+
+spec fn permits_add_up(history: History, steps: Size, ledger: Ledger) -> Bool {
+  require steps <= history.schedule.size
+
+  ledger.loans.size == history.model.semaphores.size and every semaphore, shown in ledger.loans {
+    if lends_permits(history.model, semaphore) {
+      shown is some(loans)
+        and history.states[steps].permits.get(semaphore) is some(free)
+        and loans.total() + free == permit_count(history, semaphore, steps)
+    }
+  }
+}
+
+// The semaphore's starting number, plus one for each signal given while all its permits were free.
+spec fn permit_count(history: History, semaphore: Size, steps: Size) -> Int {
+  require semaphore < history.model.semaphores.size and steps <= history.schedule.size
+
+  if steps == 0 { return history.model.semaphores[semaphore].initial }
+  before = permit_count(history, semaphore, steps - 1)
+  is_signal = history.instruction(steps - 1).operation == :signal(semaphore)
+  was_none_held = history.states[steps - 1].permits.get(semaphore) is some(free) and free == before
+  if is_signal and was_none_held { before + 1 } else { before }
 }

@@ -1,7 +1,6 @@
 // Who is shown holding each permit.
 import random { Rng }
 import ./driver { Driver, up, wide }
-import ./history { History }
 import ./parser { parse }
 import ./sample_models { example, lines }
 import ./scene { Scene }

@@ -1,7 +1,6 @@
 // Puts one moment of a run into words: what each thread holds, and who is stuck on what.
 import ./history { History }
-import ./ledger { Ledger, ledger_after, lends_permits }
-import ./machine { StepError, Holder, State, Status, run }
+import ./machine { StepError, Holder, State, Status }
 import ./model { Instruction, Model, max_value }
 import ./stuck { lock_holder_awaited_by }
 
@@ -16,48 +15,7 @@ pub fn Scene.new(history: History) -> Scene {
   claim result.model == history.model and result.state == history.state()
   claim identical(result.history, history)
 
-  // No permit is held twice or lost.
-  claim permits_add_up(history, history.at, result.history.ledger)
-
-  proof steps_keep_permits(history, history.at)
   Scene { model: history.model, state: history.state(), history }
-}
-
-spec fn permits_add_up(history: History, steps: Size, ledger: Ledger) -> Bool {
-  require steps <= history.schedule.size
-
-  ledger.loans.size == history.model.semaphores.size and every semaphore, shown in ledger.loans {
-    if lends_permits(history.model, semaphore) {
-      shown is some(loans)
-        and history.states[steps].permits.get(semaphore) is some(free)
-        and loans.total() + free == permit_count(history, semaphore, steps)
-    }
-  }
-}
-
-proof fn steps_keep_permits(history: History, steps: Size) {
-  require steps <= history.schedule.size
-  claim if ledger_after(history.model, history.schedule[..steps]) is some(ledger) {
-    permits_add_up(history, steps, ledger)
-  }
-
-  decreases steps
-
-  if steps > 0 {
-    steps_keep_permits(history, steps - 1)
-    prove run(history.model, history.schedule[..steps]) == history.states[steps]
-  }
-}
-
-// The semaphore's starting number, plus one for each signal given while all its permits were free.
-spec fn permit_count(history: History, semaphore: Size, steps: Size) -> Int {
-  require semaphore < history.model.semaphores.size and steps <= history.schedule.size
-
-  if steps == 0 { return history.model.semaphores[semaphore].initial }
-  before = permit_count(history, semaphore, steps - 1)
-  is_signal = history.instruction(steps - 1).operation == :signal(semaphore)
-  was_none_held = history.states[steps - 1].permits.get(semaphore) is some(free) and free == before
-  if is_signal and was_none_held { before + 1 } else { before }
 }
 
 pub fn Scene.status(self, thread: Size) -> Status { machine.status(@model, @state, thread) }
