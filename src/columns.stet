@@ -25,7 +25,7 @@ pub fn visible_threads(count: Size, selected: Size, width: Size) -> (Size, Size)
 }
 
 pub fn draw(edit frame: Frame, scene: Scene, selected: Size) {
-  (first, shown) = visible_threads(scene.model.threads.size, selected, frame.columns)
+  (first, shown) = visible_threads(scene.model().threads.size, selected, frame.columns)
   width = (frame.columns + 1) / shown - 1
   rule_row = 1 + code_height(scene, first, shown, width, frame.rows)
   for place in 0..shown {
@@ -100,7 +100,7 @@ fn wrap_within(run: Run, width: Size, height: Int) -> List<List<Run>> {
 // Returns up to `height` rows of the thread's code, around its next instruction. That one is
 // wrapped, so that it can be read, and the others are cut to fit.
 fn code_rows(scene: Scene, thread: Size, width: Size, height: Size) -> List<List<Run>> {
-  listing = scene.model.threads[thread].listing
+  listing = scene.model().threads[thread].listing
   current = current_line(scene, thread)
   var rows = List<List<Run>>(), focus = (0, 0)
   for at in max(current - height, 0)..=min(current + height, listing.size) {
@@ -121,7 +121,7 @@ fn code_rows(scene: Scene, thread: Size, width: Size, height: Size) -> List<List
 
 // Returns the thread's next instruction, or "end", with its mark.
 fn next_rows(scene: Scene, thread: Size, width: Size, height: Size) -> List<List<Run>> {
-  listing = scene.model.threads[thread].listing
+  listing = scene.model().threads[thread].listing
   line = listing.get(current_line(scene, thread)) else Line { depth: 0, text: "end" }
   (margin, room) = indentation(line, width)
   (mark, color) = marker(scene.status(thread))
@@ -136,8 +136,8 @@ fn next_rows(scene: Scene, thread: Size, width: Size, height: Size) -> List<List
 
 // It's one past the listing's last line if the thread has finished.
 fn current_line(scene: Scene, thread: Size) -> Size {
-  next = machine.next_instruction(scene.model, scene.state, thread)
-  next?.listing_line else scene.model.threads[thread].listing.size
+  next = machine.next_instruction(scene.model(), scene.state(), thread)
+  next?.listing_line else scene.model().threads[thread].listing.size
 }
 
 // Returns the spaces between a line's mark and its text, and the width that's left for the text.

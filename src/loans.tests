@@ -82,7 +82,9 @@ pub fn permits_shown(scene: Scene, thread: Size, semaphore: Size) -> Int {
 }
 
 fn all_permits_shown(scene: Scene, semaphore: Size) -> Int {
-  List.filled_by(scene.model.threads.size, thread => permits_shown(scene, thread, semaphore)).sum()
+  List
+    .filled_by(scene.model().threads.size, thread => permits_shown(scene, thread, semaphore))
+    .sum()
 }
 
 fn listed(names: [Text]) -> Text {
@@ -218,7 +220,7 @@ test "no permit is shown twice or lost" (seed: u64) {
     scene = Scene(history)
     for semaphore, total in totals {
       if not sample.shows_holders(semaphore) { continue }
-      expect all_permits_shown(scene, semaphore) + scene.state.permits[semaphore] == total
+      expect all_permits_shown(scene, semaphore) + scene.state().permits[semaphore] == total
     }
   }
 }

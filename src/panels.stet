@@ -76,19 +76,19 @@ type Topic =
 
 pub fn explanation_panel(scene: Scene) {
   claim before heading(title, _) {
-    title.starts_with("Deadlock") == machine.is_deadlock(scene.model, scene.state)
+    title.starts_with("Deadlock") == machine.is_deadlock(scene.model(), scene.state())
   }
 
   claim before heading(title, _) {
     (title == "Stuck for good")
-      == (has_stuck_thread(scene.model, scene.state)
-        and not machine.is_deadlock(scene.model, scene.state))
+      == (has_stuck_thread(scene.model(), scene.state())
+        and not machine.is_deadlock(scene.model(), scene.state()))
   }
 
   var topics = topics_of(scene)
-  stuck = stuck_threads(scene.model, scene.state)
+  stuck = stuck_threads(scene.model(), scene.state())
   ui.column(width: :fill, () => {
-    if machine.is_deadlocked(scene.model, scene.state) {
+    if machine.is_deadlocked(scene.model(), scene.state()) {
       heading("Deadlock: no thread can move", alarm)
     } else if not stuck.is_empty() {
       heading("Stuck for good", alarm)
@@ -107,7 +107,7 @@ pub fn explanation_panel(scene: Scene) {
 // Errors come first, then cycles, and then each thread that's waiting.
 fn topics_of(scene: Scene) -> List<Topic> {
   var errors = List<Topic>(), waits = List<Topic>(), is_anyone_ready = false
-  for thread in 0..scene.model.threads.size {
+  for thread in 0..scene.model().threads.size {
     match scene.status(thread) {
       :error(_) => errors.push(:trouble(thread))
       :blocked => waits.push(:trouble(thread))

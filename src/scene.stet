@@ -5,30 +5,30 @@ import ./model { Instruction, Model, max_value }
 import ./stuck { lock_holder_awaited_by }
 
 // One is made for each screen, so nothing here may go through the history's steps.
-pub type Scene {
-  pub readonly model: read Model,
-  pub readonly state: read State,
-  history: read History,
-}
+pub type Scene { history: read History }
 
 pub fn Scene.new(history: History) -> Scene {
-  claim result.model == history.model and result.state == history.state()
+  claim result.model() == history.model and result.state() == history.state()
   claim identical(result.history, history)
 
-  Scene { model: history.model, state: history.state(), history }
+  Scene { history }
 }
 
-pub fn Scene.status(self, thread: Size) -> Status { machine.status(@model, @state, thread) }
+pub fn Scene.model(self) -> read Model { @history.model }
 
-pub fn Scene.name(self, thread: Size) -> Str { @model.threads[thread].name }
+pub fn Scene.state(self) -> read State { @history.state() }
+
+pub fn Scene.status(self, thread: Size) -> Status { machine.status(@model(), @state(), thread) }
+
+pub fn Scene.name(self, thread: Size) -> Str { @model().threads[thread].name }
 
 pub fn Scene.holdings(self, thread: Size) -> List<Text> {
   var held = List<Text>()
-  for lock, holder in @state.holders {
-    if holder == Holder(thread) { held.push(@model.locks[lock]) }
+  for lock, holder in @state().holders {
+    if holder == Holder(thread) { held.push(@model().locks[lock]) }
   }
 
-  for index, semaphore in @model.semaphores {
+  for index, semaphore in @model().semaphores {
     count = @history.ledger.permits_held(index, thread)
     if count > 0 {
       held.push(if count == 1 { semaphore.name } else { "{semaphore.name}×{count}" })
@@ -45,10 +45,10 @@ pub fn Scene.summary(self, thread: Size) -> Text {
     :finished => "finished"
     :error(_) => "error"
     :blocked => match @next(thread).operation {
-      :lock(lock) | :relock(lock) => "waits for {@model.locks[lock]}"
-      :wait(semaphore) => "waits for {@model.semaphores[semaphore].name}"
-      :wake(condvar) => "waits for {@model.condvars[condvar]}"
-      else => "waits until {@model.threads[thread].text_of(@next(thread)).trim_prefix("await ")}"
+      :lock(lock) | :relock(lock) => "waits for {@model().locks[lock]}"
+      :wait(semaphore) => "waits for {@model().semaphores[semaphore].name}"
+      :wake(condvar) => "waits for {@model().condvars[condvar]}"
+      else => "waits until {@model().threads[thread].text_of(@next(thread)).trim_prefix("await ")}"
     }
   }
 }
@@ -59,7 +59,7 @@ pub fn Scene.trouble(self, thread: Size) -> Text? {
   reason = match @status(thread) {
     :ready | :finished => return none
     :blocked => @summary(thread) + @obstacle(thread)
-    :error(error) => error_text(@model, error)
+    :error(error) => error_text(@model(), error)
   }
 
   "{reason} (line {@next(thread).source_line}).{@lost_notify_note(thread) else ""}"
@@ -72,13 +72,13 @@ fn Scene.lost_notify_note(self, thread: Size) -> Text? {
 }
 
 fn Scene.next(self, thread: Size) -> read Instruction {
-  @model.threads[thread].instructions[@state.positions[thread]]
+  @model().threads[thread].instructions[@state().positions[thread]]
 }
 
 fn Scene.obstacle(self, thread: Size) -> Text {
   match @next(thread).operation {
     :lock(lock) | :relock(lock) => {
-      holder = @state.holders[lock] else panic("a free lock blocks nobody")
+      holder = @state().holders[lock] else panic("a free lock blocks nobody")
       if holder == thread { return ", which it already holds" }
       if @status(holder) is :finished {
         return ", but {@name(holder)} finished without unlocking it"
@@ -89,7 +89,7 @@ fn Scene.obstacle(self, thread: Size) -> Text {
     :wait(semaphore) => {
       holders = @names_where(other => @history.ledger.permits_held(semaphore, other) > 0)
       if not holders.is_empty() { return ", held by {holders}" }
-      senders = @names_where(other => @model.threads[other].has(:signal(semaphore)))
+      senders = @names_where(other => @model().threads[other].has(:signal(semaphore)))
       if senders.is_empty() {
         ", which no thread signals"
       } else {
@@ -97,7 +97,7 @@ fn Scene.obstacle(self, thread: Size) -> Text {
       }
     }
     :wake(condvar) => {
-      senders = @names_where(other => @model.threads[other].notifies(condvar))
+      senders = @names_where(other => @model().threads[other].notifies(condvar))
       if senders.is_empty() {
         ", which no thread notifies"
       } else {
@@ -105,7 +105,8 @@ fn Scene.obstacle(self, thread: Size) -> Text {
       }
     }
     :wait_until(condition) => {
-      values = condition.counters.map(at => "{@model.counters[at].name} is {@state.counters[at]}")
+      values =
+        condition.counters.map(at => "{@model().counters[at].name} is {@state().counters[at]}")
       if values.is_empty() { ", which is never true" } else { ", but {in_words(values)}" }
     }
     else => panic("nothing else blocks")
@@ -127,11 +128,11 @@ fn error_text(model: Model, error: StepError) -> Text {
 // Returns each ring of two or more threads in which every one waits for a lock that the next holds.
 pub fn Scene.cycles(self) -> List<List<Size>> {
   var cycles = List<List<Size>>(), visited = Set<Size>()
-  for first in 0..@model.threads.size {
+  for first in 0..@model().threads.size {
     var chain = List<Size>(), next: Size? = first
     while next is some(thread) and visited.add(thread) {
       chain.push(thread)
-      next = lock_holder_awaited_by(@model, @state, thread)
+      next = lock_holder_awaited_by(@model(), @state(), thread)
     }
 
     if next is some(repeated) and chain.find(repeated) is some(start) and chain.size - start > 1 {
@@ -144,7 +145,7 @@ pub fn Scene.cycles(self) -> List<List<Size>> {
 
 fn Scene.names_where(self, is_wanted: fn(Size) -> Bool) -> Text {
   var names = List<Text>()
-  for index, thread in @model.threads {
+  for index, thread in @model().threads {
     if is_wanted(index) { names.push(thread.name) }
   }
 

@@ -109,22 +109,22 @@ fn title_bar(app: App, width: Size) {
 // Locks aren't here, since each is in its holder's column.
 fn shared_values(scene: Scene, max_rows: Size) {
   var values = List<Text>()
-  for at, semaphore in scene.model.semaphores {
-    values.push("{semaphore.name}: {Int(scene.state.permits[at]).with_noun("permit", "permits")}")
+  for at, semaphore in scene.model().semaphores {
+    values.push("{semaphore.name}: {Int(scene.state().permits[at]).with_noun("permit", "permits")}")
   }
 
-  for at, counter in scene.model.counters {
-    values.push("{counter.name}={scene.state.counters[at]}")
+  for at, counter in scene.model().counters {
+    values.push("{counter.name}={scene.state().counters[at]}")
   }
 
-  for at, tally in tallies(scene.model, scene.state) {
+  for at, tally in tallies(scene.model(), scene.state()) {
     untaken = if tally.wakeups > 0 {
       ", {Int(tally.wakeups).with_noun("wakeup", "wakeups")}"
     } else {
       ""
     }
 
-    values.push("{scene.model.condvars[at]}: {tally.asleep} asleep{untaken}")
+    values.push("{scene.model().condvars[at]}: {tally.asleep} asleep{untaken}")
   }
 
   if values.is_empty() { return }
