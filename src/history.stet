@@ -2,7 +2,7 @@
 part proofs/history
 
 import ./ledger { Ledger, ledger_after }
-import ./machine { State, run, runs_alike }
+import ./machine { State, next_instruction, run, runs_alike }
 import ./model { Instruction, Model, are_alike }
 
 // A ledger can hold 999 permits of each semaphore, which is too much to keep for every step. At
@@ -51,8 +51,7 @@ pub fn History.is_at_end(self) -> Bool { @at == @schedule.size }
 
 // Returns what a step of the schedule ran. The first step is 0.
 pub fn History.instruction(self, step: Size) -> read Instruction {
-  thread = @schedule[step]
-  @model.threads[thread].instructions[@states[step].positions[thread]]
+  next_instruction(@model, @states[step], @schedule[step]) else panic("that step was taken")
 }
 
 // Returns the condvar's latest notify among the steps that have been taken, if that one was lost.

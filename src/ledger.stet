@@ -1,6 +1,6 @@
 // What the screen says of a moment that its state can't tell, since it depends on the way there.
 import ./loans { Loans, lends_permits }
-import ./machine { State, run, upcoming }
+import ./machine { State, next_instruction, run, upcoming }
 import ./model { Model }
 
 // `loans` has an item for each semaphore, which is none if its permits aren't shown as held.
@@ -39,7 +39,8 @@ pub fn Ledger.with_step(
     }
   }
 
-  match model.threads[thread].instructions[before.positions[thread]].operation {
+  instruction = next_instruction(model, before, thread) else panic("that step was taken")
+  match instruction.operation {
     :wait(semaphore) => if edit @loans[semaphore] is some(loans) { loans.wait(thread, step) }
     :signal(semaphore) => if edit @loans[semaphore] is some(loans) { loans.signal(thread) }
     :notify(condvar) | :notify_all(condvar) => @latest_notifies[condvar] = step

@@ -72,7 +72,7 @@ fn Scene.lost_notify_note(self, thread: Size) -> Text? {
 }
 
 fn Scene.next(self, thread: Size) -> read Instruction {
-  @model().threads[thread].instructions[@state().positions[thread]]
+  machine.next_instruction(@model(), @state(), thread) else panic("the thread hasn't finished")
 }
 
 fn Scene.obstacle(self, thread: Size) -> Text {

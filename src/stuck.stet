@@ -102,7 +102,8 @@ fn add_waiter(model: Model, state: State, thread: Size, edit waiters: Waiters) {
     return waiters.add(:unlock_by(holder), thread)
   }
 
-  match model.threads[thread].instructions[state.positions[thread]].operation {
+  instruction = next_instruction(model, state, thread) else panic("a waiter hasn't finished")
+  match instruction.operation {
     :wait(semaphore) => waiters.add(:permit(semaphore), thread)
     :wake(condvar) => waiters.add(:wakeup(condvar), thread)
     :wait_until(condition) => for at, counter in condition.counters {
