@@ -1,7 +1,7 @@
 // Puts one moment of a run into words: what each thread holds, and who is stuck on what.
 import ./history { History }
 import ./machine { StepError, Holder, State, Status }
-import ./model { Instruction, Model, max_value }
+import ./model { Instruction, Model, Thread, max_value }
 import ./stuck { lock_holder_awaited_by }
 
 // One is made for each screen, so nothing here may go through the history's steps.
@@ -89,21 +89,9 @@ fn Scene.obstacle(self, thread: Size) -> Text {
     :wait(semaphore) => {
       holders = @names_where(other => @history.ledger.permits_held(semaphore, other) > 0)
       if not holders.is_empty() { return ", held by {holders}" }
-      senders = @names_where(other => @model().threads[other].has(:signal(semaphore)))
-      if senders.is_empty() {
-        ", which no thread signals"
-      } else {
-        ", which only {senders} can signal"
-      }
+      @who_can("signal", "signals", code => code.has(:signal(semaphore)))
     }
-    :wake(condvar) => {
-      senders = @names_where(other => @model().threads[other].notifies(condvar))
-      if senders.is_empty() {
-        ", which no thread notifies"
-      } else {
-        ", which only {senders} can notify"
-      }
-    }
+    :wake(condvar) => @who_can("notify", "notifies", code => code.notifies(condvar))
     :wait_until(condition) => {
       values =
         condition.counters.map(at => "{@model().counters[at].name} is {@state().counters[at]}")
@@ -111,6 +99,13 @@ fn Scene.obstacle(self, thread: Size) -> Text {
     }
     else => panic("nothing else blocks")
   }
+}
+
+// Names the threads whose code could end a wait.
+fn Scene.who_can(self, verb: Str, verb_with_s: Str, is_helper: fn(Thread) -> Bool) -> Text {
+  helpers = @names_where(thread => is_helper(@model().threads[thread]))
+  if helpers.is_empty() { return ", which no thread {verb_with_s}" }
+  ", which only {helpers} can {verb}"
 }
 
 fn error_text(model: Model, error: StepError) -> Text {

@@ -10,6 +10,8 @@ pub type Waiters { newest: List<Size> = [], entries: List<Entry> = [] }
 
 data Entry { thread: Size, older: Size }
 
+const kinds_of_help = 4
+
 // It starts with room for each thread to wait once.
 pub fn Waiters.new(threads: Size) -> Waiters {
   claim every help: Help {
@@ -17,7 +19,7 @@ pub fn Waiters.new(threads: Size) -> Waiters {
   }
 
   var waiters = Waiters {}
-  waiters.newest.reserve(4 * threads)
+  waiters.newest.reserve(kinds_of_help * threads)
   waiters.entries.reserve(threads)
   waiters
 }
@@ -57,14 +59,16 @@ pub fn Waiters.pop(edit self, help: Help) -> Size? {
   entry.thread
 }
 
+// The kinds of help take turns along the slots. So no two share a slot, and there's no need to know
+// how many threads, semaphores, condvars or counters the model has.
 fn slot_of(help: Help) -> Size {
   claim result == slot_number(help)
 
   match help {
-    :unlock_by(thread) => 4 * thread
-    :permit(semaphore) => 4 * semaphore + 1
-    :wakeup(condvar) => 4 * condvar + 2
-    :change(counter) => 4 * counter + 3
+    :unlock_by(thread) => kinds_of_help * thread
+    :permit(semaphore) => kinds_of_help * semaphore + 1
+    :wakeup(condvar) => kinds_of_help * condvar + 2
+    :change(counter) => kinds_of_help * counter + 3
   }
 }
 
