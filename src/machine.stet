@@ -131,15 +131,6 @@ pub fn step(model: Model, state: State, thread: Size) -> State? {
     }
   }
 
-  // Only a `signal` makes a permit, and only one, and only a `wait` uses one up.
-  claim if result is some(after) and upcoming(model, state, thread) is some(taken) {
-    every semaphore, permits in state.permits {
-      after.permits[semaphore] == permits
-        or (after.permits[semaphore] == permits + 1 and taken.operation == :signal(semaphore))
-        or (after.permits[semaphore] == permits - 1 and taken.operation == :wait(semaphore))
-    }
-  }
-
   if status(model, state, thread) is not :ready { return none }
   instruction = try next_instruction(model, state, thread)
   var after = copy state
@@ -269,6 +260,7 @@ spec fn changes_locks(
   }
 }
 
+// Only a `signal` makes a permit, and only one, and only a `wait` uses one up.
 spec fn changes_permits(operation: Operation, before: [Permits], after: [Permits]) -> Bool {
   after.size == before.size and every semaphore, permits in before {
     after[semaphore] - permits == match operation {
