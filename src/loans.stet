@@ -4,7 +4,7 @@ part proofs/loans
 
 import ./history { History }
 import ./ledger { Ledger, ledger_after }
-import ./machine { run }
+import ./machine { run, upcoming }
 import ./model { Model }
 
 // A permit has no owner, but it reads as held if the threads that signal are those that wait. One
@@ -77,7 +77,9 @@ spec fn permit_count(history: History, semaphore: Size, steps: Size) -> Int {
 
   if steps == 0 { return history.model.semaphores[semaphore].initial }
   before = permit_count(history, semaphore, steps - 1)
-  is_signal = history.instruction(steps - 1).operation == :signal(semaphore)
-  was_none_held = history.states[steps - 1].permits.get(semaphore) is some(free) and free == before
+  state = history.states[steps - 1]
+  taken = upcoming(history.model, state, history.schedule[steps - 1])
+  is_signal = taken?.operation == :signal(semaphore)
+  was_none_held = state.permits.get(semaphore) is some(free) and free == before
   if is_signal and was_none_held { before + 1 } else { before }
 }
