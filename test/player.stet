@@ -1,18 +1,11 @@
 // Types into the built program, PROGRAM, on a terminal of its own, and checks what it draws.
 import exec
-import io
-import net
 import settings
 import tasks
 import extra/tui
 
-// Plays the program's output on `screen`, which is a terminal emulator, until that shows `text`.
-fn wait_for(terminal: net.Conn, edit screen: tui.Pane, text: Str) {
-  while not screen.frame(0).text().contains(text) {
-    output = tasks.limit_waits(10s, () => terminal.next()) catch _ { none }
-    _ = screen.push(output else panic("it didn't show {text}, but {screen.frame(0).text()}"))
-  }
-}
+// `screen` is a terminal emulator, which is given the program's output.
+pub type Player { child: exec.Child, screen: tui.Pane }
 
 pub fn start(file: Str) -> exec.Child {
   program = settings.program("PROGRAM") else panic("PROGRAM isn't set")
@@ -29,32 +22,52 @@ pub fn start(file: Str) -> exec.Child {
   child
 }
 
-pub fn play(take child: exec.Child, turns: [(Str, Str)]) {
-  _ = play_with(child, turns, _ => {})
+// Waits until the program has drawn its first screen.
+pub fn Player.new(take child: exec.Child) -> Player {
+  var player = Player { child, screen: tui.Pane.new(80, 24, 0) }
+  player.wait_for("step 0 of 0")
+  player
 }
 
-// Types each run of keys and waits for the text that goes with it, and then quits. Returns how long
-// each turn took.
-pub fn play_with(
-  take child: exec.Child,
-  turns: [(Str, Str)],
-  before_keys: fn(Str) fails io.Error,
-) -> List<Duration> {
-  terminal = Exec.stream(child, :input) else panic("it has no terminal")
-  var screen = tui.Pane.new(80, 24, 0), times = List<Duration>()
-  wait_for(terminal, edit screen, "step 0 of 0")
+fn Player.send(self, keys: Str) {
+  terminal = Exec.stream(@child, :input) else panic("it has no terminal")
+  terminal.add(keys.bytes)
+}
+
+// Returns none once the program has ended.
+fn Player.next_output(self) -> List<u8>? {
+  terminal = Exec.stream(@child, :input) else panic("it has no terminal")
+  tasks.limit_waits(10s, () => terminal.next())
+}
+
+fn Player.wait_for(edit self, text: Str) {
+  while not @screen.frame(0).text().contains(text) {
+    output = @next_output() catch _ { none }
+    _ = @screen.push(output else panic("it didn't show {text}, but {@screen.frame(0).text()}"))
+  }
+}
+
+// Types each run of keys, and waits for the text that goes with it. Returns how long they all took.
+pub fn Player.play(edit self, turns: [(Str, Str)]) -> Duration {
+  started = Clock.monotonic()
   for (keys, expected) in turns {
-    before_keys(keys)
-    started = Clock.monotonic()
-    terminal.add(keys.bytes)
-    wait_for(terminal, edit screen, expected)
-    times.push(Clock.monotonic() - started)
+    @send(keys)
+    @wait_for(expected)
   }
 
-  terminal.add("q".bytes)
+  Clock.monotonic() - started
+}
+
+pub fn Player.quit(take self) {
+  @send("q")
 
   // Read to the end, since it can't end while the terminal's buffer is full.
-  while tasks.limit_waits(10s, () => terminal.next()) is not none {}
-  if not exec.wait_for_end(child) is :exited(0) { panic("it didn't end cleanly") }
-  times
+  while @next_output() is not none {}
+  if not exec.wait_for_end(@child) is :exited(0) { panic("it didn't end cleanly") }
+}
+
+pub fn play_and_quit(take child: exec.Child, turns: [(Str, Str)]) {
+  var player = Player(child)
+  _ = player.play(turns)
+  player.quit()
 }

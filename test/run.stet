@@ -2,13 +2,13 @@
 import exec
 import file_details
 import io
-import ./player { play, play_with, start }
+import ./player { Player, play_and_quit, start }
 
 // The model has a billion states, so this shows that a real search can be canceled, and that one
 // stops at the default limit.
 fn search_a_huge_model() {
   io.save("wide.threads", List.filled_by(30, at => "thread t{at} \{ work }\n").join(""))
-  play(start("wide.threads"), [
+  play_and_quit(start("wide.threads"), [
     ("1", "step 1 of 1"),
     ("b", "step 0 of 1"),
     ("s", "Searching"),
@@ -31,7 +31,7 @@ fn search_a_crowd_of_stuck_threads() {
   }
 
   io.save("crowd.threads", lines.join("\n"))
-  play(start("crowd.threads"), [
+  play_and_quit(start("crowd.threads"), [
     ("123", "t0, t1, t2, "),
     ("s", "Inconclusive: stopped at the limit of 799 states."),
   ])
@@ -41,7 +41,7 @@ fn search_a_crowd_of_stuck_threads() {
 fn search_a_crowd_of_helpers() {
   crowd = List.filled_by(100_000, at => "thread t{at} \{ await n < 0; n = 0 }\n").join("")
   io.save("helpers.threads", "counter n\n" + crowd + `thread last { loop { n = 1 - n } }`)
-  play(start("helpers.threads"), [
+  play_and_quit(start("helpers.threads"), [
     ("", "Who is waiting"),
     ("s", "Free of deadlock: every reachable state was covered, 2 in all."),
   ])
@@ -51,32 +51,34 @@ fn search_a_crowd_of_helpers() {
 fn search_a_crowd_of_sleepers() {
   crowd = List.filled_by(1000, at => "thread t{at} \{ lock m; wait c, m; unlock m }\n").join("")
   io.save("sleepers.threads", `mutex m; condvar c; thread boss { loop { notify c } }; ` + crowd)
-  play(start("sleepers.threads"), [
+  play_and_quit(start("sleepers.threads"), [
     ("22331", "c: 2 asleep, 1 wakeup"),
     ("s", "Inconclusive: stopped at the limit of 39,525 states."),
   ])
 }
 
-// The first edit only renames the threads. The second makes the third's step an error.
 fn reload_a_crowd() {
   crowd = List.filled_by(100_000, at => "thread t{at} \{ work }\n").join("")
-  var edits: List<Text> = [
-    crowd.replace("thread t", "thread u"),
-    "mutex m\n" + crowd.replace(`t2 { work }`, `t2 { unlock m }`),
-  ]
-  turns = [
-    ("s", "stopped at the limit of 799 states."),
-    ("1234b", "step 3 of 4"),
+  io.save("edited.threads", crowd)
+  var player = Player(start("edited.threads"))
+  _ = player.play([("s", "stopped at the limit of 799 states."), ("1234b", "step 3 of 4")])
+
+  // This edit only renames the threads.
+  io.save("edited.threads", crowd.replace("thread t", "thread u"))
+  _ = player.play([
     ("r", "Reloaded, at step 3 of 4."),
     ("", "3 u2 work"),
     ("", "stopped at the limit of 799 states."),
+  ])
+
+  // This one makes the third thread's step an error.
+  io.save("edited.threads", "mutex m\n" + crowd.replace(`t2 { work }`, `t2 { unlock m }`))
+  _ = player.play([
     ("r", "Reloaded, at step 2 of 2. Dropped 2 steps"),
     ("", "Also an error after 0 steps."),
-  ]
-  io.save("edited.threads", crowd)
-  _ = play_with(start("edited.threads"), turns, keys => {
-    if keys == "r" { io.save("edited.threads", edits.remove(0)) }
-  })
+  ])
+
+  player.quit()
 }
 
 // Nothing writes to the pipe a second time, so the reload has to give up.
@@ -85,7 +87,7 @@ fn reload_from_a_named_pipe() {
   file_details.make_pipe("pipe", 0o600)
   child = start("pipe")
   _ = exec.run("cp small.threads pipe", timeout: 10s)
-  play(child, [("r", "Not reloaded"), ("\r1", "step 1 of 1")])
+  play_and_quit(child, [("r", "Not reloaded"), ("\r1", "step 1 of 1")])
 }
 
 fn main() {
