@@ -98,12 +98,12 @@ fn add_waiter(model: Model, state: State, thread: Size, edit waiters: Waiters) {
     }
   }
 
-  if lock_holder_awaited_by(model, state, thread) is some(holder) {
-    return waiters.add(:unlock_by(holder), thread)
-  }
-
   instruction = next_instruction(model, state, thread) else panic("a waiter hasn't finished")
   match instruction.operation {
+    :lock(lock) | :relock(lock) => {
+      holder = state.holders[lock] else panic("a free lock blocks nobody")
+      waiters.add(:unlock_by(holder), thread)
+    }
     :wait(semaphore) => waiters.add(:permit(semaphore), thread)
     :wake(condvar) => waiters.add(:wakeup(condvar), thread)
     :wait_until(condition) => for at, counter in condition.counters {
