@@ -20,7 +20,8 @@ pub fn Ledger.permits_held(self, semaphore: Size, thread: Size) -> Size {
 }
 
 // Enters a step that the thread took from the state `before`. The first step is 0.
-pub fn Ledger.with_step(
+// It's inline because one move through the history can enter thousands.
+pub inline fn Ledger.with_step(
   take self,
   model: Model,
   step: Size,
