@@ -111,7 +111,7 @@ The threads that are **stuck for good** are the largest group of waiting threads
 
 Press `r` after an edit. It keeps your steps, your place among them and the chosen thread. Steps go by their threads' numbers, so you can rename a thread.
 
-If only names, `work` labels, comments or layout changed, the verdict or the running search stays too. After any other edit, a new search starts in its place, if you had searched. That one leaves you where you are, unless you were still waiting for a search that you started with `s`, or you press `s` while it runs.
+If only names, `work` labels, comments or layout changed, the verdict or the running search stays too. If the model itself changed, a new search starts in its place, if you had searched. That one leaves you where you are, unless you were still waiting for a search that you started with `s`, or you press `s` while it runs.
 
 The first step that can't be taken now is set aside, with all that follow it. Each later reload tries them again, so mending a typo brings them back, ahead of your place. They're forgotten when you take a step that changes the history's steps, load a schedule or open an example.
 
@@ -131,13 +131,13 @@ The program exits with 1 if it can't use the model or the terminal, 2 for a wron
 These hold for every model once it has been read, unless the program crashes or runs out of memory. `stet prove --list-claims` prints the exact claims.
 
 - **Steps do what their statements say,** and change nothing else. No thread takes or frees a lock that another holds, or gets a permit that isn't there.
-- **A sleeper wakes only by a notify** given during that sleep, and one `notify` wakes at most one thread. Any of the sleepers can be the one.
+- **A sleeper wakes only by a notify** given during that sleep, and one `notify` wakes at most one thread. Unless that notify is lost, any of the sleepers can be the one.
 - **A deadlock is real,** and no shorter schedule reaches one. The same goes for an error or a thread stuck for good, in a verdict or for the "Also" line. Of several shortest schedules, you get the first in the order of the threads.
-- **The table of verdicts is true** in its first four rows, and so is "No deadlock in under N steps". The verdict's line opens with the right verdict, and with "Inconclusive" after a cancel or the limit.
+- **Each of the first four verdicts is true** of the model that's open, and so is "No deadlock in under N steps". The verdict's line opens with the right verdict, and with "Inconclusive" after a cancel or the limit.
 - **A search ends** if it's given time, and never keeps more states than its limit. One that `s` asked for loads its schedule, and any other leaves your steps alone.
 - **The threads found stuck for good** are exactly those that fit the definition, and they never step again. The explanation is headed "Deadlock" or "Stuck for good" only when that's so.
-- **Stepping backward restores everything.** The state and who holds each permit depend only on the steps up to your place, and no permit is counted twice or lost.
-- **A reload loses no step.** It keeps those that still run, and going back to the same model restores the rest. A verdict that it keeps is true of the new model.
+- **Stepping backward restores the state exactly.** The state and who holds each permit depend only on the steps up to your place. Where permits are shown as held, none is counted twice or lost.
+- **A reload loses none of your file's steps.** It keeps those that still run, and going back to the same model restores the rest. A verdict that it keeps is true of the new model.
 
 Three things are checked as the program runs, and stop it if they fail: that a loaded schedule can be taken, that `wait c, m` was read as its three steps, and any index or sum that isn't proved safe.
 

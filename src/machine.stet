@@ -215,7 +215,7 @@ pub spec fn has_to_wait(model: Model, state: State, thread: Size) -> Bool {
   }
 }
 
-// A step that's an error, in NOTES.md's words.
+// A step that's an error, in README.md's words.
 pub spec fn would_err(model: Model, state: State, thread: Size) -> Bool {
   instruction = upcoming(model, state, thread) else return false
   match instruction.operation {
