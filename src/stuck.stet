@@ -30,6 +30,7 @@ pub fn stuck_threads(model: Model, state: State) -> List<Size> {
   if not is_anyone_waiting(model, state) { return [] }
   var inquiry = Inquiry(model, state), asked: Size = 0
   while inquiry.suspects > 0 and inquiry.live.get(asked) is some(helper) {
+    // Each unfinished thread is still a suspect, or is known not to be stuck.
     invariant inquiry.is_true_of(model, state) and asked <= inquiry.live.size
 
     // No thread that has been asked is the helper of one that's still a suspect.

@@ -207,6 +207,7 @@ pub proof fn is_stuck_alike(one: Model, other: Model, state: State) {
   require are_alike(one, other)
   claim has_stuck_thread(one, state) == has_stuck_thread(other, state)
 
+  // Each thread has the same helpers in both.
   prove every helper: Size {
     every thread: Size {
       is_helper(one, state, helper, thread) == is_helper(other, state, helper, thread)
